@@ -6,14 +6,13 @@ pub type District {
   pub readonly place: Place,
   pub readonly accepted: Version,
   pub readonly held: List<Version> = [],
+  // Remembered so that a file that's still in the inbox isn't held again.
+  pub readonly rejected: List<Version> = [],
 }
   // No version that's kept has more voters than are registered.
   claim is_possible(@accepted, @accepted.votes.size, @place.registered)
-  claim every version in @held {
-    is_possible(version, @accepted.votes.size, @place.registered)
-  }
-  // Only a version that could still be accepted stays held.
-  claim every version in @held { version.sequence > @accepted.sequence }
+  claim every version in @held { may_follow(@accepted, version, @place.registered) }
+  claim every version in @rejected { may_follow(@accepted, version, @place.registered) }
   // An older version never displaces a newer one, and neither does one with the same number.
   claim every method {
     @accepted == old @accepted or @accepted.sequence > (old @accepted).sequence
@@ -21,6 +20,11 @@ pub type District {
   claim every method {
     @place == old @place and @accepted.votes.size == (old @accepted).votes.size
   }
+
+// Only a version that could still be accepted is kept beside the accepted one.
+spec fn may_follow(accepted: Version, version: Version, registered: Int) -> Bool {
+  version.sequence > accepted.sequence and is_possible(version, accepted.votes.size, registered)
+}
 
 pub fn District.new(place: Place, candidate_count: Size) -> District {
   District { place, accepted: Version.before_counting(candidate_count) }
@@ -91,18 +95,61 @@ pub fn District.offer(edit self, version: Version) -> Outcome {
 
 spec fn District.is_news(self, version: Version) -> Bool {
   version.sequence > @accepted.sequence
-    and every each in @held { each.sequence != version.sequence }
+    and (every each in @held { each.sequence != version.sequence })
+    and (every each in @rejected { each.sequence != version.sequence })
+}
+
+// Accepts a held version, or one that was rejected by mistake. Later held versions that grow from
+// it are no longer suspicious, so they follow it. Returns false if no such version is waiting.
+pub fn District.approve(edit self, sequence: Int) -> Bool {
+  claim result == (old @held + old @rejected).any(version => version.sequence == sequence)
+  claim if not result { self == old self }
+
+  // Counts go no lower than in the version that the editor approved.
+  claim if result {
+    any approved in old @held + old @rejected {
+      approved.sequence == sequence and grows_into(approved, @accepted)
+    }
+  }
+
+  claim @accepted == old @accepted or (old @held + old @rejected).has(@accepted)
+  claim every each in old @held { each.sequence <= @accepted.sequence or @held.has(each) }
+
+  if sequence <= @accepted.sequence { return false }
+  approved = @numbered(sequence) else return false
+  var latest = copy approved
+  for version in @held.sorted_by(each => each.sequence) {
+    invariant latest.sequence >= sequence and grows_into(approved, latest)
+    invariant latest == approved or @held.has(latest)
+
+    if version.sequence > latest.sequence and not goes_down(latest, version) { latest = version }
+  }
+
+  @accept(latest)
+  true
+}
+
+// Sets a held version aside. Returns false if no version with that number is held.
+pub fn District.reject(edit self, sequence: Int) -> Bool {
+  claim result == (old @held).any(version => version.sequence == sequence)
+  claim @accepted == old @accepted
+  claim @held == (old @held).filter(version => version.sequence != sequence)
+
+  unwanted = @held.filter(version => version.sequence == sequence)
+  @rejected.extend(unwanted)
+  @held.retain(version => version.sequence != sequence)
+  not unwanted.is_empty()
 }
 
 fn District.numbered(self, sequence: Int) -> Version? {
   if @accepted.sequence == sequence { return @accepted }
-  @held.first_where(version => version.sequence == sequence)
+  (@held + @rejected).first_where(version => version.sequence == sequence)
 }
 
 fn District.accept(edit self, version: Version) {
-  proved require is_possible(version, @accepted.votes.size, @place.registered)
-  proved require version.sequence > @accepted.sequence
+  proved require may_follow(@accepted, version, @place.registered)
 
   @accepted = version
   @held.retain(each => each.sequence > version.sequence)
+  @rejected.retain(each => each.sequence > version.sequence)
 }

@@ -55,3 +55,33 @@ test "a growing count ends the same in any order of arrival" (sequences: List<u8
   if sequences.max() is some(n) { expect district.accepted == count(Int(n) + 1, n, n / 2) }
   expect district.held.is_empty()
 }
+
+test "an approved version is accepted, and so are the held ones that grow from it" {
+  // Version 5 goes down from 4, though not from 3, and they arrive out of order.
+  var district = after([count(1, 50, 50), count(2, 9, 9), count(5, 25, 25), count(4, 30, 30)])
+  expect district.offer(count(3, 20, 20)) == :held
+  expect district.approve(3)
+  expect district.accepted == count(4, 30, 30) and district.held_numbers() == [5]
+}
+
+test "a rejected version isn't held again, and doesn't block older ones" {
+  var district = after([count(1, 10, 10), count(99, 9, 10)])
+  expect district.reject(99)
+  expect district.offer(count(99, 9, 10)) == :known and district.held.is_empty()
+  expect district.offer(count(2, 8, 10)) == :held
+  expect district.offer(count(3, 11, 10)) == :accepted
+}
+
+test "a rejection can be undone until a newer version is accepted" {
+  var district = after([count(1, 10, 10), count(2, 9, 10), count(3, 8, 10), count(4, 7, 10)])
+  expect district.reject(2) and district.reject(3) and district.approve(3)
+  expect district.accepted == count(3, 8, 10)
+  expect not district.approve(2)
+}
+
+test "only a waiting version can be decided" {
+  var district = after([count(2, 10, 10), count(4, 9, 10)])
+  sequence = each(0, 1, 2, 3, 5)
+  expect not district.approve(sequence) and not district.reject(sequence)
+  expect district == after([count(2, 10, 10), count(4, 9, 10)])
+}
