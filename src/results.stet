@@ -1,0 +1,131 @@
+// What gets published. It's worked out afresh from the tally each time, so no total can drift.
+import json { Json }
+import ./district { District }
+import ./lead { Lead, votes_in }
+import ./tally { Tally }
+
+pub data Results {
+  candidates: List<Text>,
+  lead: Lead?,
+  national: Totals,
+  states: List<StateRow>,
+  cities: List<CityRow>,
+  districts: List<DistrictRow>,
+}
+
+pub Results is Json { writes_null = true }
+
+pub data Totals {
+  votes: List<Int>,  // in the order of the candidates
+  blank: Int,
+  null: Int,
+  absent: Int,
+  uncounted: Int,
+  registered: Int,
+}
+
+pub data StateRow { state: Text, totals: Totals }
+pub data CityRow { state: Text, city: Text, totals: Totals }
+
+pub data DistrictRow {
+  id: Text,
+  sequence: Int,    // of the version that's counted
+  held: List<Int>,  // the sequence numbers of those that wait for an editor
+  totals: Totals,
+}
+
+// The totals are exactly the sum of these districts' accepted versions.
+pub spec fn is_sum(totals: Totals, districts: [District], candidate_count: Int) -> Bool {
+  totals.votes.size == candidate_count
+    and (every at, votes in totals.votes {
+      votes == districts.sum(each => votes_in(each.accepted, at))
+    })
+    and totals.blank == districts.sum(each => each.accepted.blank)
+    and totals.null == districts.sum(each => each.accepted.null)
+    and totals.absent == districts.sum(each => each.accepted.absent)
+    and totals.registered == districts.sum(each => each.place.registered)
+    and totals.uncounted
+      == totals.registered - totals.votes.sum() - totals.blank - totals.null - totals.absent
+}
+
+pub fn of(tally: Tally) -> Results {
+  claim result.candidates == tally.candidates and result.lead == lead.find(tally)
+  claim is_sum(result.national, tally.districts, tally.candidates.size)
+  claim are_states(result.states, tally.districts, tally.candidates.size)
+  claim are_cities(result.cities, tally.districts, tally.candidates.size)
+  claim result.districts.size == tally.districts.size and every at, row in result.districts {
+    row.id == tally.districts[at].place.id
+      and row.sequence == tally.districts[at].accepted.sequence
+      and is_sum(row.totals, [tally.districts[at]], tally.candidates.size)
+  }
+
+  count = tally.candidates.size
+  Results {
+    candidates: tally.candidates,
+    lead: lead.find(tally),
+    national: add_up(tally.districts, count),
+    states: state_rows(tally.districts, count),
+    cities: city_rows(tally.districts, count),
+    districts: tally.districts.map(each => DistrictRow {
+      id: each.place.id,
+      sequence: each.accepted.sequence,
+      held: each.held.map(version => Int(version.sequence)).sorted(),
+      totals: add_up([each], count),
+    }),
+  }
+}
+
+spec fn are_states(rows: [StateRow], districts: [District], candidate_count: Int) -> Bool {
+  every row in rows {
+    is_sum(row.totals, districts.filter(each => each.place.state == row.state), candidate_count)
+  }
+}
+
+fn state_rows(districts: [District], candidate_count: Size) -> List<StateRow> {
+  claim are_states(result, districts, candidate_count)
+
+  var rows = List<StateRow>()
+  for state, group in districts.group_by(each => each.place.state) {
+    invariant are_states(rows, districts, candidate_count)
+
+    rows.push(StateRow { state, totals: add_up(group, candidate_count) })
+  }
+
+  rows
+}
+
+spec fn are_cities(rows: [CityRow], districts: [District], candidate_count: Int) -> Bool {
+  every row in rows {
+    is_sum(
+      row.totals,
+      districts.filter(each => (each.place.state, each.place.city) == (row.state, row.city)),
+      candidate_count,
+    )
+  }
+}
+
+// Many cities share a name with one in another state, so a city is known by both names.
+fn city_rows(districts: [District], candidate_count: Size) -> List<CityRow> {
+  claim are_cities(result, districts, candidate_count)
+
+  var rows = List<CityRow>()
+  for (state, city), group in districts.group_by(each => (each.place.state, each.place.city)) {
+    invariant are_cities(rows, districts, candidate_count)
+
+    rows.push(CityRow { state, city, totals: add_up(group, candidate_count) })
+  }
+
+  rows
+}
+
+fn add_up(districts: [District], candidate_count: Size) -> Totals {
+  claim is_sum(result, districts, candidate_count)
+
+  votes = List.filled_by(candidate_count, at => districts.sum(each => Int(each.accepted.votes[at])))
+  blank = districts.sum(each => Int(each.accepted.blank))
+  null = districts.sum(each => Int(each.accepted.null))
+  absent = districts.sum(each => Int(each.accepted.absent))
+  registered = districts.sum(each => Int(each.place.registered))
+  uncounted = registered - votes.sum() - blank - null - absent
+  Totals { votes, blank, null, absent, uncounted, registered }
+}
