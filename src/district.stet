@@ -1,5 +1,6 @@
 // Decides which of a district's versions counts, and which ones wait for an editor.
 import ./election { Place }
+import ./ledger { History }
 import ./version { Version, is_possible }
 
 pub type District {
@@ -28,6 +29,29 @@ spec fn may_follow(accepted: Version, version: Version, registered: Int) -> Bool
 
 pub fn District.new(place: Place, candidate_count: Size) -> District {
   District { place, accepted: Version.before_counting(candidate_count) }
+}
+
+// Returns none if the history breaks a District's rules, as when the electorate has been lowered.
+pub fn District.restore(place: Place, candidate_count: Size, history: History) -> District? {
+  claim if result is some(district) {
+    district.place == place
+      and district.history() == history
+      and district.accepted.votes.size == candidate_count
+  }
+
+  History { accepted, held, rejected } = history
+  if not accepted.fits(candidate_count, place.registered) { return none }
+  if not (held + rejected).all(
+    each => each.sequence > accepted.sequence and each.fits(candidate_count, place.registered)
+  ) {
+    return none
+  }
+
+  District { place, accepted, held, rejected }
+}
+
+pub fn District.history(self) -> History {
+  History { accepted: @accepted, held: @held, rejected: @rejected }
 }
 
 // What became of a version that passed its checks.

@@ -1,6 +1,7 @@
 // The count as a whole: every district of the election, and the way in for reports and decisions.
 import ./district { District, Outcome, grows_into }
 import ./election { Election }
+import ./ledger { History, Ledger, Mismatch }
 import ./version { Report }
 
 pub type Tally {
@@ -31,6 +32,29 @@ pub fn Tally.new(election: Election) -> Tally {
   }
 
   Tally { candidates: election.candidates, districts, positions }
+}
+
+pub fn Tally.restore(election: Election, saved: Ledger) -> Tally {
+  if saved.candidates != election.candidates { fail Mismatch.other_candidates }
+
+  Tally { candidates, districts: empty, positions } = Tally.new(election)
+  var districts = empty
+  for id, history in saved.districts {
+    at = positions.get(id) else fail Mismatch.district_is_gone(id)
+    districts[at] = District.restore(districts[at].place, candidates.size, history)
+      else fail Mismatch.does_not_fit(id)
+  }
+
+  Tally { candidates, districts, positions }
+}
+
+pub fn Tally.ledger(self) -> Ledger {
+  var districts = Map<Text, History>()
+  for each in @districts {
+    if each.accepted.sequence > 0 { districts[each.place.id] = each.history() }
+  }
+
+  Ledger { candidates: @candidates, districts }
 }
 
 pub data UnknownDistrict { id: Text }
