@@ -1,0 +1,88 @@
+// The folder that holds one election night. Every command changes it through `Desk.change`, which
+// starts from what's on disk, so the watcher and any number of editors can work side by side.
+import io
+import json
+import ./election
+import ./ledger { Ledger }
+import ./results
+import ./tally { Tally }
+
+// A change takes a fraction of a second, so this only runs out if its process is stopped or stuck.
+const lock_wait = 30s
+
+pub type Desk { top: Path }
+
+pub fn Desk.new(top: Path) -> Desk { Desk { top } }
+
+pub fn Desk.inbox(self) -> Path { "{@top}/inbox" }
+fn Desk.election_file(self) -> Path { "{@top}/election.json" }
+fn Desk.ledger_file(self) -> Path { "{@top}/state/ledger.json" }
+fn Desk.results_file(self) -> Path { "{@top}/public/results.json" }
+
+// A file that the count depends on can't be used as it is.
+pub data Unusable { file: LogLine, reason: LogLine }
+
+pub Unusable is Shown {
+  fn text(self) -> LogLine { "{@file}: {@reason}" }
+}
+
+fn unusable(file: Path, reason: LogLine) -> Unusable {
+  Unusable { file: "{file.display()}", reason }
+}
+
+pub fn Desk.load(self) -> Tally {
+  source = io.read(@election_file())
+  described = election.parse(source) catch e { fail unusable(@election_file(), "{e}") }
+
+  // The ledger is saved before the results, so they have to be looked for in the other order.
+  has_published = io.exists(@results_file())
+  saved = io.read(@ledger_file()) catch io.Error { reason: :missing, .. } {
+    if has_published {
+      fail unusable(@ledger_file(), "it's missing, but there are published results")
+    }
+
+    return Tally.new(described)
+  }
+
+  decoded = json.decode_saved<Ledger>(saved) catch e { fail unusable(@ledger_file(), "{e}") }
+  Tally.restore(described, decoded) catch e { fail unusable(@election_file(), "{e}") }
+}
+
+// Applies a change to the saved tally, and brings the results file up to date. After a failure the
+// change may or may not have been saved, and the next call publishes whichever it was.
+pub fn Desk.change(self, apply: fn(edit Tally)) {
+  // What's published is the results of a tally that has just been saved.
+  claim before Desk.publish(_, text) {
+    last Desk.save_ledger(_, saved) returned _ and text == render(saved)
+  } except [apply]
+
+  io.make_folders("{@top}/state")
+  _lock = io.lock("{@top}/state/", lock_wait)
+  var count = @load()
+  before = count.ledger()
+  apply(edit count)
+
+  text = render(count)
+  if count.ledger() == before and @is_published(text) { return }
+
+  // Even an unchanged ledger is saved, since a run that failed may have left it unsynced.
+  @save_ledger(count)
+  @publish(text)
+}
+
+fn render(count: Tally) -> Text { json.encode(results.of(count)) + "\n" }
+
+fn Desk.is_published(self, text: Str) -> Bool {
+  (io.read(@results_file()) catch io.Error { reason: :missing, .. } { return false }) == text.bytes
+}
+
+fn Desk.save_ledger(self, count: Tally) {
+  claim if succeeds { io.save(durable: true) returned _ }
+
+  io.save(@ledger_file(), json.encode(count.ledger()))
+}
+
+fn Desk.publish(self, text: Str) {
+  io.make_folders("{@top}/public")
+  io.save(@results_file(), text)
+}

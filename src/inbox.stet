@@ -1,0 +1,87 @@
+// Reads the feed's files, keeps their reports until they've been saved, and logs what became of
+// them.
+import io
+import ./desk { Desk }
+import ./district { Outcome }
+import ./tally { Tally }
+import ./version { Report, parse_report }
+
+// A real district file has a few hundred bytes. This keeps a stray one from filling the memory.
+const max_file_bytes = 1 << 20
+
+pub type Inbox {
+  desk: Desk,
+  // By file name. A file can be replaced several times between two saves.
+  unsaved: Map<Text, List<Report>> = Map(),
+  // What was last wrong with each file, so that reading it again doesn't repeat that in the log.
+  complaints: Map<Text, LogLine> = Map(),
+  pub readonly has_refused: Bool = false,
+}
+
+pub fn Inbox.new(desk: Desk) -> Inbox { Inbox { desk } }
+
+// A feed gives a file some other name until it's complete.
+fn is_district_file(name: Str) -> Bool { name.ends_with(".json") and not name.starts_with(".") }
+
+pub fn Inbox.read_all(edit self) {
+  folder = io.Folder.open_to_read(@desk.inbox())
+  for name in folder.list_names().filter(name => is_district_file(name)) { @read(folder, name) }
+}
+
+fn Inbox.read(edit self, folder: io.Folder, name: Str) {
+  source = folder.read(name, max_file_bytes) catch e {
+    if e.reason is :canceled { fail e }
+    if e.reason is not :missing { @refuse(name, "{e.reason}") }
+    return
+  }
+
+  report = parse_report(source) catch e { return @refuse(name, "{e}") }
+  _ = @unsaved.get_or_insert(name, []).push_unique(report)
+}
+
+type Verdict = taken(Outcome) | refused(LogLine)
+
+fn judge(edit count: Tally, report: Report) -> Verdict {
+  :taken(count.receive(report) catch e { return :refused("{e}") })
+}
+
+// Counts and publishes the reports that have been read. If that fails, they're kept for another
+// try.
+pub fn Inbox.deliver(edit self) {
+  var arrivals = @unsaved.map((name, reports) => reports.map(report => (name, report))).join([])
+
+  // In the feed's own order, a count that goes down is compared with the one that it revises.
+  arrivals.sort_by(((_, report)) => report.sequence)
+
+  var verdicts = List<Verdict>()
+  @desk.change((edit count) => {
+    for (_, report) in arrivals { verdicts.push(judge(edit count, report)) }
+  })
+
+  @unsaved.clear()
+  for at, (name, report) in arrivals { @log(name, report, verdicts[at]) }
+}
+
+fn Inbox.log(edit self, name: Str, report: Report, verdict: Verdict) {
+  subject: LogLine = "version {report.sequence} of {report.district}"
+  match verdict {
+    :refused(reason) => return @refuse(name, reason)
+    :taken(:conflict) => return @refuse(name, "{subject} has already come with other counts")
+    :taken(:stale) => return @complain(name, "ignored: {subject} is older than the accepted one")
+    :taken(:accepted) => Log.line("{name}: accepted {subject}")
+    :taken(:held) => Log.line("{name}: held {subject} for an editor, as a count goes down")
+    :taken(:known) => {}
+  }
+
+  _ = @complaints.swap_remove(name)
+}
+
+fn Inbox.refuse(edit self, name: Str, reason: LogLine) {
+  @has_refused = true
+  @complain(name, "refused: {reason}")
+}
+
+fn Inbox.complain(edit self, name: Str, complaint: LogLine) {
+  if @complaints.get(name) != complaint { Log.line("{name}: {complaint}") }
+  @complaints[name] = complaint
+}
