@@ -50,7 +50,7 @@ pub fn Desk.load(self) -> Tally {
 
 // Applies a change to the saved tally, and brings the results file up to date. After a failure the
 // change may or may not have been saved, and the next call publishes whichever it was.
-pub fn Desk.change(self, apply: fn(edit Tally)) {
+pub fn Desk.change<E>(self, apply: fn(edit Tally) fails E) {
   // What's published is the results of a tally that has just been saved.
   claim before Desk.publish(_, text) {
     last Desk.save_ledger(_, saved) returned _ and text == render(saved)

@@ -1,5 +1,8 @@
 import json
-import server/scenarios { CommandResult, read_file, remove_file, run_command, write_file }
+import server/scenarios {
+  CommandResult, check_concurrent, read_file, remove_file, run_command, write_file,
+}
+import ./lead { Lead }
 import ./nights { ledger_file, published, published_votes, results_file, send, set_up_night }
 import ./samples { report }
 import ./version { Report }
@@ -118,5 +121,66 @@ test "nothing is published without a usable election" with scenarios {
     }
 
     expect read_file(results_file) is none
+  })
+}
+
+// Ana has won, unless version 2 of district a is right.
+fn hold_a_revision() {
+  count([
+    report("b", 1, 55, 45),
+    report("c", 1, 50, 50),
+    report("d", 1, 50, 50),
+    report("a", 1, 60, 40),
+  ])
+  expect published().lead?.safe == true
+  count([report("a", 2, 40, 60)])
+  expect published_votes() == [215, 185, 0] and published().lead?.safe == false
+}
+
+test "an approved revision is published at once" with scenarios {
+  on_the_night(() => {
+    hold_a_revision()
+    expect run_command("held night").stdout.contains("Ana: 60 -> 40 (down 20)")
+    expect run_command("approve night a 2")
+      == CommandResult { stdout: "Approved version 2 of a.\n" }
+    expect published().lead is some(Lead { name: "Bruno", margin: 10, safe: true, .. })
+    expect run_command("held night") == CommandResult { stdout: "Nothing is held.\n" }
+  })
+}
+
+test "a rejected revision stays rejected, though its file is still there" with scenarios {
+  on_the_night(() => {
+    hold_a_revision()
+    expect run_command("reject night a 2") == CommandResult { stdout: "Rejected version 2 of a.\n" }
+    expect once() == CommandResult {}
+    expect published().lead is some(Lead { name: "Ana", margin: 30, safe: true, .. })
+  })
+}
+
+test "a decision that comes too late, or names no district, changes nothing" with scenarios {
+  on_the_night(() => {
+    hold_a_revision()
+    count([report("a", 3, 60, 40)])
+    decision = each("approve", "reject")
+    expect run_command("{decision} night a 2")
+      == CommandResult { exit_code: 1, stderr: "tally: version 2 of a isn't held\n" }
+    expect run_command("{decision} night z 2")
+      == CommandResult { exit_code: 1, stderr: "tally: the election has no district z\n" }
+    expect published().districts[0].sequence == 3
+  })
+}
+
+table Concurrent | arguments: Str {
+  once           | "once night"
+  held           | "held night"
+  approve        | "approve night a 2"
+  reject         | "reject night a 2"
+}
+
+test "two commands at once act as if one ran after the other" with scenarios {
+  on_the_night(() => {
+    hold_a_revision()
+    send(report("a", 3, 60, 40))
+    check_concurrent(each(Concurrent.all).arguments, each(Concurrent.all).arguments)
   })
 }
