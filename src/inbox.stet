@@ -20,12 +20,34 @@ pub type Inbox {
 
 pub fn Inbox.new(desk: Desk) -> Inbox { Inbox { desk } }
 
-// A feed gives a file some other name until it's complete.
-fn is_district_file(name: Str) -> Bool { name.ends_with(".json") and not name.starts_with(".") }
+pub fn Inbox.has_unsaved(self) -> Bool { not @unsaved.is_empty() }
+
+// A feed gives a file some other name, or keeps it in a subfolder, until it's complete.
+fn is_district_file(name: Str) -> Bool {
+  name.ends_with(".json") and not name.starts_with(".") and not name.contains("/")
+}
 
 pub fn Inbox.read_all(edit self) {
   folder = io.Folder.open_to_read(@desk.inbox())
-  for name in folder.list_names().filter(name => is_district_file(name)) { @read(folder, name) }
+  names = Set.of(folder.list_names().filter(name => is_district_file(name)))
+  @complaints.retain((name, _) => names.has(name))
+  for name in names {
+    // A file that's being rewritten in place could have a new sequence number and the old counts.
+    // If this can't be found out, reading the file says what's wrong with it.
+    if (folder.is_open_for_writing(name) catch _ { none }) == true {
+      @complain(name, "not read yet: it's still open for writing")
+    } else {
+      @read(folder, name)
+    }
+  }
+}
+
+// Reads files that their writers have just finished.
+pub fn Inbox.read_named(edit self, names: [Text]) {
+  folder = io.Folder.open_to_read(@desk.inbox())
+  for name in names {
+    if is_district_file(name) { @read(folder, name) }
+  }
 }
 
 fn Inbox.read(edit self, folder: io.Folder, name: Str) {

@@ -3,25 +3,48 @@
 // Totals the district files in FOLDER/inbox, and publishes FOLDER/public/results.json.
 import cli
 import io
+import sockets
 import ./desk { Desk }
 import ./inbox { Inbox }
 import ./review
 import ./tally { Decision }
+import ./watcher
 
 // No command writes a file in any other way.
 claim never uses files except [files.read, Desk.change]
 
 // Totals an election's district files, and publishes the results.
 type Command =
+  | watch(folder: cli.File, Watch)  // count files as they arrive, until it's stopped
   | once(folder: cli.File)  // count the files that are in the inbox now, and exit
   | held(folder: cli.File)  // list the versions that are waiting for an editor
   | approve(folder: cli.File, district: Text, sequence: Int)  // count a held or rejected version
   | reject(folder: cli.File, district: Text, sequence: Int)  // set a held version aside
 
+data Watch {
+  rescan: Interval = 10s,  // how often to read every file, in case a change went unreported
+}
+
+type Interval = Duration where it >= 1s, "must be at least 1s"
+
 Command is cli.Cli
+Watch is cli.Cli { rescan as "--rescan DURATION" }
 
 const exit_failed = 1
 const exit_refused_files = 3
+
+// Long enough to save and publish the files that have been read.
+const shutdown_grace = 10s
+
+fn watch(desk: Desk, options: Watch) -> u8 {
+  (_, received) = sockets.until_signal(
+    [:int, :term, :hup],
+    shutdown_grace,
+    () => watcher.run(desk, options.rescan),
+  )
+  if received is some(signal) { Signals.exit_with_signal(signal) }
+  0
+}
 
 fn count_once(desk: Desk) -> u8 {
   var files = Inbox.new(desk)
@@ -54,6 +77,7 @@ fn decide(desk: Desk, decision: Decision, district: Str, sequence: Int) -> u8 {
 
 fn run(command: Command) -> u8 {
   match command {
+    :watch(folder, options) => watch(Desk.new(folder.path()), options)
     :once(folder) => count_once(Desk.new(folder.path()))
     :held(folder) => list_held(Desk.new(folder.path()))
     :approve(folder, id, sequence) => decide(Desk.new(folder.path()), :approve, id, sequence)

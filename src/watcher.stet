@@ -1,0 +1,120 @@
+// The loop that runs all night. It reads each file as soon as the kernel reports it, since the next
+// version may replace it at any moment, and it publishes what it has read in batches.
+import file_watch { TreeWatch }
+import system
+import tasks
+import ./desk { Desk }
+import ./inbox { Inbox }
+
+// The rest between two batches, which is also an editor's chance to take the lock.
+const batch_gap = 250ms
+const retry_delay = 1s
+
+type Watcher {
+  desk: Desk,
+  files: Inbox,
+  rescan_interval: Duration,
+  events: TreeWatch? = none,
+  next_scan: MonotonicTime,
+  earliest_delivery: MonotonicTime,
+  is_delivery_due: Bool = false,
+  reading: Health = Health { job: "watch the inbox" },
+  publishing: Health = Health { job: "publish" },
+}
+
+// Runs until the task is canceled. It fails only if the folder is unusable at the start. Later
+// trouble is logged and tried again, while the last results stay up.
+pub fn run(desk: Desk, rescan_interval: Duration) {
+  _ = desk.load()
+  now = Clock.monotonic()
+  var watcher = Watcher {
+    desk,
+    files: Inbox.new(desk),
+    rescan_interval,
+    next_scan: now,
+    earliest_delivery: now,
+  }
+
+  while not tasks.is_canceled() { watcher.take_turn() }
+
+  // A file that has been read may no longer be there for the next run.
+  if watcher.files.has_unsaved() { as_cleanup(() => watcher.deliver()) }
+}
+
+fn Watcher.take_turn(edit self) {
+  if Clock.monotonic() >= @next_scan { @scan() }
+  if @is_delivery_due and Clock.monotonic() >= @earliest_delivery { @deliver() }
+
+  wake = if @is_delivery_due { min(@next_scan, @earliest_delivery) } else { @next_scan }
+  @await_changes(max(wake - Clock.monotonic(), 1ms)) catch e { @lose_watch("{e}") }
+}
+
+// Events miss some changes, such as a write over NFS, a new hard link or a link that now leads to
+// another inbox. So every file is read again from time to time, under a new watch.
+fn Watcher.scan(edit self) {
+  // Even if the inbox can't be read, this brings the results file up to date.
+  @is_delivery_due = true
+
+  // The watch begins first, so that no file can arrive unseen between the two.
+  var trouble: LogLine? = none
+  @events = file_watch.watch_tree(@desk.inbox(), []) catch e {
+    trouble = "{e}"
+    none
+  }
+
+  @files.read_all() catch e { trouble = "{e}" }
+
+  if trouble is some(reason) { return @lose_watch(reason) }
+  @reading.succeed()
+  @next_scan = Clock.monotonic() + @rescan_interval
+}
+
+// Until there's a watch again, the inbox is polled.
+fn Watcher.lose_watch(edit self, reason: LogLine) {
+  @reading.fail_with(reason)
+  @events = none
+  @next_scan = Clock.monotonic() + retry_delay
+}
+
+fn Watcher.await_changes(edit self, time: Duration) {
+  edit events = @events else {
+    _ = tasks.sleep(time)
+    return
+  }
+
+  changes = tasks.limit_waits(time, () => events.next()) else return
+
+  if changes.any(change => change.kind is :events_lost | :watch_ended) {
+    @next_scan = Clock.monotonic()
+    return
+  }
+
+  finished = changes.filter(change => change.kind is :closed_after_write | :moved_here)
+  @files.read_named(finished.map(change => system.decode_file_name(change.name)))
+  if @files.has_unsaved() { @is_delivery_due = true }
+}
+
+fn Watcher.deliver(edit self) {
+  @files.deliver() catch e {
+    @publishing.fail_with("{e}")
+    @earliest_delivery = Clock.monotonic() + retry_delay
+    return
+  }
+
+  @publishing.succeed()
+  @is_delivery_due = false
+  @earliest_delivery = Clock.monotonic() + batch_gap
+}
+
+// Logs when a job starts to fail and when it recovers, and not at every try.
+type Health { job: LogLine, trouble: LogLine? = none }
+
+fn Health.fail_with(edit self, reason: LogLine) {
+  if tasks.is_canceled() { return }  // Stopping makes file calls fail, which is no trouble.
+  if @trouble != reason { Log.line("can't {@job}: {reason}") }
+  @trouble = reason
+}
+
+fn Health.succeed(edit self) {
+  if @trouble.take() is not none { Log.line("can {@job} again") }
+}

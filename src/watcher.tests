@@ -1,0 +1,105 @@
+// Runs the watcher on a simulated machine. test/watch.sh tries it against the real kernel.
+import server/scenarios {
+  HostProcess, read_file, remove_file, run_command, set_disk_fault, start_command, wait, write_file,
+}
+import ./main
+import ./nights { published, published_votes, send, set_up_night }
+import ./samples { report }
+
+fn while_watching(scene: fn(HostProcess)) {
+  scenarios.run(main.main, autostart: false, () => {
+    set_up_night()
+    send(report("a", 1, 10, 10))
+    watcher = start_command("watch night")
+    wait(1s)
+    scene(watcher)
+  })
+}
+
+test "files are published within a second, whether they were there or arrive later" with scenarios {
+  while_watching(_ => {
+    expect published_votes() == [10, 10, 0]
+    send(report("b", 1, 5, 0))
+    wait(1s)
+    expect published_votes() == [15, 10, 0]
+  })
+}
+
+test "a version that's soon replaced by an older one still counts" with scenarios {
+  while_watching(_ => {
+    for sequence in [2, 4, 3] {
+      send(report("a", sequence, u8(sequence * 10), 10))
+      wait(60ms)
+    }
+
+    wait(1s)
+    expect published_votes() == [40, 10, 0]
+  })
+}
+
+test "what has been read is saved before the watcher stops" with scenarios {
+  while_watching(watcher => {
+    for sequence in [2, 3] {
+      send(report("a", sequence, u8(sequence * 10), 10))
+      wait(100ms)
+    }
+
+    expect published_votes() == [20, 10, 0]
+    watcher.signal(:term)
+    expect watcher.wait_for_exit(1s) == 143
+    expect published_votes() == [30, 10, 0]
+  })
+}
+
+test "the watcher builds on an editor's decision" with scenarios {
+  while_watching(_ => {
+    send(report("a", 2, 5, 10))
+    wait(1s)
+    expect run_command("approve night a 2").exit_code == 0
+    send(report("a", 3, 6, 10))
+    wait(1s)
+    expect published_votes() == [6, 10, 0]
+  })
+}
+
+test "a bad file is logged once, however often it's read" with scenarios {
+  while_watching(watcher => {
+    send(report("b", 1, 60, 60))
+    write_file("night/inbox/c.json", "<html>")
+    wait(1m)
+    expect watcher.stderr().count("refused") == 2
+  })
+}
+
+test "a full disk loses no version, even one whose file has since vanished" with scenarios {
+  while_watching(watcher => {
+    set_disk_fault(:full)
+    send(report("a", 2, 20, 10))
+    wait(1s)
+    remove_file("night/inbox/a.json")
+    wait(30s)
+    expect published_votes() == [10, 10, 0] and watcher.stderr().count("can't publish") == 1
+    set_disk_fault(:ok)
+    wait(2s)
+    expect published_votes() == [20, 10, 0] and watcher.stderr().contains("can publish again")
+  })
+}
+
+test "the election can be mended while the watcher runs" with scenarios {
+  while_watching(_ => {
+    election = read_file("night/election.json") else panic("it was set up")
+    send(report("e", 1, 5, 5))
+    write_file("night/election.json", "half saved")
+    wait(15s)
+    expect published_votes() == [10, 10, 0]
+    write_file("night/election.json", election.replace(`"id":"d"`, `"id":"e"`))
+    wait(15s)
+    expect published_votes() == [15, 15, 0] and published().districts[3].id == "e"
+  })
+}
+
+test "the watcher doesn't start without an election" with scenarios {
+  scenarios.run(main.main, autostart: false, () => {
+    expect run_command("watch night").exit_code == 1
+  })
+}
