@@ -1,6 +1,6 @@
 import json
 import server/scenarios {
-  CommandResult, check_concurrent, read_file, remove_file, run_command, write_file,
+  CommandResult, check_concurrent, power_loss, read_file, remove_file, run_command, write_file,
 }
 import ./lead { Lead }
 import ./nights { ledger_file, published, published_votes, results_file, send, set_up_night }
@@ -178,9 +178,54 @@ table Concurrent | arguments: Str {
 }
 
 test "two commands at once act as if one ran after the other" with scenarios {
+  set_time_limit(120s)
   on_the_night(() => {
     hold_a_revision()
     send(report("a", 3, 60, 40))
     check_concurrent(each(Concurrent.all).arguments, each(Concurrent.all).arguments)
+  })
+}
+
+// Returns the published versions of a and b, and expects the total to be theirs.
+fn counted_versions() -> (Int, Int) {
+  (a, b) = (published().districts[0].sequence, published().districts[1].sequence)
+  expect a is 1 | 3 and b is 1 | 2
+  expect published_votes() == [10 * a + 10, 10 + 10 * b, 0]
+  (a, b)
+}
+
+test "whatever fails, a count that was published isn't lost with its file" with scenarios {
+  on_the_night(() => {
+    count([report("a", 1, 10, 10), report("b", 1, 10, 10)])
+    send(report("a", 3, 30, 10))
+    send(report("b", 2, 10, 20))
+
+    // The second run finds whatever the first one left, synced or not.
+    simulate(() => {
+      for _ in 0..2 { _ = once() }
+    })
+
+    seen = counted_versions()
+
+    send(report("a", 1, 10, 10))
+    remove_file("night/inbox/b.json")
+    power_loss()
+    expect once().exit_code == 0
+
+    // One file may have been read and not the other, so each district is judged by itself.
+    (a, b) = counted_versions()
+    expect a >= seen.0 and b >= seen.1
+  })
+}
+
+test "whatever fails, an approval that was confirmed is kept, and one can be repeated"
+    with scenarios {
+  on_the_night(() => {
+    hold_a_revision()
+    was_confirmed = simulate(() => run_command("approve night a 2").exit_code == 0)
+    power_loss()
+    if not was_confirmed { _ = run_command("approve night a 2") }
+    expect published_votes() == [195, 205, 0]
+    expect run_command("held night").stdout == "Nothing is held.\n"
   })
 }

@@ -103,3 +103,24 @@ test "the watcher doesn't start without an election" with scenarios {
     expect run_command("watch night").exit_code == 1
   })
 }
+
+test "whatever fails, the feed, an editor and the watcher lose none of each other's work"
+    with scenarios {
+  while_watching(_ => {
+    send(report("a", 2, 5, 10))
+    wait(1s)
+    was_confirmed = simulate(() => {
+      send(report("b", 1, 20, 0))
+      approval = run_command("approve night a 2")
+      send(report("c", 1, 0, 30))
+      wait(1s)
+      approval.exit_code == 0
+    })
+
+    // The first watcher may have been killed. If not, the two work side by side.
+    _ = start_command("watch night")
+    if not was_confirmed { _ = run_command("approve night a 2") }
+    wait(15s)
+    expect published_votes() == [25, 40, 0]
+  })
+}
