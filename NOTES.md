@@ -16,4 +16,19 @@ The spec is a brief, so these were decided without the owner.
 4. No published count of votes goes down unless an editor approved that revision.
 5. A version whose votes don't add up, or exceed its registered voters, is never counted.
 6. A lead is called safe only if held and uncounted votes couldn't erase it.
-7. Whoever reads the results file gets a whole one, and never one that a crash could take back.
+7. Whoever reads the results file gets a whole one, and a crash never loses a count that they saw.
+
+## Other rules
+- Blank, null and absent are counts too, so a version that lowers one of them is held.
+- A district can have several held versions. Accepting a version ends the holds on older ones, with no editor needed, and leaves newer ones held.
+- Approving a version also accepts, in order, each later held one in which nothing goes down from the one before.
+- A rejected version no longer counts against the lead, and isn't held again. It can be approved until a newer one is accepted.
+- A refused file has no effect on the lead, and doesn't use up its sequence number.
+- A district file has to give a count for every candidate, and for nobody else. Other fields are ignored.
+- Names in the inbox that begin with a dot or don't end in .json are ignored, and so are subfolders' contents. A link, a pipe or a file over 1 MiB is refused. A file that's known to be open for writing waits until it's closed.
+- An election has at least two candidates, and a district has at most a billion voters. A city is known by its state and its name.
+- election.json may be mended during the count. Nothing is published while it changes the candidates or their order, drops a district that has reported, or has too few voters for a saved version.
+- Nothing is published if the ledger is damaged, or is missing while there are results. To start again, as after a rehearsal, remove state/ and public/ and empty the inbox.
+- Once it has started, the watcher outlasts a full disk, a missing inbox or a broken election.json. It logs the trouble once, tries again each second, and leaves the last results up.
+- A results file that's removed or edited is put back at the next scan.
+- A command waits 30 seconds for another to finish saving, and then fails.
