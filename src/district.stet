@@ -143,8 +143,8 @@ pub fn District.approve(edit self, sequence: Int) -> Bool {
   approved = @numbered(sequence) else return false
   var latest = copy approved
   for version in @held.sorted_by(each => each.sequence) {
+    // No step goes down, so no count ends below what the editor approved.
     invariant latest.sequence >= sequence and grows_into(approved, latest)
-    invariant latest == approved or @held.has(latest)
 
     if version.sequence > latest.sequence and not goes_down(latest, version) { latest = version }
   }

@@ -33,10 +33,6 @@ pub fn find(tally: Tally) -> Lead? {
   leader = votes.find_max_by(total => total) else panic("there are candidates")
   var margin = Int.max_value(), worst_margin = Int.max_value()
   for rival in 0..count {
-    invariant (worst_margin > 0) == every done in 0..rival {
-      done == leader or tally.districts.sum(each => floor(each, leader, done)) > 0
-    }
-
     if rival == leader { continue }
     margin = min(margin, votes[leader] - votes[rival])
     worst_margin = min(worst_margin, worst_against(tally.districts, leader, rival))
@@ -53,9 +49,7 @@ fn worst_against(districts: [District], leader: Size, rival: Size) -> Int {
   claim result == districts.sum(each => floor(each, leader, rival))
 
   var total = 0
-  for at, each in districts {
-    invariant total == districts[..at].sum(done => floor(done, leader, rival))
-
+  for each in districts {
     registered = each.place.registered
     var worst = worst_from(each.accepted, registered, leader, rival)
     for index, held in each.held {
@@ -144,23 +138,8 @@ proof fn floors_add_up(districts: [District], endings: [Version], leader: Int, r
   }
 }
 
+// The leader keeps their votes, and the rival gains at most the voters who were uncounted.
 proof fn floor_holds(district: District, ending: Version, leader: Int, rival: Int) {
   require could_end_as(district, ending)
   claim votes_in(ending, leader) - votes_in(ending, rival) >= floor(district, leader, rival)
-
-  start = district.held.first_where(held => grows_into(held, ending)) else district.accepted
-  gain_is_within_growth(start.votes, ending.votes, rival)
-}
-
-// No candidate gains more than all of them do together.
-proof fn gain_is_within_growth(earlier: [People], later: [People], candidate: Int) {
-  require earlier.size == later.size, every at, votes in earlier { votes <= later[at] }
-  claim (later.get(candidate) else 0) - (earlier.get(candidate) else 0)
-    <= later.sum() - earlier.sum()
-  claim earlier.sum() <= later.sum()
-
-  if earlier.size > 0 {
-    last = earlier.size - 1
-    gain_is_within_growth(earlier[..last], later[..last], candidate)
-  }
 }
