@@ -186,6 +186,14 @@ test "two commands at once act as if one ran after the other" with scenarios {
   })
 }
 
+// `held` takes no lock, so both files can appear between its look for one and for the other.
+test "the first count of the night isn't mistaken for a lost ledger" with scenarios {
+  on_the_night(() => {
+    send(report("a", 1, 10, 20))
+    check_concurrent(each("held night", "once night"), "once night")
+  })
+}
+
 // Returns the published versions of a and b, and expects the total to be theirs.
 fn counted_versions() -> (Int, Int) {
   (a, b) = (published().districts[0].sequence, published().districts[1].sequence)

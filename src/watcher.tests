@@ -1,6 +1,9 @@
 // Runs the watcher on a simulated machine. test/watch.sh tries it against the real kernel.
+import json
+import sim
 import server/scenarios {
-  HostProcess, read_file, remove_file, run_command, set_disk_fault, start_command, wait, write_file,
+  HostProcess, main_host, read_file, remove_file, run_command, set_disk_fault, start_command, wait,
+  write_file,
 }
 import ./main
 import ./nights { published, published_votes, send, set_up_night }
@@ -20,6 +23,39 @@ test "files are published within a second, whether they were there or arrive lat
   while_watching(_ => {
     expect published_votes() == [10, 10, 0]
     send(report("b", 1, 5, 0))
+    wait(1s)
+    expect published_votes() == [15, 10, 0]
+  })
+}
+
+test "a file that arrives at any point of a scan doesn't wait for the next one" with scenarios {
+  scenarios.run(main.main, autostart: false, () => {
+    set_up_night()
+    send(report("a", 1, 10, 10))
+    operation = each(1..=80)
+    (_, arrival) = sim.pause_at_file_operation(
+      operation,
+      1m,
+      () => {
+        _ = start_command("watch night --rescan 1h")
+        wait(1s)
+      },
+      _ => send(report("b", 1, 5, 0)),
+    )
+
+    if operation == 80 { expect arrival is none }  // So no operation was left out.
+    wait(1s)
+    expect published_votes() == if arrival is none { [10, 10, 0] } else { [15, 10, 0] }
+  })
+}
+
+test "every file is read again as soon as the kernel has dropped events" with scenarios {
+  while_watching(_ => {
+    unreported = json.encode(report("b", 1, 5, 0)).into_bytes()
+    main_host().edit_disk(disk => disk.files["night/inbox/b.json"] = unreported)
+    wait(1s)
+    expect published_votes() == [10, 10, 0]
+    Watch.emit(-1, :events_lost, false, 0, "")
     wait(1s)
     expect published_votes() == [15, 10, 0]
   })

@@ -29,7 +29,7 @@ stop() {
 }
 
 set_up_night
-trap 'kill $watcher 2> /dev/null || true' EXIT
+trap 'kill -KILL $watcher 2> /dev/null || true' EXIT
 
 # With an hour between scans, only events can bring these in.
 start 1h
@@ -46,12 +46,21 @@ has_votes 31,21
 expect_exit 0 "$PROGRAM" approve night a 3
 has_votes 26,21
 
+# The kernel's queue overflows while the watcher is stopped, so this file's event is dropped.
+kill -STOP $watcher
+for n in $(seq "$(cat /proc/sys/fs/inotify/max_queued_events)"); do
+  : >> "night/inbox/.noise$((n % 2))"  # The kernel would merge the events of a single name.
+done
+send a 4 25 21
+kill -CONT $watcher
+wait_for has_votes 26,22
+
 # The inbox is removed, and later made again.
 rm -r night/inbox
 wait_for logged "can't watch the inbox"
 mkdir night/inbox
 send b 2 2 2
-wait_for has_votes 27,22
+wait_for has_votes 27,23
 
 # After a kill, an older file doesn't get in, and a file that's still open waits for its close.
 stop KILL 137
@@ -61,9 +70,9 @@ report b 3 3 3 >&3
 start 1h
 wait_for logged 'older than the accepted one'
 logged 'still open for writing'
-has_votes 27,22
+has_votes 27,23
 exec 3>&-
-wait_for has_votes 28,23
+wait_for has_votes 28,24
 stop TERM 143
 
 # No event says that a hard link is complete, or that a link leads to another inbox.
@@ -73,9 +82,9 @@ start 1s
 wait_for logged 'older than the accepted one'
 report b 4 4 4 > elsewhere
 ln elsewhere night/inbox/linked.json
-wait_for has_votes 29,24
+wait_for has_votes 29,25
 mkdir night/second
 report b 5 5 5 > night/second/b.json
 ln -sfn second night/inbox
-wait_for has_votes 30,25
+wait_for has_votes 30,26
 stop HUP 129
