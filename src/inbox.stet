@@ -27,14 +27,18 @@ fn is_district_file(name: Str) -> Bool {
   name.ends_with(".json") and not name.starts_with(".") and not name.contains("/")
 }
 
+// A file that's being rewritten in place could have a new sequence number and the old counts.
+// If this can't be found out, reading the file says what's wrong with it.
+fn is_being_written(folder: io.Folder, name: Str) -> Bool {
+  (folder.is_open_for_writing(name) catch _ { none }) == true
+}
+
 pub fn Inbox.read_all(edit self) {
   folder = io.Folder.open_to_read(@desk.inbox())
   names = Set.of(folder.list_names().filter(name => is_district_file(name)))
   @complaints.retain((name, _) => names.has(name))
   for name in names {
-    // A file that's being rewritten in place could have a new sequence number and the old counts.
-    // If this can't be found out, reading the file says what's wrong with it.
-    if (folder.is_open_for_writing(name) catch _ { none }) == true {
+    if is_being_written(folder, name) {
       @complain(name, "not read yet: it's still open for writing")
     } else {
       @read(folder, name)
@@ -42,12 +46,20 @@ pub fn Inbox.read_all(edit self) {
   }
 }
 
-// Reads files that their writers have just finished.
-pub fn Inbox.read_named(edit self, names: [Text]) {
+// Reads files that their writers have just finished. Returns those that have to wait, since they're
+// open again, or still are: Linux reports a close a moment before it's complete.
+pub fn Inbox.read_named(edit self, names: [Text]) -> List<Text> {
   folder = io.Folder.open_to_read(@desk.inbox())
-  for name in names {
-    if is_district_file(name) { @read(folder, name) }
+  var still_open = List<Text>()
+  for name in names.filter(name => is_district_file(name)) {
+    if is_being_written(folder, name) {
+      _ = still_open.push_unique(name)
+    } else {
+      @read(folder, name)
+    }
   }
+
+  still_open
 }
 
 fn Inbox.read(edit self, folder: io.Folder, name: Str) {

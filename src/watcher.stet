@@ -9,12 +9,14 @@ import ./inbox { Inbox }
 // The rest between two batches, which is also an editor's chance to take the lock.
 const batch_gap = 250ms
 const retry_delay = 1s
+const open_file_delay = 20ms
 
 type Watcher {
   desk: Desk,
   files: Inbox,
   rescan_interval: Duration,
   events: TreeWatch? = none,
+  still_open: List<Text> = [],  // reported as finished, but then found open for writing
   next_scan: MonotonicTime,
   earliest_delivery: MonotonicTime,
   is_delivery_due: Bool = false,
@@ -82,7 +84,8 @@ fn Watcher.await_changes(edit self, time: Duration) {
     return
   }
 
-  changes = tasks.limit_waits(time, () => events.next()) else return
+  limit = if @still_open.is_empty() { time } else { min(time, open_file_delay) }
+  changes = tasks.limit_waits(limit, () => events.next()) else []
 
   if changes.any(change => change.kind is :events_lost | :watch_ended) {
     @next_scan = Clock.monotonic()
@@ -90,7 +93,9 @@ fn Watcher.await_changes(edit self, time: Duration) {
   }
 
   finished = changes.filter(change => change.kind is :closed_after_write | :moved_here)
-  @files.read_named(finished.map(change => system.decode_file_name(change.name)))
+  names = @still_open + finished.map(change => system.decode_file_name(change.name))
+  if names.is_empty() { return }
+  @still_open = @files.read_named(names)
   if @files.has_unsaved() { @is_delivery_due = true }
 }
 

@@ -1,4 +1,5 @@
 // Runs the watcher on a simulated machine. test/watch.sh tries it against the real kernel.
+import io
 import json
 import sim
 import server/scenarios {
@@ -58,6 +59,24 @@ test "every file is read again as soon as the kernel has dropped events" with sc
     Watch.emit(-1, :events_lost, false, 0, "")
     wait(1s)
     expect published_votes() == [15, 10, 0]
+  })
+}
+
+test "a file that's being rewritten by the time of its event isn't read halfway" with scenarios {
+  while_watching(watcher => {
+    watcher.signal(:stop)
+    wait(1ms)
+    send(report("a", 2, 20, 10))
+    main_host().run_function(() => {
+      file = io.open_to_write("night/inbox/a.json")
+      file.write_at(0, json.encode(report("a", 3, 20, 10)))  // The new number, and the old counts.
+      watcher.signal(:cont)
+      wait(1s)
+      file.write_at(0, json.encode(report("a", 3, 30, 10)))
+    })
+
+    wait(1s)
+    expect published_votes() == [30, 10, 0]
   })
 }
 

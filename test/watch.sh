@@ -73,18 +73,28 @@ logged 'still open for writing'
 has_votes 27,23
 exec 3>&-
 wait_for has_votes 28,24
+
+# A file is still open when its event comes, and its last close brings no other, being elsewhere.
+ln night/inbox/a.json other_name
+exec 3>> other_name
+report a 5 26 21 > night/inbox/a.json
+sleep 1
+has_votes 28,24
+exec 3>&-
+wait_for has_votes 29,24
 stop TERM 143
 
 # No event says that a hard link is complete, or that a link leads to another inbox.
+send a 1 50 50
 mv night/inbox night/first
 ln -s first night/inbox
 start 1s
 wait_for logged 'older than the accepted one'
 report b 4 4 4 > elsewhere
 ln elsewhere night/inbox/linked.json
-wait_for has_votes 29,25
+wait_for has_votes 30,25
 mkdir night/second
 report b 5 5 5 > night/second/b.json
 ln -sfn second night/inbox
-wait_for has_votes 30,26
+wait_for has_votes 31,26
 stop HUP 129
