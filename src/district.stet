@@ -14,6 +14,8 @@ pub type District {
   claim is_possible(@accepted, @accepted.votes.size, @place.registered)
   claim every version in @held { may_follow(@accepted, version, @place.registered) }
   claim every version in @rejected { may_follow(@accepted, version, @place.registered) }
+  // A district that hasn't reported has nothing to lose, so the ledger can leave it out.
+  claim @accepted.sequence > 0 or (is_zero(@accepted) and @held.is_empty() and @rejected.is_empty())
   // An older version never displaces a newer one, and neither does one with the same number.
   claim every method {
     @accepted == old @accepted or @accepted.sequence > (old @accepted).sequence
@@ -27,20 +29,38 @@ spec fn may_follow(accepted: Version, version: Version, registered: Int) -> Bool
   version.sequence > accepted.sequence and is_possible(version, accepted.votes.size, registered)
 }
 
+spec fn is_zero(version: Version) -> Bool {
+  (version.blank, version.null, version.absent) == (0, 0, 0)
+    and every votes in version.votes { votes == 0 }
+}
+
 pub fn District.new(place: Place, candidate_count: Size) -> District {
   District { place, accepted: Version.before_counting(candidate_count) }
 }
 
+// A district with this electorate could have reported these versions.
+pub spec fn could_have(history: History, candidate_count: Int, registered: Int) -> Bool {
+  history.accepted.sequence > 0
+    and is_possible(history.accepted, candidate_count, registered)
+    and (every version in history.held { may_follow(history.accepted, version, registered) })
+    and (every version in history.rejected { may_follow(history.accepted, version, registered) })
+}
+
+pub spec fn District.has_history(self, history: History) -> Bool {
+  @accepted == history.accepted and @held == history.held and @rejected == history.rejected
+}
+
 // Returns none if the history breaks a District's rules, as when the electorate has been lowered.
 pub fn District.restore(place: Place, candidate_count: Size, history: History) -> District? {
+  claim (result is not none) == could_have(history, candidate_count, place.registered)
   claim if result is some(district) {
     district.place == place
-      and district.history() == history
+      and district.has_history(history)
       and district.accepted.votes.size == candidate_count
   }
 
   History { accepted, held, rejected } = history
-  if not accepted.fits(candidate_count, place.registered) { return none }
+  if accepted.sequence == 0 or not accepted.fits(candidate_count, place.registered) { return none }
   if not (held + rejected).all(
     each => each.sequence > accepted.sequence and each.fits(candidate_count, place.registered)
   ) {

@@ -30,7 +30,15 @@ pub ElectionError is Shown {
   }
 }
 
+pub spec fn has_distinct_ids(places: [Place]) -> Bool {
+  every at, place in places {
+    every earlier in 0..at { places[earlier].id != place.id }
+  }
+}
+
 pub fn parse(source: [u8]) -> Election {
+  claim if succeeds { has_distinct_ids(result.districts) }
+
   election = json.decode_strict<Election>(source)
   if election.candidates.size < 2 { fail ElectionError.too_few_candidates }
   if election.districts.is_empty() { fail ElectionError.no_districts }

@@ -112,6 +112,18 @@ test "a lost or damaged ledger never starts the count again from nothing" with s
   })
 }
 
+// Such a count used to be published once, and then left out of the next ledger.
+test "a ledger with votes in a version 0 is damaged" with scenarios {
+  on_the_night(() => {
+    count([report("a", 2, 10, 20)])
+    saved = read_file(ledger_file) else panic("it was saved")
+    write_file(ledger_file, saved.replace(`"sequence":2`, `"sequence":0`))
+    remove_file("night/inbox/a.json")
+    expect once().exit_code == 1
+    expect published().districts[0].sequence == 2 and published_votes() == [10, 20, 0]
+  })
+}
+
 test "nothing is published without a usable election" with scenarios {
   on_the_night(() => {
     write_file("night/election.json", `{"candidates": ["Ana"], "districts": []}`)
