@@ -102,23 +102,34 @@ pub spec fn grows_into(earlier: Version, later: Version) -> Bool {
     and every at, votes in earlier.votes { votes <= later.votes[at] }
 }
 
+// A newer version with an unused number is always accepted, or else held. No other changes
+// anything.
+pub spec fn is_offer(was: District, version: Version, outcome: Outcome, now: District) -> Bool {
+  if not was.is_news(version) {
+    now == was and outcome is :known | :stale | :conflict
+  } else if grows_into(was.accepted, version) {
+    outcome == :accepted and now.accepted == version and keeps_newer(was, now)
+  } else {
+    outcome == :held
+      and now.accepted == was.accepted
+      and now.held == was.held + [version]
+      and now.rejected == was.rejected
+  }
+}
+
+// Accepting a version ends the wait of older ones, and of no others.
+spec fn keeps_newer(was: District, now: District) -> Bool {
+  now.held == was.held.filter(each => each.sequence > now.accepted.sequence)
+    and now.rejected == was.rejected.filter(each => each.sequence > now.accepted.sequence)
+}
+
 pub fn District.offer(edit self, version: Version) -> Outcome {
   proved require is_possible(version, @accepted.votes.size, @place.registered)
 
   // The feed alone never lowers a count.
   claim grows_into(old @accepted, @accepted)
   claim @accepted == if result == :accepted { version } else { old @accepted }
-
-  // A newer version with an unused number is always accepted, or else held.
-  claim if (old self).is_news(version) {
-    if grows_into(old @accepted, version) {
-      result == :accepted
-    } else {
-      result == :held and @held.has(version)
-    }
-  } else {
-    self == old self
-  }
+  claim is_offer(old self, version, result, self)
 
   // A version stays held until a newer one is accepted.
   claim every each in old @held { each.sequence <= @accepted.sequence or @held.has(each) }
@@ -143,28 +154,41 @@ spec fn District.is_news(self, version: Version) -> Bool {
     and (every each in @rejected { each.sequence != version.sequence })
 }
 
+// What's accepted is the approved version, or a later held one in which no count is lower. Nothing
+// stays held that only adds to it.
+pub spec fn is_approval(was: District, sequence: Int, was_waiting: Bool, now: District) -> Bool {
+  was_waiting == (was.held + was.rejected).any(version => version.sequence == sequence)
+    and if was_waiting {
+      (any approved in was.held + was.rejected {
+        approved.sequence == sequence
+          and grows_into(approved, now.accepted)
+          and (now.accepted == approved
+            or (now.accepted.sequence > sequence and was.held.has(now.accepted)))
+      })
+        and keeps_newer(was, now)
+        and every each in now.held { not grows_into(now.accepted, each) }
+    } else {
+      now == was
+    }
+}
+
 // Accepts a held version, or one that was rejected by mistake. Later held versions that grow from
 // it are no longer suspicious, so they follow it. Returns false if no such version is waiting.
 pub fn District.approve(edit self, sequence: Int) -> Bool {
-  claim result == (old @held + old @rejected).any(version => version.sequence == sequence)
-  claim if not result { self == old self }
-
-  // Counts go no lower than in the version that the editor approved.
-  claim if result {
-    any approved in old @held + old @rejected {
-      approved.sequence == sequence and grows_into(approved, @accepted)
-    }
-  }
-
-  claim @accepted == old @accepted or (old @held + old @rejected).has(@accepted)
+  claim is_approval(old self, sequence, result, self)
   claim every each in old @held { each.sequence <= @accepted.sequence or @held.has(each) }
 
   if sequence <= @accepted.sequence { return false }
   approved = @numbered(sequence) else return false
   var latest = copy approved
-  for version in @held.sorted_by(each => each.sequence) {
+  in_order = @held.sorted_by(each => each.sequence)
+  for at, version in in_order {
     // No step goes down, so no count ends below what the editor approved.
     invariant latest.sequence >= sequence and grows_into(approved, latest)
+    invariant latest == approved or (latest.sequence > sequence and @held.has(latest))
+    invariant every done in 0..at {
+      in_order[done].sequence <= latest.sequence or not grows_into(latest, in_order[done])
+    }
 
     if version.sequence > latest.sequence and not goes_down(latest, version) { latest = version }
   }
@@ -173,11 +197,16 @@ pub fn District.approve(edit self, sequence: Int) -> Bool {
   true
 }
 
+pub spec fn is_rejection(was: District, sequence: Int, was_held: Bool, now: District) -> Bool {
+  was_held == was.held.any(version => version.sequence == sequence)
+    and now.accepted == was.accepted
+    and now.held == was.held.filter(version => version.sequence != sequence)
+    and now.rejected == was.rejected + was.held.filter(version => version.sequence == sequence)
+}
+
 // Sets a held version aside. Returns false if no version with that number is held.
 pub fn District.reject(edit self, sequence: Int) -> Bool {
-  claim result == (old @held).any(version => version.sequence == sequence)
-  claim @accepted == old @accepted
-  claim @held == (old @held).filter(version => version.sequence != sequence)
+  claim is_rejection(old self, sequence, result, self)
 
   unwanted = @held.filter(version => version.sequence == sequence)
   @rejected.extend(unwanted)

@@ -1,5 +1,5 @@
 // The count as a whole: every district of the election, and the way in for reports and decisions.
-import ./district { District, Outcome, could_have, grows_into }
+import ./district { District, Outcome, could_have, grows_into, is_approval, is_offer, is_rejection }
 import ./election { Election, has_distinct_ids }
 import ./ledger { History, Ledger, Mismatch }
 import ./version { Report }
@@ -13,7 +13,9 @@ pub type Tally {
   claim every id, at in @positions { at < @districts.size and @districts[at].place.id == id }
   claim every at, each in @districts { @positions.get(each.place.id) == at }
   // No district is lost, and none goes back to an older version.
-  claim every method { moves_on(old @districts, @districts) }
+  claim every method {
+    moves_on(old @districts, @districts) and @candidates == old @candidates
+  }
 
 spec fn moves_on(earlier: [District], later: [District]) -> Bool {
   earlier.size == later.size and every at, was in earlier {
@@ -148,6 +150,20 @@ pub fn Tally.receive(edit self, report: Report) -> Outcome {
   claim every at, was in old @districts { was.place.id == report.district or @districts[at] == was }
   claim every at, was in old @districts { grows_into(was.accepted, @districts[at].accepted) }
 
+  // Every valid report is offered to its district, and no other report is.
+  claim succeeds == any was in old @districts {
+    was.place.id == report.district and report.is_valid(@candidates, was.place.registered)
+  }
+
+  claim if succeeds {
+    every at, was in old @districts {
+      if was.place.id == report.district {
+        report.check(@candidates, was.place.registered) returns version
+          and is_offer(was, version, result, @districts[at])
+      }
+    }
+  }
+
   at = @position(report.district)
   version = report.check(@candidates, @districts[at].place.registered)
   @districts[at].offer(version)
@@ -158,6 +174,17 @@ pub type Decision = approve | reject
 // Returns false if that version isn't waiting for this decision.
 pub fn Tally.decide(edit self, decision: Decision, id: Str, sequence: Int) -> Bool {
   claim every at, was in old @districts { was.place.id == id or @districts[at] == was }
+  claim succeeds == any was in old @districts { was.place.id == id }
+  claim if succeeds {
+    every at, was in old @districts {
+      if was.place.id == id {
+        match decision {
+          :approve => is_approval(was, sequence, result, @districts[at])
+          :reject => is_rejection(was, sequence, result, @districts[at])
+        }
+      }
+    }
+  }
 
   at = @position(id)
   match decision {

@@ -74,8 +74,19 @@ pub Refusal is Shown {
   }
 }
 
+// All that's asked of a district file.
+pub spec fn Report.is_valid(self, candidates: [Text], registered: Int) -> Bool {
+  @sequence >= 1
+    and @registered == registered
+    and (every name, _ in @votes { candidates.has(name) })
+    and (every name in candidates { @votes.has(name) })
+    and candidates.sum(name => @votes.get(name) else 0) + @blank + @null == @total
+    and @total + @absent <= registered
+}
+
 // Returns the report's version, if its numbers agree with each other and with the election.
 pub fn Report.check(self, candidates: [Text], registered: People) -> Version {
+  claim succeeds == @is_valid(candidates, registered)
   claim if succeeds {
     is_possible(result, candidates.size, registered)
       and @registered == registered
@@ -92,11 +103,17 @@ pub fn Report.check(self, candidates: [Text], registered: People) -> Version {
   if @sequence < 1 { fail Refusal.sequence_below_one }
   if @registered != registered { fail Refusal.wrong_registered(@registered, registered) }
   for name, _ in @votes {
+    invariant every done, _ in @votes { _rest.has(done) or candidates.has(done) }
+
     if not candidates.has(name) { fail Refusal.unknown_candidate(name) }
   }
 
   var votes = List<People>()
-  for name in candidates {
+  for at, name in candidates {
+    invariant votes.size == at
+      and every done in 0..at { @votes.get(candidates[done]) == votes[done] }
+    invariant votes.sum() == candidates[..at].sum(each => @votes.get(each) else 0)
+
     votes.push(@votes.get(name) else fail Refusal.missing_candidate(name))
   }
 
