@@ -28,11 +28,54 @@ pub fn find(tally: Tally) -> Lead? {
     }
   }
 
+  // There's a lead exactly when one candidate has more votes than each of the others.
+  claim if result is some(lead) {
+    is_ahead(tally, lead.position)
+  } else {
+    every candidate in 0..tally.candidates.size { not is_ahead(tally, candidate) }
+  }
+
+  claim if result is some(lead) {
+    is_least(
+      lead.margin,
+      lead.position,
+      tally.candidates.size,
+      rival => national_votes(tally, lead.position) - national_votes(tally, rival),
+    )
+  }
+
+  claim if result is some(lead) {
+    is_least(
+      lead.worst_margin,
+      lead.position,
+      tally.candidates.size,
+      rival => tally.districts.sum(each => floor(each, lead.position, rival)),
+    )
+  }
+
   count = tally.candidates.size
   votes = List.filled_by(count, at => tally.districts.sum(each => Int(each.accepted.votes[at])))
   leader = votes.find_max_by(total => total) else panic("there are candidates")
+  prove every at in 0..count { votes[at] == national_votes(tally, at) }
   var margin = Int.max_value(), worst_margin = Int.max_value()
   for rival in 0..count {
+    invariant if rival == 0 or (rival == 1 and leader == 0) {
+      margin == Int.max_value() and worst_margin == Int.max_value()
+    } else {
+      is_least(
+        margin,
+        leader,
+        rival,
+        other => national_votes(tally, leader) - national_votes(tally, other),
+      )
+        and is_least(
+          worst_margin,
+          leader,
+          rival,
+          other => tally.districts.sum(each => floor(each, leader, other)),
+        )
+    }
+
     if rival == leader { continue }
     margin = min(margin, votes[leader] - votes[rival])
     worst_margin = min(worst_margin, worst_against(tally.districts, leader, rival))
@@ -41,6 +84,22 @@ pub fn find(tally: Tally) -> Lead? {
   if margin == 0 { return none }
   name = tally.candidates[leader]
   Lead { position: leader, name, margin, worst_margin, safe: worst_margin > 0 }
+}
+
+spec fn national_votes(tally: Tally, candidate: Int) -> Int {
+  tally.districts.sum(each => votes_in(each.accepted, candidate))
+}
+
+spec fn is_ahead(tally: Tally, leader: Int) -> Bool {
+  every rival in 0..tally.candidates.size {
+    rival == leader or national_votes(tally, leader) > national_votes(tally, rival)
+  }
+}
+
+// Among the first `count` candidates, this is the least margin that the leader has over a rival.
+spec fn is_least(least: Int, leader: Int, count: Int, margin_over: fn(Int) -> Int) -> Bool {
+  (every rival in 0..count { rival == leader or least <= margin_over(rival) })
+    and any rival in 0..count { rival != leader and least == margin_over(rival) }
 }
 
 // The leader's margin over this rival, if all that's still open goes the rival's way. An editor

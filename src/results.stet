@@ -53,9 +53,13 @@ pub fn of(tally: Tally) -> Results {
   claim is_sum(result.national, tally.districts, tally.candidates.size)
   claim are_states(result.states, tally.districts, tally.candidates.size)
   claim are_cities(result.cities, tally.districts, tally.candidates.size)
+  claim has_each_state(result.states, tally.districts)
+  claim has_each_city(result.cities, tally.districts)
   claim result.districts.size == tally.districts.size and every at, row in result.districts {
     row.id == tally.districts[at].place.id
       and row.sequence == tally.districts[at].accepted.sequence
+      and row.held.is_sorted()
+      and is_permutation(row.held, tally.districts[at].held.map(version => Int(version.sequence)))
       and is_sum(row.totals, [tally.districts[at]], tally.candidates.size)
   }
 
@@ -81,12 +85,30 @@ spec fn are_states(rows: [StateRow], districts: [District], candidate_count: Int
   }
 }
 
+// Each district is in exactly one row, and each row has a district.
+spec fn has_each_state(rows: [StateRow], districts: [District]) -> Bool {
+  (every each in districts { rows.count(row => row.state == each.place.state) == 1 })
+    and every row in rows {
+      any each in districts { each.place.state == row.state }
+    }
+}
+
 fn state_rows(districts: [District], candidate_count: Size) -> List<StateRow> {
+  claim has_each_state(result, districts)
   claim are_states(result, districts, candidate_count)
 
   var rows = List<StateRow>()
-  for state, group in districts.group_by(each => each.place.state) {
+  groups = districts.group_by(each => each.place.state)
+  for state, group in groups {
     invariant are_states(rows, districts, candidate_count)
+    invariant every each in districts {
+      rows.count(row => row.state == each.place.state)
+        == if _rest.has(each.place.state) { 0 } else { 1 }
+    }
+
+    invariant every row in rows {
+      any each in districts { each.place.state == row.state }
+    }
 
     rows.push(StateRow { state, totals: add_up(group, candidate_count) })
   }
@@ -104,13 +126,33 @@ spec fn are_cities(rows: [CityRow], districts: [District], candidate_count: Int)
   }
 }
 
+spec fn has_each_city(rows: [CityRow], districts: [District]) -> Bool {
+  (every each in districts { rows.count(row => is_in(each, row)) == 1 }) and every row in rows {
+    any each in districts { is_in(each, row) }
+  }
+}
+
+spec fn is_in(district: District, row: CityRow) -> Bool {
+  district.place.state == row.state and district.place.city == row.city
+}
+
 // Many cities share a name with one in another state, so a city is known by both names.
 fn city_rows(districts: [District], candidate_count: Size) -> List<CityRow> {
+  claim has_each_city(result, districts)
   claim are_cities(result, districts, candidate_count)
 
   var rows = List<CityRow>()
-  for (state, city), group in districts.group_by(each => (each.place.state, each.place.city)) {
+  groups = districts.group_by(each => (each.place.state, each.place.city))
+  for (state, city), group in groups {
     invariant are_cities(rows, districts, candidate_count)
+    invariant every each in districts {
+      rows.count(row => is_in(each, row))
+        == if _rest.has((each.place.state, each.place.city)) { 0 } else { 1 }
+    }
+
+    invariant every row in rows {
+      any each in districts { is_in(each, row) }
+    }
 
     rows.push(CityRow { state, city, totals: add_up(group, candidate_count) })
   }
