@@ -31,6 +31,26 @@ fn unusable(file: Path, reason: LogLine) -> Unusable {
 }
 
 pub fn Desk.load(self) -> Tally {
+  claim if succeeds {
+    any io.read(path, _) returned source {
+      path == @election_file()
+        and election.parse(source) returns described
+        and result.is_for(described)
+    }
+  }
+
+  // The count is the ledger's. It starts from nothing only if there's no ledger and no results.
+  claim if succeeds {
+    (any io.read(path, _) returned saved {
+      path == @ledger_file()
+        and json.decode_saved<Ledger>(saved) returns decoded
+        and result.is_recorded_in(decoded)
+    })
+      or ((any io.read(path, _) failed e { path == @ledger_file() and e.reason is :missing })
+        and (any io.exists(path) returned false { path == @results_file() })
+        and every each in result.districts { each.accepted.sequence == 0 })
+  }
+
   source = io.read(@election_file())
   described = election.parse(source) catch e { fail unusable(@election_file(), "{e}") }
 
@@ -56,11 +76,35 @@ pub fn Desk.change<E>(self, apply: fn(edit Tally) fails E) {
     last Desk.save_ledger(_, saved) returned _ and text == render(saved)
   } except [apply]
 
+  // What's saved is what the change made of the tally that was loaded, once the lock was taken.
+  claim before Desk.load(_) { io.lock returned _ } except [apply]
+  claim before Desk.save_ledger(_, saved) {
+    last Desk.load returned loaded and any changed(start, _) returned made {
+      identical(start, loaded) and identical(made, saved)
+    }
+  } except [apply]
+
+  // It's saved and published, unless the ledger and the results already say just that.
+  claim if succeeds {
+    Desk.publish returned _ or any changed(start, _) returned made {
+      made.ledger() == start.ledger()
+        and any Desk.is_published(_, text) returned true { text == render(made) }
+    }
+  } except [apply]
+
+  claim never uses files except [
+    files.read,
+    io.make_folders,
+    io.lock,
+    Desk.save_ledger,
+    Desk.publish,
+  ]
+
   io.make_folders("{@top}/state")
   _lock = io.lock("{@top}/state/", lock_wait)
-  var count = @load()
-  before = count.ledger()
-  apply(edit count)
+  loaded = @load()
+  before = loaded.ledger()
+  count = changed(loaded, apply)
 
   text = render(count)
   if count.ledger() == before and @is_published(text) { return }
@@ -70,19 +114,39 @@ pub fn Desk.change<E>(self, apply: fn(edit Tally) fails E) {
   @publish(text)
 }
 
-fn render(count: Tally) -> Text { json.encode(results.of(count)) + "\n" }
+// A claim can name this call, as it can't a call of `apply`.
+fn changed<E>(take count: Tally, apply: fn(edit Tally) fails E) -> Tally {
+  apply(edit count)
+  count
+}
+
+fn render(count: Tally) -> Text {
+  claim result.ends_with("\n") and json.spells(result.bytes[..result.size - 1], results.of(count))
+
+  json.encode(results.of(count)) + "\n"
+}
 
 fn Desk.is_published(self, text: Str) -> Bool {
+  claim if succeeds and result {
+    any io.read(path, _) returned found { path == @results_file() and found == text.bytes }
+  }
+
   (io.read(@results_file()) catch io.Error { reason: :missing, .. } { return false }) == text.bytes
 }
 
 fn Desk.save_ledger(self, count: Tally) {
   claim if succeeds { io.save(durable: true) returned _ }
+  claim before io.save(path, saved, _) {
+    path == @ledger_file() and json.decode_saved<Ledger>(saved) == count.ledger()
+  }
 
   io.save(@ledger_file(), json.encode(count.ledger()))
 }
 
 fn Desk.publish(self, text: Str) {
+  claim if succeeds { io.save(durable: true) returned _ }
+  claim before io.save(path, saved, _) { path == @results_file() and saved == text.bytes }
+
   io.make_folders("{@top}/public")
   io.save(@results_file(), text)
 }

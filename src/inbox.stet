@@ -3,7 +3,7 @@
 import io
 import ./desk { Desk }
 import ./district { Outcome }
-import ./tally { Tally }
+import ./tally { Tally, lowers_nothing, moves_on }
 import ./version { Report, parse_report }
 
 // A real district file has a few hundred bytes. This keeps a stray one from filling the memory.
@@ -89,7 +89,14 @@ pub fn Inbox.deliver(edit self) {
 
   var verdicts = List<Verdict>()
   @desk.change((edit count) => {
-    for (_, report) in arrivals { verdicts.push(judge(edit count, report)) }
+    spec loaded = count
+    for (_, report) in arrivals {
+      invariant count.candidates == loaded.candidates
+        and moves_on(loaded.districts, count.districts)
+      invariant lowers_nothing(loaded.districts, count.districts)
+
+      verdicts.push(judge(edit count, report))
+    }
   })
 
   @unsaved.clear()

@@ -7,11 +7,23 @@ import sockets
 import ./desk { Desk }
 import ./inbox { Inbox }
 import ./review
-import ./tally { Decision }
+import ./tally { Decision, Tally, lowers_nothing, moves_on }
 import ./watcher
 
 // No command writes a file in any other way.
 claim never uses files except [files.read, Desk.change]
+
+// From the tally that any command loads to the one that it saves, no district is lost or goes back
+// to an older version, and no count goes down without an editor's approval.
+claim before Desk.save_ledger(_, saved) inside Desk.change {
+  last Desk.load returned loaded
+    and saved.candidates == loaded.candidates
+    and moves_on(loaded.districts, saved.districts)
+    and (lowers_nothing(loaded.districts, saved.districts)
+      or Tally.decide(decision: :approve) returned true)
+}
+
+claim never uses Tally.decide except [decide]
 
 // Totals an election's district files, and publishes the results.
 type Command =

@@ -17,12 +17,17 @@ pub type Tally {
     moves_on(old @districts, @districts) and @candidates == old @candidates
   }
 
-spec fn moves_on(earlier: [District], later: [District]) -> Bool {
+pub spec fn moves_on(earlier: [District], later: [District]) -> Bool {
   earlier.size == later.size and every at, was in earlier {
     later[at].place == was.place
       and (later[at].accepted == was.accepted
         or later[at].accepted.sequence > was.accepted.sequence)
   }
+}
+
+pub spec fn lowers_nothing(earlier: [District], later: [District]) -> Bool {
+  earlier.size == later.size
+    and every at, was in earlier { grows_into(was.accepted, later[at].accepted) }
 }
 
 pub fn Tally.new(election: Election) -> Tally {
