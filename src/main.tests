@@ -1,6 +1,9 @@
+import io
 import json
+import sim
 import server/scenarios {
-  CommandResult, check_concurrent, power_loss, read_file, remove_file, run_command, write_file,
+  CommandResult, check_concurrent, main_host, start_command, wait, power_loss, read_file,
+  remove_file, run_command, write_file,
 }
 import ./lead { Lead }
 import ./nights { ledger_file, published, published_votes, results_file, send, set_up_night }
@@ -48,6 +51,22 @@ test "a file that's replaced by an older one, is damaged or vanishes keeps its c
     remove_file("night/inbox/a.json")
     expect once() == CommandResult {}
     expect read_file(results_file) == before
+  })
+}
+
+test "a file that vanishes at any point of a count isn't refused" with scenarios {
+  on_the_night(() => {
+    count([report("a", 1, 10, 20)])
+    operation = each(1..=40)
+    (result, removal) = sim.pause_at_file_operation(
+      operation,
+      1m,
+      () => once(),
+      _ => remove_file("night/inbox/a.json"),
+    )
+    if operation == 40 { expect removal is none }  // So no operation was left out.
+    expect result == CommandResult {}
+    expect published_votes() == [10, 20, 0]
   })
 }
 
@@ -195,6 +214,22 @@ test "two commands at once act as if one ran after the other" with scenarios {
     hold_a_revision()
     send(report("a", 3, 60, 40))
     check_concurrent(each(Concurrent.all).arguments, each(Concurrent.all).arguments)
+  })
+}
+
+test "a command waits 30 seconds for one that's stuck, and then changes nothing" with scenarios {
+  on_the_night(() => {
+    hold_a_revision()
+    main_host().run_function(() => {
+      _lock = io.lock("night/state/")
+      editor = start_command("approve night a 2")
+      wait(29s)
+      expect editor.exit_code() is none
+      expect editor.wait_for_exit(2s) == 1
+    })
+
+    expect once() == CommandResult {}
+    expect published().districts[0].held == [2]
   })
 }
 

@@ -2,6 +2,7 @@
 import io
 import json
 import sim
+import unix { SignalKind }
 import server/scenarios {
   HostProcess, main_host, read_file, remove_file, run_command, set_disk_fault, start_command, wait,
   write_file,
@@ -92,6 +93,32 @@ test "a version that's soon replaced by an older one still counts" with scenario
   })
 }
 
+test "a temporary file isn't read when its event comes" with scenarios {
+  while_watching(_ => {
+    write_file("night/inbox/staging/README", "A subfolder is watched too.")
+    wait(1s)
+    name = each(".b.json", "b.json.part", "staging/b.json")
+    write_file("night/inbox/{name}", json.encode(report("b", 1, 5, 0)))
+    wait(15s)
+    expect published_votes() == [10, 10, 0]
+  })
+}
+
+test "the inbox is polled while the kernel has no watches left" with scenarios {
+  scenarios.run(main.main, autostart: false, () => {
+    set_up_night()
+    main_host().edit_disk(disk => disk.max_watches = 0)
+    watcher = start_command("watch night --rescan 1h")
+    wait(5s)
+    send(report("a", 1, 10, 10))
+    wait(2s)
+    expect published_votes() == [10, 10, 0] and watcher.stderr().count("can't watch") == 1
+    main_host().edit_disk(disk => disk.max_watches = none)
+    wait(2s)
+    expect watcher.stderr().contains("can watch the inbox again")
+  })
+}
+
 test "what has been read is saved before the watcher stops" with scenarios {
   while_watching(watcher => {
     for sequence in [2, 3] {
@@ -100,8 +127,9 @@ test "what has been read is saved before the watcher stops" with scenarios {
     }
 
     expect published_votes() == [20, 10, 0]
-    watcher.signal(:term)
-    expect watcher.wait_for_exit(1s) == 143
+    (signal, exit_code) = each((SignalKind.term, 143), (SignalKind.int, 130), (SignalKind.hup, 129))
+    watcher.signal(signal)
+    expect watcher.wait_for_exit(1s) == exit_code
     expect published_votes() == [30, 10, 0]
   })
 }
@@ -123,6 +151,23 @@ test "a bad file is logged once, however often it's read" with scenarios {
     write_file("night/inbox/c.json", "<html>")
     wait(1m)
     expect watcher.stderr().count("refused") == 2
+  })
+}
+
+test "each version is logged once, and so is a fault that comes back" with scenarios {
+  while_watching(watcher => {
+    for version in [report("a", 2, 60, 60), report("a", 2, 20, 10), report("a", 3, 60, 60)] {
+      send(version)
+      wait(15s)
+    }
+
+    expect watcher.stderr() == """
+      "a.json": accepted version 1 of a
+      "a.json": refused: it has more voters than the 100 who are registered
+      "a.json": accepted version 2 of a
+      "a.json": refused: it has more voters than the 100 who are registered
+
+      """
   })
 }
 

@@ -24,3 +24,12 @@ send a 2 31 20
 expect_exit 3 "$PROGRAM" once night
 for name in link pipe folder huge; do expect_text err "\"$name.json\": refused"; done
 has_votes 31,20
+
+# A file may have 1 MiB, and no more.
+rm -r night/inbox/*
+{ report b 1 5 5; yes ''; } | head -c 1048577 > night/inbox/b.json
+expect_exit 3 "$PROGRAM" once night
+has_votes 31,20
+truncate -s 1M night/inbox/b.json
+expect_exit 0 "$PROGRAM" once night
+has_votes 36,25
