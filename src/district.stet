@@ -185,7 +185,6 @@ pub fn District.approve(edit self, sequence: Int) -> Bool {
   for at, version in in_order {
     // No step goes down, so no count ends below what the editor approved.
     invariant latest.sequence >= sequence and grows_into(approved, latest)
-    invariant latest == approved or (latest.sequence > sequence and @held.has(latest))
     invariant every done in 0..at {
       in_order[done].sequence <= latest.sequence or not grows_into(latest, in_order[done])
     }

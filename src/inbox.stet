@@ -93,6 +93,8 @@ pub fn Inbox.deliver(edit self) {
     for (_, report) in arrivals {
       invariant count.candidates == loaded.candidates
         and moves_on(loaded.districts, count.districts)
+
+      // No approval is made here, so the feed has to lower nothing over the whole batch.
       invariant lowers_nothing(loaded.districts, count.districts)
 
       verdicts.push(judge(edit count, report))

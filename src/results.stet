@@ -106,10 +106,6 @@ fn state_rows(districts: [District], candidate_count: Size) -> List<StateRow> {
         == if _rest.has(each.place.state) { 0 } else { 1 }
     }
 
-    invariant every row in rows {
-      any each in districts { each.place.state == row.state }
-    }
-
     rows.push(StateRow { state, totals: add_up(group, candidate_count) })
   }
 

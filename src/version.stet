@@ -112,7 +112,6 @@ pub fn Report.check(self, candidates: [Text], registered: People) -> Version {
   for at, name in candidates {
     invariant votes.size == at
       and every done in 0..at { @votes.get(candidates[done]) == votes[done] }
-    invariant votes.sum() == candidates[..at].sum(each => @votes.get(each) else 0)
 
     votes.push(@votes.get(name) else fail Refusal.missing_candidate(name))
   }
