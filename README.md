@@ -61,17 +61,28 @@ A version that's overwritten before tally can read it is never seen, as can happ
 
 ## What's proved
 
-- The national total, and each state, city and district row, is exactly the sum of its districts' accepted versions.
-- An accepted version is only ever replaced by one with a higher sequence number.
-- A district file alone never lowers a count, and never changes another district. After an approval, no count is below the approved version's.
-- A file passes its checks only if its total adds up and its registered voters match, and its version has the file's own numbers. No accepted or held version has more voters than are registered.
-- A checked version with a newer, unused number is accepted if no count goes down, and held if one does.
-- A leader who is called safe finishes ahead of every rival, however the districts' counts grow from their accepted or held versions.
-- Results are only published after the tally that they come from has been saved and synced.
+**The results**
+- The national total, and each state, city and district row, is exactly the sum of its districts' accepted versions. Each state, city and district has exactly one row, and there are no others. A district's row names its accepted version and all its held ones.
+- There's a lead exactly when one candidate has more votes than each of the others. It names that candidate, and `margin`, `worst_margin` and `safe` are as described above.
+- A leader who is called safe finishes ahead of every rival, however the districts' counts grow from their accepted or held versions. Approving a rejected version isn't covered, and nor is a later revision that lowers a count.
+
+**A file or a decision**
+- Once it has been parsed, a district file passes its checks exactly when it names a district, has a sequence number from 1 up and a count for just the candidates, its total adds up, and its registered voters match and suffice. Its version has the file's own numbers. No version that's kept has more voters than are registered.
+- A file that passes, with a newer, unused number, is accepted if no count goes down, and held if one does. Any other file changes nothing, and none changes another district.
+- A decision takes effect exactly when its version is waiting for it, and changes no other district. An approval accepts that version, or a later held one in which no count is lower. A version stays held until it's rejected, or it or a newer one is accepted.
+
+**From one batch or command to the next**
+- The ledger's JSON has every accepted, held and rejected version. Restoring it gives each district the same ones, even in a mended election, and fails only if they don't fit that election.
+- A command's count comes from the ledger that it read. It starts from nothing only if it found neither a ledger nor results.
+- Between what a command loads and what it saves, no district is lost, an accepted version is only replaced by one with a higher number, and no count goes down unless an approval took effect. So a vanished file keeps its count, as long as the ledger that's read is the last one saved.
+- A change that succeeds has been saved and published, unless it left the ledger as it was and the results already matched. The results are the JSON of a tally that has just been saved and synced. No other code writes a file.
+
+The proofs are about calls that return, and don't rule out a panic. Indexes, overflow and there being two candidates are checked at run time wherever the compiler doesn't prove them.
 
 ## What's only tested
 
-- That the leader and `margin` are right, and that a lead is called safe as soon as it is. These are compared with a model that tries every ending of a tiny election.
-- That good files pass their checks, that each state and city has exactly one row, and the reading and writing of JSON.
-- That the ledger restores what was saved, so that a vanished file keeps its count and an older one stays out after a restart. Simulations try kills, power cuts, a failing disk and commands that run at once.
-- Watching, locking and signals, against the real kernel too. test/night.py plays a night of 6,200 districts and 12 candidates, at which size reading every file and publishing takes about 0.15 s.
+- That the ledger that's read is the last one saved, and that a reader always gets whole results. Those rest on the lock and the disk. It's proved that the lock is taken before a change loads the ledger, but not that it's kept until the save. Simulations try kills, power cuts, a failing disk and commands that run at once.
+- That each file in the inbox is found, parsed and handed to the tally in order, that unfinished ones are left alone, and that a command line becomes the right decision.
+- That a lead is called safe as soon as it is, and which of several later held versions an approval ends on. These are compared with a model that tries every ending of a tiny election.
+- The log, the exit codes and the list that `tally held` prints.
+- Watching, lost events, locking and signals, against the real kernel too. test/night.py plays a night of 6,200 districts and 12 candidates, at which size reading every file and publishing takes about 0.15 s.
