@@ -70,6 +70,31 @@ test "a file that vanishes at any point of a count isn't refused" with scenarios
   })
 }
 
+test "a file that's opened and half rewritten at any point of a count isn't counted"
+    with scenarios {
+  on_the_night(() => {
+    count([report("a", 1, 10, 10)])
+    operation = each(1..=40)
+    main_host().run_function(() => {
+      _ = sim.pause_at_file_operation(
+        operation,
+        1m,
+        () => once(),
+        _ => {
+          file = io.open_to_write("night/inbox/a.json") catch e { panic("{e}") }
+
+          // The new number, and the old counts.
+          file.write_at(0, json.encode(report("a", 2, 10, 10))) catch e { panic("{e}") }
+          file
+        },
+      )
+    })
+
+    count([report("a", 2, 20, 10)])
+    expect published_votes() == [20, 10, 0]
+  })
+}
+
 test "a refused file doesn't hold up the others" with scenarios {
   on_the_night(() => {
     count([report("c", 1, 1, 1)])
