@@ -9,6 +9,9 @@ import ./version { Report, parse_report }
 // A real district file has a few hundred bytes. This keeps a stray one from filling the memory.
 const max_file_bytes = 1 << 20
 
+// A file that never stops changing mustn't hold up the others.
+const max_rereads = 3
+
 pub type Inbox {
   desk: Desk,
   // By file name. A file can be replaced several times between two saves.
@@ -27,10 +30,19 @@ fn is_district_file(name: Str) -> Bool {
   name.ends_with(".json") and not name.starts_with(".") and not name.contains("/")
 }
 
-// A file that's being rewritten in place could have a new sequence number and the old counts.
-// If this can't be found out, reading the file says what's wrong with it.
-fn is_being_written(folder: io.Folder, name: Str) -> Bool {
-  (folder.is_open_for_writing(name) catch _ { none }) == true
+// A file that's being rewritten in place could have a new sequence number and the old counts, and
+// its writer can come or go between any two calls. So its bytes only count if they're the same
+// before and after a moment when it had no writer. Returns none if the file has to wait.
+fn read_finished(folder: io.Folder, name: Str) -> List<u8>? {
+  var before = folder.read(name, max_file_bytes)
+  for _ in 0..max_rereads {
+    if folder.is_open_for_writing(name) == true { return none }
+    after = folder.read(name, max_file_bytes)
+    if after == before { return after }
+    before = after
+  }
+
+  none
 }
 
 pub fn Inbox.read_all(edit self) {
@@ -38,10 +50,8 @@ pub fn Inbox.read_all(edit self) {
   names = Set.of(folder.list_names().filter(name => is_district_file(name)))
   @complaints.retain((name, _) => names.has(name))
   for name in names {
-    if is_being_written(folder, name) {
+    if @read(folder, name) is :unfinished {
       @complain(name, "not read yet: it's still open for writing")
-    } else {
-      @read(folder, name)
     }
   }
 }
@@ -52,25 +62,30 @@ pub fn Inbox.read_named(edit self, names: [Text]) -> List<Text> {
   folder = io.Folder.open_to_read(@desk.inbox())
   var still_open = List<Text>()
   for name in names.filter(name => is_district_file(name)) {
-    if is_being_written(folder, name) {
-      _ = still_open.push_unique(name)
-    } else {
-      @read(folder, name)
-    }
+    if @read(folder, name) is :unfinished { _ = still_open.push_unique(name) }
   }
 
   still_open
 }
 
-fn Inbox.read(edit self, folder: io.Folder, name: Str) {
-  source = folder.read(name, max_file_bytes) catch e {
+type Reading = done | unfinished
+
+fn Inbox.read(edit self, folder: io.Folder, name: Str) -> Reading {
+  finished = read_finished(folder, name) catch e {
     if e.reason is :canceled { fail e }
+    if e.reason is :changed { return :unfinished }
     if e.reason is not :missing { @refuse(name, "{e.reason}") }
-    return
+    return :done
   }
 
-  report = parse_report(source) catch e { return @refuse(name, "{e}") }
+  source = finished else return :unfinished
+  report = parse_report(source) catch e {
+    @refuse(name, "{e}")
+    return :done
+  }
+
   _ = @unsaved.get_or_insert(name, []).push_unique(report)
+  :done
 }
 
 type Verdict = taken(Outcome) | refused(LogLine)

@@ -95,6 +95,17 @@ test "a file that's opened and half rewritten at any point of a count isn't coun
   })
 }
 
+test "a file that's replaced whole at any point of a count isn't left out" with scenarios {
+  on_the_night(() => {
+    send(report("a", 1, 10, 10))
+    (result, _) =
+      sim.pause_at_file_operation(each(1..=40), 1m, () => once(), _ => send(report("a", 2, 20, 10)))
+    sequence = published().districts[0].sequence
+    expect result == CommandResult { stderr: "\"a.json\": accepted version {sequence} of a\n" }
+    expect published_votes() == [10 * sequence, 10, 0]
+  })
+}
+
 test "a refused file doesn't hold up the others" with scenarios {
   on_the_night(() => {
     count([report("c", 1, 1, 1)])
