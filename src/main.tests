@@ -237,6 +237,40 @@ test "a decision that comes too late, or names no district, changes nothing" wit
   })
 }
 
+// The ledger can still be saved, but the results can't.
+fn with_results_blocked(scene: fn() -> CommandResult) -> CommandResult {
+  main_host().run_function(() => io.remove_tree("night/public"))
+  write_file("night/public", "not a folder")
+  result = scene()
+  remove_file("night/public")
+  result
+}
+
+test "a hold is logged even if the results can't be published" with scenarios {
+  on_the_night(() => {
+    count([report("a", 1, 10, 10)])
+    send(report("a", 2, 5, 10))
+    blocked = with_results_blocked(once)
+    expect blocked.exit_code == 1
+    expect (blocked.stderr + once().stderr).count("held version 2 of a") == 1
+  })
+}
+
+test "an editor learns what became of a decision even if the results can't be published"
+    with scenarios {
+  on_the_night(() => {
+    hold_a_revision()
+    (command, answer) = each(
+      ("approve night a 2", "Approved version 2 of a."),
+      ("reject night a 2", "Rejected version 2 of a."),
+      ("approve night a 3", "version 3 of a isn't held"),
+    )
+    blocked = with_results_blocked(() => run_command(command))
+    expect blocked.exit_code == 1 and blocked.stderr.contains("night/public")
+    expect (blocked.stdout + blocked.stderr).contains(answer)
+  })
+}
+
 table Concurrent | arguments: Str {
   once           | "once night"
   held           | "held night"
