@@ -185,6 +185,48 @@ test "a full disk loses no version, even one whose file has since vanished" with
   })
 }
 
+type Trouble = full_disk | shutdown
+
+test "the log says what became of each version, wherever its batch runs into trouble"
+    with scenarios {
+  set_time_limit(120s)
+  while_watching(watcher => {
+    // The last three are read during the rest that follows the first, so they're one batch.
+    send(report("b", 1, 5, 0))
+    wait(100ms)
+    for version in [report("a", 2, 20, 10), report("a", 3, 30, 10), report("a", 4, 25, 10)] {
+      send(version)
+      wait(20ms)
+    }
+
+    expect published_votes() == [15, 10, 0]
+    trouble = each(Trouble.all)
+    operation = each(1..=50)
+    (_, struck) = sim.pause_at_file_operation(
+      operation,
+      1m,
+      () => wait(1s),
+      _ => match trouble {
+        :full_disk => set_disk_fault(:full, optional: true)
+        :shutdown => watcher.signal(:term)
+      },
+    )
+
+    if operation == 50 { expect struck is none }  // So no operation was left out.
+    wait(3s)
+    set_disk_fault(:ok)
+    wait(3s)
+    expect published_votes() == [35, 10, 0] and published().districts[0].held == [4]
+    expect watcher.stderr().lines().filter(line => line.contains("version")).join("\n") == """
+      "a.json": accepted version 1 of a
+      "b.json": accepted version 1 of b
+      "a.json": accepted version 2 of a
+      "a.json": accepted version 3 of a
+      "a.json": held version 4 of a for an editor, as a count goes down
+      """
+  })
+}
+
 test "the election can be mended while the watcher runs" with scenarios {
   while_watching(_ => {
     election = read_file("night/election.json") else panic("it was set up")
