@@ -30,6 +30,13 @@ fn unusable(file: Path, reason: LogLine) -> Unusable {
   Unusable { file: "{file.display()}", reason }
 }
 
+// A change has taken effect, but the results file doesn't show it yet.
+pub data Unpublished { cause: io.Error }
+
+pub Unpublished is Shown {
+  fn text(self) -> LogLine { "the count is saved, but the results aren't: {@cause}" }
+}
+
 pub fn Desk.load(self) -> Tally {
   claim if succeeds {
     any io.read(path, _) returned source {
@@ -68,8 +75,9 @@ pub fn Desk.load(self) -> Tally {
   Tally.restore(described, decoded) catch e { fail unusable(@election_file(), "{e}") }
 }
 
-// Applies a change to the saved tally, and brings the results file up to date. After a failure the
-// change may or may not have been saved, and the next call publishes whichever it was.
+// Applies a change to the saved tally, and brings the results file up to date. If it fails with
+// Unpublished, the change was saved. After any other failure it may or may not have been. The next
+// call publishes whichever it was.
 pub fn Desk.change<E>(self, apply: fn(edit Tally) fails E) {
   // What's published is the results of a tally that has just been saved.
   claim before Desk.publish(_, text) {
@@ -111,7 +119,7 @@ pub fn Desk.change<E>(self, apply: fn(edit Tally) fails E) {
 
   // Even an unchanged ledger is saved, since a run that failed may have left it unsynced.
   @save_ledger(count)
-  @publish(text)
+  @publish(text) catch cause { fail Unpublished { cause } }
 }
 
 // A claim can name this call, as it can't a call of `apply`.
@@ -131,7 +139,8 @@ fn Desk.is_published(self, text: Str) -> Bool {
     any io.read(path, _) returned found { path == @results_file() and found == text.bytes }
   }
 
-  (io.read(@results_file()) catch io.Error { reason: :missing, .. } { return false }) == text.bytes
+  // Results that can't be read are written again, which mends them or says what's wrong.
+  (io.read(@results_file()) catch _ { return false }) == text.bytes
 }
 
 fn Desk.save_ledger(self, count: Tally) {

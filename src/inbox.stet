@@ -1,7 +1,7 @@
 // Reads the feed's files, keeps their reports until they've been saved, and logs what became of
 // them.
 import io
-import ./desk { Desk }
+import ./desk { Desk, Unpublished }
 import ./district { Outcome }
 import ./tally { Tally, lowers_nothing, moves_on }
 import ./version { Report, parse_report }
@@ -94,15 +94,15 @@ fn judge(edit count: Tally, report: Report) -> Verdict {
   :taken(count.receive(report) catch e { return :refused("{e}") })
 }
 
-// Counts and publishes the reports that have been read. If that fails, they're kept for another
-// try.
+// Counts and publishes the reports that have been read. If they may not have been saved, they're
+// kept for another try.
 pub fn Inbox.deliver(edit self) {
   var arrivals = @unsaved.map((name, reports) => reports.map(report => (name, report))).join([])
 
   // In the feed's own order, a count that goes down is compared with the one that it revises.
   arrivals.sort_by(((_, report)) => report.sequence)
 
-  var verdicts = List<Verdict>()
+  var verdicts = List<Verdict>(), unpublished: Unpublished? = none
   @desk.change((edit count) => {
     spec loaded = count
     for (_, report) in arrivals {
@@ -114,10 +114,14 @@ pub fn Inbox.deliver(edit self) {
 
       verdicts.push(judge(edit count, report))
     }
-  })
+  }) catch Unpublished(e) {
+    unpublished = e
+  }
 
+  // Once they're saved, another try couldn't tell what had become of them.
   @unsaved.clear()
   for at, (name, report) in arrivals { @log(name, report, verdicts[at]) }
+  if unpublished is some(e) { fail e }
 }
 
 fn Inbox.log(edit self, name: Str, report: Report, verdict: Verdict) {

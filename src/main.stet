@@ -4,7 +4,7 @@
 import cli
 import io
 import sockets
-import ./desk { Desk }
+import ./desk { Desk, Unpublished }
 import ./inbox { Inbox }
 import ./review
 import ./tally { Decision, Tally, lowers_nothing, moves_on }
@@ -72,8 +72,13 @@ fn list_held(desk: Desk) -> u8 {
 
 fn decide(desk: Desk, decision: Decision, district: Str, sequence: Int) -> u8 {
   // A decision that's refused still publishes, in case it repeats one that was cut short.
-  var was_waiting = false
-  desk.change((edit count) => was_waiting = count.decide(decision, district, sequence))
+  var was_waiting = false, exit_code: u8 = 0
+  desk.change(
+    (edit count) => was_waiting = count.decide(decision, district, sequence)
+  ) catch Unpublished(e) {
+    exit_code = io.report(exit_failed, "tally: {e}")
+  }
+
   if not was_waiting {
     return io.report(exit_failed, "tally: version {sequence} of {district} isn't held")
   }
@@ -84,7 +89,7 @@ fn decide(desk: Desk, decision: Decision, district: Str, sequence: Int) -> u8 {
   }
 
   Console.print("{done} version {sequence} of {district}.")
-  0
+  exit_code
 }
 
 fn run(command: Command) -> u8 {

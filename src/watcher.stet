@@ -39,8 +39,9 @@ pub fn run(desk: Desk, rescan_interval: Duration) {
 
   while not tasks.is_canceled() { watcher.take_turn() }
 
-  // A file that has been read may no longer be there for the next run.
-  if watcher.files.has_unsaved() { as_cleanup(() => watcher.deliver()) }
+  // A file that has been read may no longer be there for the next run, and the stop may have come
+  // between saving a batch and publishing it.
+  if watcher.files.has_unsaved() or watcher.is_delivery_due { as_cleanup(() => watcher.deliver()) }
 }
 
 fn Watcher.take_turn(edit self) {
