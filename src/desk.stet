@@ -16,6 +16,7 @@ pub fn Desk.new(top: Path) -> Desk { Desk { top } }
 
 pub fn Desk.inbox(self) -> Path { "{@top}/inbox" }
 fn Desk.election_file(self) -> Path { "{@top}/election.json" }
+fn Desk.state_folder(self) -> Path { "{@top}/state/" }
 fn Desk.ledger_file(self) -> Path { "{@top}/state/ledger.json" }
 fn Desk.results_file(self) -> Path { "{@top}/public/results.json" }
 
@@ -84,8 +85,14 @@ pub fn Desk.change<E>(self, apply: fn(edit Tally) fails E) {
     last Desk.save_ledger(_, saved) returned _ and text == render(saved)
   } except [apply]
 
-  // What's saved is what the change made of the tally that was loaded, once the lock was taken.
+  // It takes one lock, which keeps every other change out, and only then loads the tally.
+  claim io.lock.calls.size <= 1 except [apply]
+  claim before io.lock(path, _, is_shared) { path == @state_folder() and not is_shared } except [
+    apply,
+  ]
   claim before Desk.load(_) { io.lock returned _ } except [apply]
+
+  // What's saved is what the change made of the tally that was loaded.
   claim before Desk.save_ledger(_, saved) {
     last Desk.load returned loaded and any changed(start, _) returned made {
       identical(start, loaded) and identical(made, saved)
@@ -108,8 +115,8 @@ pub fn Desk.change<E>(self, apply: fn(edit Tally) fails E) {
     Desk.publish,
   ]
 
-  io.make_folders("{@top}/state")
-  _lock = io.lock("{@top}/state/", lock_wait)
+  io.make_folders(@state_folder())
+  lock = io.lock(@state_folder(), lock_wait)
   loaded = @load()
   before = loaded.ledger()
   count = changed(loaded, apply)
@@ -118,8 +125,8 @@ pub fn Desk.change<E>(self, apply: fn(edit Tally) fails E) {
   if count.ledger() == before and @is_published(text) { return }
 
   // Even an unchanged ledger is saved, since a run that failed may have left it unsynced.
-  @save_ledger(count)
-  @publish(text) catch cause { fail Unpublished { cause } }
+  @save_ledger(count, lock)
+  @publish(text, lock) catch cause { fail Unpublished { cause } }
 }
 
 // A claim can name this call, as it can't a call of `apply`.
@@ -143,7 +150,8 @@ fn Desk.is_published(self, text: Str) -> Bool {
   (io.read(@results_file()) catch _ { return false }) == text.bytes
 }
 
-fn Desk.save_ledger(self, count: Tally) {
+// This and `publish` borrow the lock, so that it can't have been released before they write.
+fn Desk.save_ledger(self, count: Tally, _lock: io.Lock) {
   claim if succeeds { io.save(durable: true) returned _ }
   claim before io.save(path, saved, _) {
     path == @ledger_file() and json.decode_saved<Ledger>(saved) == count.ledger()
@@ -152,7 +160,7 @@ fn Desk.save_ledger(self, count: Tally) {
   io.save(@ledger_file(), json.encode(count.ledger()))
 }
 
-fn Desk.publish(self, text: Str) {
+fn Desk.publish(self, text: Str, _lock: io.Lock) {
   claim if succeeds { io.save(durable: true) returned _ }
   claim before io.save(path, saved, _) { path == @results_file() and saved == text.bytes }
 
