@@ -107,6 +107,9 @@ pub fn Desk.change<E>(self, apply: fn(edit Tally) fails E) {
     }
   } except [apply]
 
+  // Callers take Unpublished to mean that their change can't be lost.
+  claim if fails Unpublished { .. } { Desk.save_ledger returned _ } except [apply]
+
   claim never uses files except [
     files.read,
     io.make_folders,

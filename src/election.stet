@@ -37,6 +37,8 @@ pub spec fn has_distinct_ids(places: [Place]) -> Bool {
 }
 
 pub fn parse(source: [u8]) -> Election {
+  // A district that was left out here would be missing from the totals, and from the safe call.
+  claim if succeeds { json.decode_strict<Election>(source) == result }
   claim if succeeds { has_distinct_ids(result.districts) }
 
   election = json.decode_strict<Election>(source)
