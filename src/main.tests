@@ -95,6 +95,29 @@ test "a file that's opened and half rewritten at any point of a count isn't coun
   })
 }
 
+test "a half-written file that gives way to the finished one at any point isn't counted"
+    with scenarios {
+  on_the_night(() => {
+    count([report("a", 1, 10, 10)])
+    main_host().run_function(() => {
+      file = io.open_to_write("night/inbox/a.json")
+      file.write_at(0, json.encode(report("a", 2, 10, 10)))
+      _ = sim.pause_at_file_operation(
+        each(1..=40),
+        1m,
+        () => once(),
+        _ => {
+          remove_file("night/inbox/a.json")
+          send(report("a", 2, 20, 10))
+        },
+      )
+    })
+
+    count([report("a", 2, 20, 10)])
+    expect published_votes() == [20, 10, 0]
+  })
+}
+
 test "a file that's replaced whole at any point of a count isn't left out" with scenarios {
   on_the_night(() => {
     send(report("a", 1, 10, 10))
