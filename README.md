@@ -40,7 +40,7 @@ kill $!
 | `tally approve FOLDER DISTRICT SEQUENCE` | Counts a held version, or one that was rejected by mistake. |
 | `tally reject FOLDER DISTRICT SEQUENCE` | Sets a held version aside. |
 
-They can all run at the same time, and a decision is published at once, even if no watcher is running. What became of each file is logged on standard error. The exit code is 1 for a failure, 2 for a wrong command line, and 3 if `once` published but refused some files.
+They can all run at the same time, and a decision is published at once, even if no watcher is running. What became of each file is logged on standard error. If a change is saved but its results can't be published, the command reports both. The exit code is 1 for that or any other failure, 2 for a wrong command line, and 3 if `once` published but refused some files.
 
 ## The folder
 
@@ -53,7 +53,7 @@ They can all run at the same time, and a decision is published at once, even if 
 
 **A district file** has the fields shown above. `sequence` starts at 1 and rises with each version. `total` has to equal the candidates' votes plus `blank` and `null`. `absent` is optional, and counts those who didn't vote at the polling stations counted so far. `registered` has to match election.json, and be at least `total` plus `absent`. A file that fails a check is refused, and its district keeps its last count. A version in which any count is lower than in the accepted one is held.
 
-A version that's overwritten before tally can read it is never seen, as can happen while the watcher is stopped or saving. To rule that out, have the feed give each version its own name, such as pe-1.7.json. The feed should also rename each finished file into place. tally leaves a file alone while it's open for writing, but Linux can't always tell it so, as for another user's file.
+A version that's overwritten before tally can read it is never seen, as can happen while the watcher is stopped or saving. To rule that out, have the feed give each version its own name, such as pe-1.7.json, and remove it once it's been superseded. Each scan reads every file, and nothing is published meanwhile: 300,000 files take about 7 s and 1 GB. The feed should also rename each finished file into place. tally leaves a file alone while it's open for writing, but Linux can't always tell it so, as for another user's file.
 
 **The results** have `candidates`, `lead`, `national`, `states`, `cities` and `districts`. Each set of totals has `votes` (in the order of `candidates`), `blank`, `null`, `absent`, `uncounted` and `registered`. A district's row also has the `sequence` that's counted, which is 0 before its first, and those that are `held`.
 
@@ -73,16 +73,17 @@ A version that's overwritten before tally can read it is never seen, as can happ
 
 **From one batch or command to the next**
 - The ledger's JSON has every accepted, held and rejected version. Restoring it gives each district the same ones, even in a mended election, and fails only if they don't fit that election.
-- A command's count comes from the ledger that it read. It starts from nothing only if it found neither a ledger nor results.
+- A command's election is the one in election.json, and its count comes from the ledger that it read. It starts from nothing only if it found neither a ledger nor results.
 - Between what a command loads and what it saves, no district is lost, an accepted version is only replaced by one with a higher number, and no count goes down unless an approval took effect. So a vanished file keeps its count, as long as the ledger that's read is the last one saved.
-- A change that succeeds has been saved and published, unless it left the ledger as it was and the results already matched. The results are the JSON of a tally that has just been saved and synced. No other code writes a file.
+- A change takes one exclusive lock on state/ before it loads the ledger, and still has it when it saves and publishes.
+- A change that succeeds has been saved and published, unless it left the ledger as it was and the results already matched. The results are the JSON of a tally that has just been saved and synced. A change that's reported as saved but not published has been saved. No other code writes a file.
 
 The proofs are about calls that return, and don't rule out a panic. Indexes, overflow and there being two candidates are checked at run time wherever the compiler doesn't prove them.
 
 ## What's only tested
 
-- That the ledger that's read is the last one saved, and that a reader always gets whole results. Those rest on the lock and the disk. It's proved that the lock is taken before a change loads the ledger, but not that it's kept until the save. Simulations try kills, power cuts, a failing disk and commands that run at once.
+- That the ledger that's read is the last one saved, and that a reader always gets whole results. Those rest on the lock and the disk. Simulations try kills, power cuts, a failing disk and commands that run at once.
 - That each file in the inbox is found, parsed and handed to the tally in order, that unfinished ones are left alone, and that a command line becomes the right decision.
 - That a lead is called safe as soon as it is, and which of several later held versions an approval ends on. These are compared with a model that tries every ending of a tiny election.
 - The log, the exit codes and the list that `tally held` prints.
-- Watching, lost events, locking and signals, against the real kernel too. test/night.py plays a night of 6,200 districts and 12 candidates, at which size reading every file and publishing takes about 0.15 s.
+- Watching, lost events, locking and signals, against the real kernel too. test/night.py plays a night of 6,200 districts and 12 candidates, at which size reading every file and publishing takes about 0.15 s. test/rewrite.py races the watcher against a feed that rewrites a file in place.
