@@ -1,5 +1,6 @@
 // The folder that holds one election night. Every command changes it through `Desk.change`, which
 // starts from what's on disk, so the watcher and any number of editors can work side by side.
+import file_details
 import io
 import json
 import ./election
@@ -38,9 +39,27 @@ pub Unpublished is Shown {
   fn text(self) -> LogLine { "the count is saved, but the results aren't: {@cause}" }
 }
 
+// `io.read` would wait for ever at a named pipe.
+fn read_regular(path: Path) -> List<u8> {
+  claim before file_details.open_regular_file(opened) { opened == path }
+  claim if succeeds {
+    any io.File.read_all(_, _) returned contents { contents == result }
+  }
+
+  file_details.open_regular_file(path).read_all()
+}
+
+fn is_pipe(path: Path) -> Bool {
+  claim if succeeds {
+    any io.stat(asked) returned found { asked == path and result == (found?.kind == :pipe) }
+  }
+
+  io.stat(path)?.kind == :pipe
+}
+
 pub fn Desk.load(self) -> Tally {
   claim if succeeds {
-    any io.read(path, _) returned source {
+    any read_regular(path) returned source {
       path == @election_file()
         and election.parse(source) returns described
         and result.is_for(described)
@@ -49,22 +68,23 @@ pub fn Desk.load(self) -> Tally {
 
   // The count is the ledger's. It starts from nothing only if there's no ledger and no results.
   claim if succeeds {
-    (any io.read(path, _) returned saved {
+    (any read_regular(path) returned saved {
       path == @ledger_file()
         and json.decode_saved<Ledger>(saved) returns decoded
         and result.is_recorded_in(decoded)
     })
-      or ((any io.read(path, _) failed e { path == @ledger_file() and e.reason is :missing })
-        and (any io.exists(path) returned false { path == @results_file() })
+      or ((any read_regular(path) failed e { path == @ledger_file() and e.reason is :missing })
+        and ((any io.exists(path) returned false { path == @results_file() })
+          or (any is_pipe(path) returned true { path == @results_file() }))
         and every each in result.districts { each.accepted.sequence == 0 })
   }
 
-  source = io.read(@election_file())
+  source = read_regular(@election_file())
   described = election.parse(source) catch e { fail unusable(@election_file(), "{e}") }
 
   // The ledger is saved before the results, so they have to be looked for in the other order.
-  has_published = io.exists(@results_file())
-  saved = io.read(@ledger_file()) catch io.Error { reason: :missing, .. } {
+  has_published = io.exists(@results_file()) and not is_pipe(@results_file())
+  saved = read_regular(@ledger_file()) catch io.Error { reason: :missing, .. } {
     if has_published {
       fail unusable(@ledger_file(), "it's missing, but there are published results")
     }
@@ -146,11 +166,11 @@ fn render(count: Tally) -> Text {
 
 fn Desk.is_published(self, text: Str) -> Bool {
   claim if succeeds and result {
-    any io.read(path, _) returned found { path == @results_file() and found == text.bytes }
+    any read_regular(path) returned found { path == @results_file() and found == text.bytes }
   }
 
   // Results that can't be read are written again, which mends them or says what's wrong.
-  (io.read(@results_file()) catch _ { return false }) == text.bytes
+  (read_regular(@results_file()) catch _ { return false }) == text.bytes
 }
 
 // This and `publish` borrow the lock, so that it can't have been released before they write.
@@ -166,7 +186,9 @@ fn Desk.save_ledger(self, count: Tally, _lock: io.Lock) {
 fn Desk.publish(self, text: Str, _lock: io.Lock) {
   claim if succeeds { io.save(durable: true) returned _ }
   claim before io.save(path, saved, _) { path == @results_file() and saved == text.bytes }
+  claim before io.remove(removed, _) { is_pipe(removed) returned true }
 
   io.make_folders("{@top}/public")
+  if is_pipe(@results_file()) { io.remove(@results_file()) }  // A save refuses to replace one.
   io.save(@results_file(), text)
 }

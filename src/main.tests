@@ -19,6 +19,9 @@ fn on_the_night(scene: fn()) {
 
 fn once() -> CommandResult { run_command("once night") }
 
+// More file operations than `once` makes in any of these tests.
+const max_operations = 70
+
 fn count(reports: [Report]) {
   for each_report in reports {
     send(each_report)
@@ -57,14 +60,14 @@ test "a file that's replaced by an older one, is damaged or vanishes keeps its c
 test "a file that vanishes at any point of a count isn't refused" with scenarios {
   on_the_night(() => {
     count([report("a", 1, 10, 20)])
-    operation = each(1..=40)
+    operation = each(1..=max_operations)
     (result, removal) = sim.pause_at_file_operation(
       operation,
       1m,
       () => once(),
       _ => remove_file("night/inbox/a.json"),
     )
-    if operation == 40 { expect removal is none }  // So no operation was left out.
+    if operation == max_operations { expect removal is none }  // So no operation was left out.
     expect result == CommandResult {}
     expect published_votes() == [10, 20, 0]
   })
@@ -74,7 +77,7 @@ test "a file that's opened and half rewritten at any point of a count isn't coun
     with scenarios {
   on_the_night(() => {
     count([report("a", 1, 10, 10)])
-    operation = each(1..=40)
+    operation = each(1..=max_operations)
     main_host().run_function(() => {
       _ = sim.pause_at_file_operation(
         operation,
@@ -103,7 +106,7 @@ test "a half-written file that gives way to the finished one at any point isn't 
       file = io.open_to_write("night/inbox/a.json")
       file.write_at(0, json.encode(report("a", 2, 10, 10)))
       _ = sim.pause_at_file_operation(
-        each(1..=40),
+        each(1..=max_operations),
         1m,
         () => once(),
         _ => {
@@ -121,8 +124,12 @@ test "a half-written file that gives way to the finished one at any point isn't 
 test "a file that's replaced whole at any point of a count isn't left out" with scenarios {
   on_the_night(() => {
     send(report("a", 1, 10, 10))
-    (result, _) =
-      sim.pause_at_file_operation(each(1..=40), 1m, () => once(), _ => send(report("a", 2, 20, 10)))
+    (result, _) = sim.pause_at_file_operation(
+      each(1..=max_operations),
+      1m,
+      () => once(),
+      _ => send(report("a", 2, 20, 10)),
+    )
     sequence = published().districts[0].sequence
     expect result == CommandResult { stderr: "\"a.json\": accepted version {sequence} of a\n" }
     expect published_votes() == [10 * sequence, 10, 0]

@@ -201,7 +201,7 @@ test "the log says what became of each version, wherever its batch runs into tro
 
     expect published_votes() == [15, 10, 0]
     trouble = each(Trouble.all)
-    operation = each(1..=50)
+    operation = each(1..=70)
     (_, struck) = sim.pause_at_file_operation(
       operation,
       1m,
@@ -212,7 +212,7 @@ test "the log says what became of each version, wherever its batch runs into tro
       },
     )
 
-    if operation == 50 { expect struck is none }  // So no operation was left out.
+    if operation == 70 { expect struck is none }  // So no operation was left out.
     wait(3s)
     set_disk_fault(:ok)
     wait(3s)
