@@ -5,6 +5,7 @@ import server/scenarios {
   CommandResult, check_concurrent, main_host, start_command, wait, power_loss, read_file,
   remove_file, run_command, write_file,
 }
+import ./election { Election, People, Place }
 import ./lead { Lead }
 import ./nights { ledger_file, published, published_votes, results_file, send, set_up_night }
 import ./samples { report }
@@ -264,6 +265,46 @@ test "a decision that comes too late, or names no district, changes nothing" wit
     expect run_command("{decision} night z 2")
       == CommandResult { exit_code: 1, stderr: "tally: the election has no district z\n" }
     expect published().districts[0].sequence == 3
+  })
+}
+
+// Ana and Bruno run in districts with these numbers of voters.
+fn write_election(districts: [(Str, u16)]) {
+  places =
+    districts.map(((id, registered)) => Place { id, state: "PE", city: "Recife", registered })
+  election = Election { candidates: ["Ana", "Bruno"], districts: places }
+  write_file("night/election.json", json.encode(election))
+}
+
+fn send_version(district: Str, sequence: Int, registered: u16, ana: u16, bruno: u16) {
+  votes: Map<Text, People> = Map.of_pairs([("Ana", ana), ("Bruno", bruno)])
+  version = Report {
+    district,
+    sequence,
+    registered,
+    votes,
+    blank: 0,
+    null: 0,
+    total: Int(ana) + bruno,
+  }
+
+  write_file("night/inbox/{district}.{sequence}.json", json.encode(version))
+}
+
+test "the loser isn't called safe if the election understates or omits a district" with scenarios {
+  on_the_night(() => {
+    if each(true, false) {
+      write_election([("a", 1000), ("b", 100)])
+    } else {
+      write_election([("a", 1000)])
+    }
+
+    send_version("a", 1, 1000, 600, 400)
+    send_version("b", 1, 1000, 100, 900)
+    result = once()
+    expect result.exit_code == 3 and result.stderr.contains(`"b.1.json": refused`)
+    expect published_votes() == [600, 400]
+    expect published().lead is some(Lead { name: "Ana", worst_margin: -800, safe: false, .. })
   })
 }
 
