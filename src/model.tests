@@ -4,16 +4,17 @@ import json
 import ./election { Election, Place }
 import ./ledger { Ledger }
 import ./results
-import ./tally { Tally }
+import ./tally { Decision, Tally }
 import ./version { Report }
 
-const registered = 4
+const usual_voters = 4
 const ids: List<Text> = ["north", "south"]
 
 type Which = Int where 0 <= it <= 1
 type Number = Int where 1 <= it <= 5
 type Few = Int where 0 <= it <= 3
 type Rare = Int where 0 <= it <= 1
+type Voters = Int where 0 <= it <= 5
 
 data Count { sequence: Number, ana: Few, bruno: Few, caio: Rare, absent: Rare }
 
@@ -28,7 +29,13 @@ type Step = arrive(Which, Count) | approve(Which, Number) | reject(Which, Number
 // The model forgets nothing. It keeps the first valid version of each number, and what became of
 // it.
 type Fate = counted | waiting | set_aside
-type Model { versions: Map<Int, (Count, Fate)> = Map() }
+
+type Model {
+  registered: Voters = usual_voters,  // 0 if the election omits the district
+  versions: Map<Int, (Count, Fate)> = Map(),
+  disputed: List<(Int, Int)> = [],  // each disputed file's number and figure
+  rejected_disputes: List<Int> = [],
+}
 
 fn Model.sequence(self) -> Int {
   @versions.filter_map((number, (_, fate)) => if fate == :counted { number } else { none }).max()
@@ -45,9 +52,14 @@ fn Model.held(self) -> List<Int> {
     .sorted()
 }
 
-fn Model.arrive(edit self, count: Count) {
-  if count.columns().sum() > registered or count.sequence <= @sequence() { return }
-  if @versions.has(count.sequence) { return }
+fn Model.disputes(self) -> List<(Int, Int)> {
+  @disputed.filter(((number, _)) => number > @sequence() and not @rejected_disputes.has(number))
+}
+
+fn Model.arrive(edit self, count: Count, figure: Voters) {
+  if count.columns().sum() > figure or count.sequence <= @sequence() { return }
+  if figure > @registered { @disputed.push((count.sequence, figure)) }
+  if figure != @registered or @registered == 0 or @versions.has(count.sequence) { return }
   fate: Fate = if count.is_at_least(@columns()) { :counted } else { :waiting }
   @versions[count.sequence] = (count, fate)
 }
@@ -62,13 +74,31 @@ fn Model.approve(edit self, number: Int) {
 
 fn Model.reject(edit self, number: Int) {
   if @held().has(number) { @versions[number].1 = :set_aside }
+  if @disputes().any(((disputed, _)) => disputed == number) { @rejected_disputes.push(number) }
+}
+
+// Whether the election could give the district this many voters, and lose none of its versions.
+fn Model.has_room(self, voters: Voters) -> Bool {
+  @versions.all(
+    (number, (count, _)) => number < @sequence() or (voters > 0 and count.columns().sum() <= voters)
+  )
+}
+
+fn Model.mend(edit self, voters: Voters) {
+  @registered = voters
+  @disputed.retain(((_, figure)) => figure > voters)
 }
 
 // Every set of votes that the district could finish with.
 fn Model.endings(self) -> List<List<Int>> {
+  counts = [@columns()] + @held().map(number => @versions[number].0.columns())
+  var starts = counts.map(start => (start, @registered - start.sum()))
+
+  // If a disputed file is right, nothing is known but how many voters there are.
+  for (_, figure) in @disputes() { starts.push(([0, 0, 0, 0], figure)) }
+
   var found = List<List<Int>>()
-  for start in [@columns()] + @held().map(number => @versions[number].0.columns()) {
-    left = registered - start.sum()
+  for (start, left) in starts {
     for ana in 0..=left {
       for bruno in 0..=left - ana {
         for caio in 0..=left - ana - bruno {
@@ -87,14 +117,19 @@ fn sole_winner(votes: [Int]) -> Int? {
   votes.find_where(mine => votes.count(other => other >= mine) == 1)
 }
 
-fn tiny_election() -> Election {
-  Election {
-    candidates: ["Ana", "Bruno", "Caio"],
-    districts: ids.map(id => Place { id, state: "PE", city: id, registered }),
+fn tiny_election(models: [Model]) -> Election {
+  var districts = List<Place>()
+  for at, id in ids {
+    registered = models[at].registered
+    if registered > 0 {
+      districts.push(Place { id, state: "PE", city: id, registered })
+    }
   }
+
+  Election { candidates: ["Ana", "Bruno", "Caio"], districts }
 }
 
-fn Count.report(self, district: Str) -> Report {
+fn Count.report(self, district: Str, registered: Voters) -> Report {
   Report {
     district,
     sequence: @sequence,
@@ -109,6 +144,7 @@ fn Count.report(self, district: Str) -> Report {
 
 fn compare(published: results.Results, north: Model, south: Model) {
   for at, model in [north, south] {
+    if model.registered == 0 { continue }
     row = published.districts[at]
     expect row.sequence == model.sequence() and row.held == model.held()
     expect published.cities[at].totals.votes == model.columns()[..3]
@@ -121,34 +157,87 @@ fn compare(published: results.Results, north: Model, south: Model) {
   expect sole_winner(votes) == Int(lead.position)
   expect lead.margin == votes.sorted()[2] - votes.sorted()[1]
 
+  north_endings = north.endings()
   south_endings = south.endings()
-  expect lead.safe == north.endings().all(first => {
+  expect lead.safe == north_endings.all(first => {
     south_endings.all(second => sole_winner(both(first, second)) == Int(lead.position))
   })
+
+  rivals = [0, 1, 2].filter(rival => rival != lead.position)
+  expect lead.worst_margin
+    == rivals
+      .map(rival => {
+        least_margin(north_endings, lead.position, rival)
+          + least_margin(south_endings, lead.position, rival)
+      })
+      .min()
 }
 
+fn least_margin(endings: [List<Int>], leader: Int, rival: Int) -> Int {
+  endings.map(votes => votes[leader] - votes[rival]).min() else panic("the count can stop here")
+}
+
+type Night { count: Tally, models: List<Model> }
+
+fn Night.new(south_voters: Voters) -> Night {
+  models: List<Model> = [Model {}, Model { registered: south_voters }]
+  Night { count: Tally.new(tiny_election(models)), models }
+}
+
+fn Night.arrive(edit self, at: Which, version: Count, figure: Voters) {
+  _ = @count.receive(version.report(ids[at], figure)) catch _ {}  // The model has to refuse it too.
+  @models[at].arrive(version, figure)
+}
+
+fn Night.decide(edit self, decision: Decision, at: Which, number: Number) {
+  _ = @count.decide(decision, ids[at], number) catch _ { expect @models[at].registered == 0 }
+  match decision {
+    :approve => @models[at].approve(number)
+    :reject => @models[at].reject(number)
+  }
+}
+
+fn Night.restart(edit self) {
+  saved = json.encode(@count.ledger())
+  @count = Tally.restore(tiny_election(@models), json.decode_saved<Ledger>(saved))
+}
+
+fn Night.play(edit self, step: Step) {
+  match step {
+    :arrive(at, version) => @arrive(at, version, @models[at].registered)
+    :approve(at, number) => @decide(:approve, at, number)
+    :reject(at, number) => @decide(:reject, at, number)
+    :restart => @restart()
+  }
+}
+
+fn Night.compare(self) { compare(results.of(@count), @models[0], @models[1]) }
+
 test "the published results match the model after every step" (steps: List<Step>) {
-  var count = Tally.new(tiny_election()), models = [Model {}, Model {}]
+  var night = Night.new(usual_voters)
   for step in steps {
-    match step {
-      :arrive(at, version) => {
-        _ = count.receive(version.report(ids[at])) catch _ {}  // The model has to refuse it too.
-        models[at].arrive(version)
-      }
-      :approve(at, number) => {
-        _ = count.decide(:approve, ids[at], number)
-        models[at].approve(number)
-      }
-      :reject(at, number) => {
-        _ = count.decide(:reject, ids[at], number)
-        models[at].reject(number)
-      }
-      :restart => {
-        saved = json.encode(count.ledger())
-        count = Tally.restore(tiny_election(), json.decode_saved<Ledger>(saved))
+    night.play(step)
+    night.compare()
+  }
+}
+
+type Twist = usual(Step) | other_figure(Which, Count, Voters) | mend_south(Voters)
+
+test "they match it too when the feed and the election disagree on who is registered" (
+  south_voters: Voters,
+  twists: List<Twist>,
+) {
+  var night = Night.new(south_voters)
+  for twist in twists {
+    match twist {
+      :usual(step) => night.play(step)
+      :other_figure(at, version, figure) => night.arrive(at, version, figure)
+      :mend_south(voters) => if night.models[1].has_room(voters) {
+        night.models[1].mend(voters)
+        night.restart()
       }
     }
 
-    compare(results.of(count), models[0], models[1])
+    night.compare()
   }
 }
