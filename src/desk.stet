@@ -72,6 +72,7 @@ pub fn Desk.load(self) -> Tally {
       path == @ledger_file()
         and json.decode_saved<Ledger>(saved) returns decoded
         and result.is_recorded_in(decoded)
+        and result.keeps_disputes(decoded.disputes)
     })
       or ((any read_regular(path) failed e { path == @ledger_file() and e.reason is :missing })
         and ((any io.exists(path) returned false { path == @results_file() })

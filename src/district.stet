@@ -196,8 +196,12 @@ pub fn District.approve(edit self, sequence: Int) -> Bool {
   true
 }
 
+pub spec fn District.holds(self, sequence: Int) -> Bool {
+  @held.any(version => version.sequence == sequence)
+}
+
 pub spec fn is_rejection(was: District, sequence: Int, was_held: Bool, now: District) -> Bool {
-  was_held == was.held.any(version => version.sequence == sequence)
+  was_held == was.holds(sequence)
     and now.accepted == was.accepted
     and now.held == was.held.filter(version => version.sequence != sequence)
     and now.rejected == was.rejected + was.held.filter(version => version.sequence == sequence)

@@ -1,5 +1,6 @@
 // Who is ahead nationally, and whether anything that's still to come could change that.
 import json { Json }
+import ./disputes { Disputes, has_no_ended_dispute }
 import ./district { District, grows_into }
 import ./election { People }
 import ./tally { Tally }
@@ -9,7 +10,7 @@ pub data Lead {
   position: Size,  // among the candidates
   name: Text,
   margin: Int,        // over the runner-up
-  worst_margin: Int,  // over any rival, if every hold and every uncounted voter goes their way
+  worst_margin: Int,  // over any rival, if all that's held, uncounted or disputed goes their way
   safe: Bool,
 }
 
@@ -24,7 +25,7 @@ pub fn find(tally: Tally) -> Lead? {
 
   claim if result is some(lead) {
     lead.safe == every rival in 0..tally.candidates.size {
-      rival == lead.position or tally.districts.sum(each => floor(each, lead.position, rival)) > 0
+      rival == lead.position or national_floor(tally, lead.position, rival) > 0
     }
   }
 
@@ -49,7 +50,7 @@ pub fn find(tally: Tally) -> Lead? {
       lead.worst_margin,
       lead.position,
       tally.candidates.size,
-      rival => tally.districts.sum(each => floor(each, lead.position, rival)),
+      rival => national_floor(tally, lead.position, rival),
     )
   }
 
@@ -67,18 +68,12 @@ pub fn find(tally: Tally) -> Lead? {
         leader,
         rival,
         other => national_votes(tally, leader) - national_votes(tally, other),
-      )
-        and is_least(
-          worst_margin,
-          leader,
-          rival,
-          other => tally.districts.sum(each => floor(each, leader, other)),
-        )
+      ) and is_least(worst_margin, leader, rival, other => national_floor(tally, leader, other))
     }
 
     if rival == leader { continue }
     margin = min(margin, votes[leader] - votes[rival])
-    worst_margin = min(worst_margin, worst_against(tally.districts, leader, rival))
+    worst_margin = min(worst_margin, worst_against(tally, leader, rival))
   }
 
   if margin == 0 { return none }
@@ -102,25 +97,47 @@ spec fn is_least(least: Int, leader: Int, count: Int, margin_over: fn(Int) -> In
     and any rival in 0..count { rival != leader and least == margin_over(rival) }
 }
 
-// The leader's margin over this rival, if all that's still open goes the rival's way. An editor
-// could approve any of a district's held versions, or none of them.
-fn worst_against(districts: [District], leader: Size, rival: Size) -> Int {
-  claim result == districts.sum(each => floor(each, leader, rival))
+// The leader's margin over this rival, if all that's still open goes the rival's way.
+fn worst_against(tally: Tally, leader: Size, rival: Size) -> Int {
+  claim result == national_floor(tally, leader, rival)
 
   var total = 0
-  for each in districts {
-    registered = each.place.registered
-    var worst = worst_from(each.accepted, registered, leader, rival)
-    for index, held in each.held {
-      invariant worst == floor_among(each.accepted, each.held[..index], registered, leader, rival)
+  for each in tally.districts { total += worst_in(each, tally.disputes, leader, rival) }
 
-      worst = min(worst, worst_from(held, registered, leader, rival))
-    }
+  total - omitted(tally).sum(id => Int(tally.disputes.highest(id)))
+}
 
-    total += worst
+// The districts that only their disputes tell of.
+pub fn omitted(tally: Tally) -> List<Text> {
+  claim every id in result {
+    not tally.has_district(id) and result.count(each => each == id) == 1
   }
 
-  total
+  claim every id: Text {
+    tally.has_district(id) or tally.disputes.highest(id) == 0 or result.has(id)
+  }
+
+  tally.disputes.open.keys().filter(id => not tally.has_district(id))
+}
+
+// A district with disputes is wholly open. In any other, an editor could approve any of the
+// held versions, or none of them.
+fn worst_in(district: District, disputes: Disputes, leader: Size, rival: Size) -> Int {
+  claim result == floor(district, disputes, leader, rival)
+
+  disputed = disputes.highest(district.place.id)
+  if disputed > 0 { return -disputed }
+
+  registered = district.place.registered
+  var worst = worst_from(district.accepted, registered, leader, rival)
+  for index, held in district.held {
+    invariant worst
+      == floor_among(district.accepted, district.held[..index], registered, leader, rival)
+
+    worst = min(worst, worst_from(held, registered, leader, rival))
+  }
+
+  worst
 }
 
 fn worst_from(version: Version, registered: People, leader: Size, rival: Size) -> Int {
@@ -129,35 +146,60 @@ fn worst_from(version: Version, registered: People, leader: Size, rival: Size) -
   version.votes[leader] - version.votes[rival] - version.uncounted(registered)
 }
 
-// A leader who is called safe finishes ahead of every rival, however each district's count ends.
-pub proof fn safe_leader_wins(tally: Tally, endings: [Version], rival: Size) {
+// A leader who is called safe finishes ahead of every rival, however the count ends in each of the
+// election's districts, and in each disputed one that it omits.
+pub proof fn safe_leader_wins(
+  tally: Tally,
+  endings: [Version],
+  omitted_endings: [Version],
+  rival: Size,
+) {
   require tally.candidates.size >= 2, rival < tally.candidates.size
   require endings.size == tally.districts.size
-  require every at, ending in endings { could_end_as(tally.districts[at], ending) }
+  require every at, ending in endings { could_end_as(tally.districts[at], tally.disputes, ending) }
+  require omitted_endings.size == omitted(tally).size
+  require every at, ending in omitted_endings {
+    fits_a_dispute(omitted(tally)[at], tally.disputes, ending)
+  }
+
   claim if find(tally) is some(lead) and lead.safe and rival != lead.position {
-    endings.sum(ending => votes_in(ending, lead.position))
-      > endings.sum(ending => votes_in(ending, rival))
+    (endings + omitted_endings).sum(ending => votes_in(ending, lead.position))
+      > (endings + omitted_endings).sum(ending => votes_in(ending, rival))
   }
 
   if find(tally) is some(lead) {
-    floors_add_up(tally.districts, endings, lead.position, rival)
+    floors_add_up(tally.districts, tally.disputes, endings, lead.position, rival)
+    figures_add_up(omitted(tally), tally.disputes, omitted_endings, lead.position, rival)
   }
 }
 
 // The count could end this way in the district: by growing from its accepted version or from a held
-// one, with no more voters than are registered.
-pub spec fn could_end_as(district: District, ending: Version) -> Bool {
-  is_possible(ending, district.accepted.votes.size, district.place.registered)
-    and (grows_into(district.accepted, ending)
-      or any held in district.held { grows_into(held, ending) })
+// one, with no more voters than are registered, or in any way at all that a disputed figure allows.
+pub spec fn could_end_as(district: District, disputes: Disputes, ending: Version) -> Bool {
+  fits_a_dispute(district.place.id, disputes, ending)
+    or (is_possible(ending, district.accepted.votes.size, district.place.registered)
+      and (grows_into(district.accepted, ending)
+        or any held in district.held { grows_into(held, ending) }))
+}
+
+pub spec fn fits_a_dispute(id: Str, disputes: Disputes, ending: Version) -> Bool {
+  any sequence: Int {
+    disputes.figure(id, sequence) > 0 and ending.votes.sum() <= disputes.figure(id, sequence)
+  }
 }
 
 pub spec fn votes_in(version: Version, candidate: Int) -> Int {
   version.votes.get(candidate) else 0
 }
 
+spec fn national_floor(tally: Tally, leader: Int, rival: Int) -> Int {
+  tally.districts.sum(each => floor(each, tally.disputes, leader, rival))
+    - omitted(tally).sum(id => tally.disputes.highest(id))
+}
+
 // The lowest that the leader's margin over the rival can end in this district.
-spec fn floor(district: District, leader: Int, rival: Int) -> Int {
+spec fn floor(district: District, disputes: Disputes, leader: Int, rival: Int) -> Int {
+  if disputes.highest(district.place.id) > 0 { return -disputes.highest(district.place.id) }
   floor_among(district.accepted, district.held, district.place.registered, leader, rival)
 }
 
@@ -183,22 +225,55 @@ spec fn floor_from(version: Version, registered: Int, leader: Int, rival: Int) -
   votes_in(version, leader) - votes_in(version, rival) - (registered - counted)
 }
 
-proof fn floors_add_up(districts: [District], endings: [Version], leader: Int, rival: Int) {
+proof fn floors_add_up(
+  districts: [District],
+  disputes: Disputes,
+  endings: [Version],
+  leader: Int,
+  rival: Int,
+) {
+  require every each in districts { has_no_ended_dispute(each, disputes) }
   require endings.size == districts.size
-  require every at, ending in endings { could_end_as(districts[at], ending) }
+  require every at, ending in endings { could_end_as(districts[at], disputes, ending) }
   claim endings.sum(ending => votes_in(ending, leader))
       - endings.sum(ending => votes_in(ending, rival))
-    >= districts.sum(each => floor(each, leader, rival))
+    >= districts.sum(each => floor(each, disputes, leader, rival))
 
   if districts.size > 0 {
     last = districts.size - 1
-    floors_add_up(districts[..last], endings[..last], leader, rival)
-    floor_holds(districts[last], endings[last], leader, rival)
+    floors_add_up(districts[..last], disputes, endings[..last], leader, rival)
+    floor_holds(districts[last], disputes, endings[last], leader, rival)
   }
 }
 
-// The leader keeps their votes, and the rival gains at most the voters who were uncounted.
-proof fn floor_holds(district: District, ending: Version, leader: Int, rival: Int) {
-  require could_end_as(district, ending)
-  claim votes_in(ending, leader) - votes_in(ending, rival) >= floor(district, leader, rival)
+proof fn figures_add_up(
+  ids: [Text],
+  disputes: Disputes,
+  endings: [Version],
+  leader: Int,
+  rival: Int,
+) {
+  require endings.size == ids.size
+  require every at, ending in endings { fits_a_dispute(ids[at], disputes, ending) }
+  claim endings.sum(ending => votes_in(ending, rival))
+      - endings.sum(ending => votes_in(ending, leader))
+    <= ids.sum(id => disputes.highest(id))
+
+  if ids.size > 0 {
+    last = ids.size - 1
+    figures_add_up(ids[..last], disputes, endings[..last], leader, rival)
+  }
+}
+
+// Without a dispute, the leader keeps their votes, and the rival gains at most those uncounted.
+proof fn floor_holds(
+  district: District,
+  disputes: Disputes,
+  ending: Version,
+  leader: Int,
+  rival: Int,
+) {
+  require has_no_ended_dispute(district, disputes), could_end_as(district, disputes, ending)
+  claim votes_in(ending, leader) - votes_in(ending, rival)
+    >= floor(district, disputes, leader, rival)
 }

@@ -1,12 +1,14 @@
 // The tally as it's saved. This, and not the inbox, is the record of the count, so a file that
 // vanishes or is replaced by an older one loses nothing.
 import json { Json }
+import ./disputes { Disputes }
 import ./version { Version }
 
 // It has no places or electorates, so that a slip in those can be mended during the count.
 pub data Ledger {
   candidates: List<Text>,
   districts: Map<Text, History>,  // by id, for those that have reported
+  disputes: Disputes = Disputes {},
 }
 
 pub data History { accepted: Version, held: List<Version>, rejected: List<Version> }

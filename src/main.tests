@@ -308,6 +308,23 @@ test "the loser isn't called safe if the election understates or omits a distric
   })
 }
 
+test "a night that was saved before there were disputes carries on" with scenarios {
+  on_the_night(() => {
+    write_election([("a", 100), ("b", 100)])
+    write_file(ledger_file, """
+      \{"candidates":["Ana","Bruno"],"districts":\{"a":\{
+        "accepted":\{"sequence":1,"votes":[30,20],"blank":0,"null":0,"absent":0},
+        "held":[\{"sequence":2,"votes":[25,20],"blank":0,"null":0,"absent":0}],
+        "rejected":[\{"sequence":3,"votes":[20,20],"blank":0,"null":0,"absent":0}]}}}
+      """)
+    send_version("b", 1, 1000, 100, 900)
+    expect once().exit_code == 3
+    expect published_votes() == [30, 20] and published().districts[0].held == [2]
+    expect published().lead?.worst_margin == -1050
+    expect run_command("approve night a 3").exit_code == 0 and published_votes() == [20, 20]
+  })
+}
+
 // The ledger can still be saved, but the results can't.
 fn with_results_blocked(scene: fn() -> CommandResult) -> CommandResult {
   main_host().run_function(() => io.remove_tree("night/public"))

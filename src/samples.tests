@@ -1,5 +1,5 @@
 // A small election that the tests share. Two of its states have a city of the same name.
-import ./election { Election, Place }
+import ./election { Election, People, Place }
 import ./tally { Tally }
 import ./version { Report }
 
@@ -33,6 +33,11 @@ pub fn report(
     total: Int(ana) + bruno + caio,
     absent,
   }
+}
+
+// A report that would pass, if its district had this many voters.
+pub fn with_voters(district: Str, sequence: Int, registered: People) -> Report {
+  Report { ..report(district, sequence, 1, 1), registered }
 }
 
 pub fn tally_of(reports: [Report]) -> Tally {

@@ -1,17 +1,20 @@
 // The count as a whole: every district of the election, and the way in for reports and decisions.
+import ./disputes { Disputes, ends, has_no_ended_dispute, is_raised, is_set_aside, is_settled }
 import ./district { District, Outcome, could_have, grows_into, is_approval, is_offer, is_rejection }
-import ./election { Election, has_distinct_ids }
+import ./election { Election, People, has_distinct_ids }
 import ./ledger { History, Ledger, Mismatch }
-import ./version { Report }
+import ./version { Report, Sequence }
 
 pub type Tally {
   pub readonly candidates: List<Text>,
   pub readonly districts: List<District>,
-  positions: Map<Text, Size>,  // in `districts`, by id
+  pub readonly disputes: Disputes = Disputes {},  // even of districts that the election omits
+  positions: Map<Text, Size>,                     // in `districts`, by id
 }
   claim every each in @districts { each.accepted.votes.size == @candidates.size }
   claim every id, at in @positions { at < @districts.size and @districts[at].place.id == id }
   claim every at, each in @districts { @positions.get(each.place.id) == at }
+  claim every each in @districts { has_no_ended_dispute(each, @disputes) }
   // No district is lost, and none goes back to an older version.
   claim every method {
     moves_on(old @districts, @districts) and @candidates == old @candidates
@@ -65,6 +68,20 @@ spec fn is_entry(entry: History?, district: District) -> Bool {
   }
 }
 
+// These are the saved disputes, but for those that the election or an accepted version has ended.
+pub spec fn Tally.keeps_disputes(self, saved: Disputes) -> Bool {
+  identical(@disputes.rejected, saved.rejected) and every id: Text, number: Int {
+    @disputes.figure(id, number)
+      == if any each in @districts {
+        each.place.id == id and ends(each, number, saved.figure(id, number))
+      } {
+        0
+      } else {
+        saved.figure(id, number)
+      }
+  }
+}
+
 // The count in the ledger can go on in this election.
 pub spec fn suits(saved: Ledger, election: Election) -> Bool {
   saved.candidates == election.candidates and every id, history in saved.districts {
@@ -78,10 +95,11 @@ pub fn Tally.restore(election: Election, saved: Ledger) -> Tally {
   proved require has_distinct_ids(election.districts)
   claim succeeds == suits(saved, election)
   claim if succeeds { result.is_for(election) and result.is_recorded_in(saved) }
+  claim if succeeds { result.keeps_disputes(saved.disputes) }
 
   if saved.candidates != election.candidates { fail Mismatch.other_candidates }
 
-  Tally { candidates, districts: empty, positions } = Tally.new(election)
+  Tally { candidates, districts: empty, positions, .. } = Tally.new(election)
   var districts = empty
   for id, history in saved.districts {
     invariant districts.size == election.districts.size
@@ -104,11 +122,14 @@ pub fn Tally.restore(election: Election, saved: Ledger) -> Tally {
       else fail Mismatch.does_not_fit(id)
   }
 
-  Tally { candidates, districts, positions }
+  var disputes = saved.disputes
+  for each in districts { disputes.settle(each) }
+
+  Tally { candidates, districts, disputes, positions }
 }
 
 pub fn Tally.ledger(self) -> Ledger {
-  claim @is_recorded_in(result)
+  claim @is_recorded_in(result) and identical(result.disputes, @disputes)
 
   var districts = Map<Text, History>()
   for at, each in @districts {
@@ -121,7 +142,7 @@ pub fn Tally.ledger(self) -> Ledger {
     if each.accepted.sequence > 0 { districts[each.place.id] = each.history() }
   }
 
-  Ledger { candidates: @candidates, districts }
+  Ledger { candidates: @candidates, districts, disputes: @disputes }
 }
 
 // Saving a tally and restoring it always works, and gives back every district as it was.
@@ -150,7 +171,7 @@ pub UnknownDistrict is Shown {
 }
 
 pub fn Tally.receive(edit self, report: Report) -> Outcome {
-  // A report that's refused changes nothing, and no report touches another district.
+  // A report that's refused changes no count, and no report touches another district.
   claim if fails { @districts == old @districts }
   claim every at, was in old @districts { was.place.id == report.district or @districts[at] == was }
   claim every at, was in old @districts { grows_into(was.accepted, @districts[at].accepted) }
@@ -169,9 +190,61 @@ pub fn Tally.receive(edit self, report: Report) -> Outcome {
     }
   }
 
+  // A disputed report is refused and remembered. Any other can only end disputes, by being
+  // accepted.
+  claim if (old self).disputes_with(report) {
+    fails
+      and is_raised(old @disputes, report.district, report.sequence, report.registered, @disputes)
+  } else if succeeds {
+    every each in @districts {
+      if each.place.id == report.district { is_settled(old @disputes, each, @disputes) }
+    }
+  } else {
+    identical(@disputes, old @disputes)
+  }
+
+  if @is_disputed(report) {
+    @disputes.raise(report.district, report.sequence, report.registered)
+  }
+
   at = @position(report.district)
   version = report.check(@candidates, @districts[at].place.registered)
-  @districts[at].offer(version)
+  outcome = @districts[at].offer(version)
+  @disputes.settle(@districts[at])
+  outcome
+}
+
+spec fn Tally.disputes_with(self, report: Report) -> Bool {
+  report.registered > 0
+    and report.is_valid(@candidates, report.registered)
+    and every each in @districts {
+      if each.place.id == report.district {
+        report.registered > each.place.registered and report.sequence > each.accepted.sequence
+      }
+    }
+}
+
+fn Tally.is_disputed(self, report: Report) -> Bool {
+  claim result == @disputes_with(report)
+
+  if report.registered <= @registered(report.district) { return false }
+  version = report.check(@candidates, report.registered) catch _ { return false }
+  version.sequence > @accepted_sequence(report.district)
+}
+
+pub fn Tally.has_district(self, id: Str) -> Bool {
+  claim result == any each in @districts { each.place.id == id }
+
+  @positions.has(id)
+}
+
+// A district that the election omits has no voters.
+pub fn Tally.registered(self, id: Str) -> People {
+  if @positions.get(id) is some(at) { @districts[at].place.registered } else { 0 }
+}
+
+fn Tally.accepted_sequence(self, id: Str) -> Sequence {
+  if @positions.get(id) is some(at) { @districts[at].accepted.sequence } else { 0 }
 }
 
 pub type Decision = approve | reject
@@ -179,22 +252,40 @@ pub type Decision = approve | reject
 // Returns false if that version isn't waiting for this decision.
 pub fn Tally.decide(edit self, decision: Decision, id: Str, sequence: Int) -> Bool {
   claim every at, was in old @districts { was.place.id == id or @districts[at] == was }
-  claim succeeds == any was in old @districts { was.place.id == id }
+  spec had_dispute = (old @disputes).figure(id, sequence) > 0
+  claim succeeds == ((old self).has_district(id) or (decision == :reject and had_dispute))
   claim if succeeds {
     every at, was in old @districts {
       if was.place.id == id {
         match decision {
           :approve => is_approval(was, sequence, result, @districts[at])
-          :reject => is_rejection(was, sequence, result, @districts[at])
+            and is_settled(old @disputes, @districts[at], @disputes)
+          :reject => is_rejection(was, sequence, was.holds(sequence), @districts[at])
+            and result == (was.holds(sequence) or had_dispute)
         }
       }
     }
   }
 
-  at = @position(id)
+  // A dispute can be rejected even if the election omits its district.
+  claim if decision == :reject { is_set_aside(old @disputes, id, sequence, @disputes) }
+  claim if decision == :reject and had_dispute { succeeds and result }
+  claim if decision == :approve and fails { identical(@disputes, old @disputes) }
+
   match decision {
-    :approve => @districts[at].approve(sequence)
-    :reject => @districts[at].reject(sequence)
+    :approve => {
+      at = @position(id)
+      was_waiting = @districts[at].approve(sequence)
+      @disputes.settle(@districts[at])
+      was_waiting
+    }
+    :reject => {
+      was_disputed = @disputes.reject(id, sequence)
+      if was_disputed and not @has_district(id) { return true }
+      at = @position(id)
+      was_held = @districts[at].reject(sequence)
+      was_held or was_disputed
+    }
   }
 }
 

@@ -1,8 +1,8 @@
 import json
 import ./election { Election, Place }
 import ./ledger { Ledger, Mismatch }
-import ./samples { report, sample_election, tally_of }
-import ./version { Refusal }
+import ./samples { report, sample_election, tally_of, with_voters }
+import ./version { Refusal, Report }
 
 fn Tally.sequences(self) -> List<Int> { @districts.map(district => district.accepted.sequence) }
 
@@ -56,4 +56,74 @@ test "a change to the election that would lose or misread a count is refused" {
   var smaller = sample_election()
   smaller.districts[0].registered = each(59, 68)  // too few for the accepted one, or the held one
   expect Tally.restore(smaller, saved) fails Mismatch.does_not_fit("a")
+}
+
+fn Tally.refuse(edit self, refused: Report) {
+  before = copy @districts
+  expect @receive(refused) fails _
+  expect @districts == before
+}
+
+test "each number has one dispute, with the highest figure seen" {
+  var count = tally_of([])
+  id = each("a", "z")
+  for (sequence, figure) in [(1, 200), (1, 300), (1, 250), (2, 101)] {
+    count.refuse(with_voters(id, sequence, figure))
+  }
+
+  expect count.disputes.open[id] == Map.of_pairs([(1, 300), (2, 101)])
+}
+
+test "a file isn't disputed if it has fewer voters, isn't newer, or has any other fault" {
+  var count = tally_of([report("a", 2, 1, 1)])
+  larger = with_voters("a", 3, 200)
+  count.refuse(
+    each(
+      with_voters("a", 3, 99),
+      with_voters("a", 2, 200),
+      with_voters("z", 0, 200),
+      Report { ..report("z", 1, 0, 0), registered: 0 },
+      Report { ..larger, total: 3 },
+      Report { ..larger, absent: 199 },
+      Report { ..larger, votes: Map.of_pairs([("Ana", 1), ("Bruno", 1)]) },
+    )
+  )
+  expect count.disputes.open.is_empty()
+}
+
+test "accepting a version ends the disputes up to its number, and holding one ends none" {
+  var count = tally_of([report("a", 1, 9, 9)])
+  for (sequence, figure) in [(2, 400), (3, 300), (4, 200)] {
+    count.refuse(with_voters("a", sequence, figure))
+  }
+
+  expect count.receive(report("a", 2, 9, 9)) == :accepted and count.disputes.highest("a") == 300
+  expect count.receive(report("a", 3, 8, 9)) == :held and count.disputes.highest("a") == 300
+  expect count.decide(:approve, "a", 3) and count.disputes.highest("a") == 200
+  expect not count.decide(:approve, "a", 4) and count.disputes.highest("a") == 200
+}
+
+test "a dispute ends when the election gives at least its figure" {
+  var count = tally_of([])
+  count.refuse(with_voters("a", 1, 200))
+  var mended = sample_election()
+  (registered, left) = each((199, 200), (200, 0), (201, 0))
+  mended.districts[0].registered = registered
+  expect Tally.restore(mended, count.ledger()).disputes.highest("a") == left
+}
+
+test "a rejection sets aside both a hold and a dispute, and that number isn't disputed again" {
+  var count = tally_of([report("a", 1, 9, 9), report("a", 2, 8, 9)])
+  count.refuse(with_voters("a", 2, 200))
+  expect count.decide(:reject, "a", 2)
+  count.refuse(with_voters("a", 2, 300))
+  expect count.districts[0].held.is_empty() and count.disputes.highest("a") == 0
+  expect not count.decide(:reject, "a", 2)
+}
+
+test "rejecting a hold doesn't rule out a dispute that the editor hasn't seen" {
+  var count = tally_of([report("a", 1, 9, 9), report("a", 2, 8, 9)])
+  expect count.decide(:reject, "a", 2)
+  count.refuse(with_voters("a", 2, 200))
+  expect count.disputes.highest("a") == 200
 }

@@ -1,0 +1,107 @@
+// A dispute is a refused file that gave its district more registered voters than the election does,
+// and would have passed otherwise. Either figure could be the wrong one.
+import ./district { District }
+import ./election { People }
+
+pub data Disputes {
+  // By district and then sequence number, the highest figure that a file has given.
+  open: Map<Text, Map<Int, People>> = Map(),
+  // Remembered so that a file that's still in the inbox isn't disputed again.
+  rejected: Map<Text, List<Int>> = Map(),
+}
+
+// A disputed figure is above the election's, so 0 can mean that there's no such dispute.
+pub spec fn Disputes.figure(self, id: Str, sequence: Int) -> Int {
+  figures = @open.get(id) else return 0
+  figures.get(sequence) else 0
+}
+
+pub spec fn Disputes.is_rejected(self, id: Str, sequence: Int) -> Bool {
+  @rejected.get(id) is some(numbers) and numbers.has(sequence)
+}
+
+// Returns 0 if the district has no dispute.
+pub fn Disputes.highest(self, id: Str) -> People {
+  claim every sequence: Int { @figure(id, sequence) <= result }
+  claim result == 0 or any sequence: Int { @figure(id, sequence) == result }
+
+  figures = @open.get(id) else return 0
+  figures.values().max() else 0
+}
+
+// The number's figure rises to this one, unless it has been rejected. Nothing else changes.
+pub spec fn is_raised(was: Disputes, id: Str, sequence: Int, figure: Int, now: Disputes) -> Bool {
+  identical(now.rejected, was.rejected) and every district: Text, number: Int {
+    now.figure(district, number)
+      == if district == id and number == sequence and not was.is_rejected(id, sequence) {
+        max(figure, was.figure(id, sequence))
+      } else {
+        was.figure(district, number)
+      }
+  }
+}
+
+pub fn Disputes.raise(edit self, id: Str, sequence: Int, figure: People) {
+  claim is_raised(old self, id, sequence, figure, self)
+
+  if @rejected.get(id) is some(numbers) and numbers.has(sequence) { return }
+  edit highest = @open.get_or_insert(id, Map()).get_or_insert(sequence, 0)
+  highest = max(highest, figure)
+}
+
+// That dispute ends for good, if there is one. Nothing else changes.
+pub spec fn is_set_aside(was: Disputes, id: Str, sequence: Int, now: Disputes) -> Bool {
+  every district: Text, number: Int {
+    if district == id and number == sequence and was.figure(id, sequence) > 0 {
+      now.figure(district, number) == 0 and now.is_rejected(district, number)
+    } else {
+      now.figure(district, number) == was.figure(district, number)
+        and now.is_rejected(district, number) == was.is_rejected(district, number)
+    }
+  }
+}
+
+// Returns false if there's no such dispute.
+pub fn Disputes.reject(edit self, id: Str, sequence: Int) -> Bool {
+  claim is_set_aside(old self, id, sequence, self)
+  claim result == ((old self).figure(id, sequence) > 0)
+
+  edit figures = @open.get(id) else return false
+  figure = figures.swap_remove(sequence) else 0
+  if figure > 0 { @rejected.get_or_insert(id, []).push(sequence) }
+  figure > 0
+}
+
+// The district's disputes end if they're no newer than its accepted version, or if it has been
+// given their voters. Nothing else changes.
+pub spec fn is_settled(was: Disputes, district: District, now: Disputes) -> Bool {
+  identical(now.rejected, was.rejected) and every id: Text, number: Int {
+    now.figure(id, number)
+      == if id == district.place.id and ends(district, number, was.figure(id, number)) {
+        0
+      } else {
+        was.figure(id, number)
+      }
+  }
+}
+
+pub spec fn ends(district: District, sequence: Int, figure: Int) -> Bool {
+  sequence <= district.accepted.sequence or figure <= district.place.registered
+}
+
+pub spec fn has_no_ended_dispute(district: District, disputes: Disputes) -> Bool {
+  every number: Int {
+    disputes.figure(district.place.id, number) == 0
+      or not ends(district, number, disputes.figure(district.place.id, number))
+  }
+}
+
+pub fn Disputes.settle(edit self, district: District) {
+  claim is_settled(old self, district, self)
+
+  edit figures = @open.get(district.place.id) else return
+  figures.retain(
+    (sequence, figure) => sequence > district.accepted.sequence
+      and figure > district.place.registered
+  )
+}
