@@ -29,9 +29,9 @@ claim never uses Tally.decide except [decide]
 type Command =
   | watch(folder: cli.File, Watch)  // count files as they arrive, until it's stopped
   | once(folder: cli.File)  // count the files that are in the inbox now, and exit
-  | held(folder: cli.File)  // list the versions that are waiting for an editor
+  | held(folder: cli.File)  // list the holds and disputes that are waiting for an editor
   | approve(folder: cli.File, district: Text, sequence: Int)  // count a held or rejected version
-  | reject(folder: cli.File, district: Text, sequence: Int)  // set a held version aside
+  | reject(folder: cli.File, district: Text, sequence: Int)  // set a hold or a dispute aside
 
 data Watch {
   rescan: Interval = 10s,  // how often to read every file, in case a change went unreported

@@ -308,6 +308,55 @@ test "the loser isn't called safe if the election understates or omits a distric
   })
 }
 
+test "a dispute outlasts its file, and is listed until an editor rejects it" with scenarios {
+  on_the_night(() => {
+    write_election([("a", 1000), ("b", 100)])
+    send_version("a", 1, 1000, 600, 400)
+    send_version("b", 1, 1000, 100, 900)
+    expect once().exit_code == 3
+    remove_file("night/inbox/b.1.json")
+    expect once() == CommandResult {} and published().lead?.worst_margin == -800
+    expect run_command("held night") == CommandResult {
+      stdout: "b: version 1 has 1000 registered voters, but the election has 100\n",
+    }
+
+    expect run_command("approve night b 1").exit_code == 1
+    expect run_command("reject night b 1") == CommandResult { stdout: "Rejected version 1 of b.\n" }
+    expect published().lead?.worst_margin == 100
+
+    send_version("b", 1, 1000, 100, 900)
+    expect once().exit_code == 3 and published().lead?.worst_margin == 100
+    expect run_command("held night") == CommandResult { stdout: "Nothing is held.\n" }
+  })
+}
+
+test "an omitted district's disputes can't be approved, and end when it's added" with scenarios {
+  on_the_night(() => {
+    write_election([("a", 1000)])
+    send_version("a", 1, 1000, 600, 400)
+    send_version("b", 1, 900, 50, 400)
+    send_version("b", 2, 1000, 100, 900)
+    expect once().exit_code == 3
+    expect run_command("approve night b 2")
+      == CommandResult { exit_code: 1, stderr: "tally: the election has no district b\n" }
+    expect published().lead?.worst_margin == -800
+    expect run_command("held night") == CommandResult {
+      stdout: """
+        b: version 1 has 900 registered voters, but the election has 0
+        b: version 2 has 1000 registered voters, but the election has 0
+
+        """,
+    }
+
+    write_election([("a", 1000), ("b", 1000)])
+    result = once()
+    expect result.exit_code == 3 and result.stderr.contains("accepted version 2 of b")
+    expect published().lead
+      is some(Lead { name: "Bruno", margin: 600, worst_margin: 600, safe: true, .. })
+    expect run_command("held night") == CommandResult { stdout: "Nothing is held.\n" }
+  })
+}
+
 test "a night that was saved before there were disputes carries on" with scenarios {
   on_the_night(() => {
     write_election([("a", 100), ("b", 100)])

@@ -1,4 +1,5 @@
-// What an editor reads before deciding on a held version.
+// What an editor reads before deciding on a held version or a dispute.
+import printf
 import ./district { District }
 import ./tally { Tally }
 import ./version { Version }
@@ -8,6 +9,15 @@ pub fn describe_held(count: Tally) -> Text {
   for district in count.districts {
     for held in district.held.sorted_by(version => version.sequence) {
       text.add(describe(district, held, count.candidates))
+    }
+  }
+
+  for id in count.disputes.open.keys().sorted() {
+    figures = count.disputes.open[id]
+    for sequence in figures.keys().sorted() {
+      // The feed chose this id, if the election omits it.
+      text.add("{printf.replace_control_chars(id)}: version {sequence} has {figures[sequence]} ")
+      text.add("registered voters, but the election has {count.registered(id)}\n")
     }
   }
 
