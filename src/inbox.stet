@@ -1,6 +1,7 @@
 // Reads the feed's files, keeps their reports until they've been saved, and logs what became of
 // them.
 import io
+import sha256 { sha256 }
 import ./desk { Desk, Unpublished }
 import ./district { Outcome }
 import ./tally { Tally, lowers_nothing, moves_on }
@@ -12,10 +13,20 @@ const max_file_bytes = 1 << 20
 // A file that never stops changing mustn't hold up the others.
 const max_rereads = 3
 
+// Tells whether a file has changed, as its size and times can't always.
+type Digest = [u8; 32]
+
+// What a file held when it was last read.
+type Seen { digest: Digest, was_accepted: Bool = false }
+
+// A report that has been read, and isn't saved yet.
+type Arrival { digest: Digest, report: Report }
+
 pub type Inbox {
   desk: Desk,
+  seen: Map<Text, Seen> = Map(),  // by file name
   // By file name. A file can be replaced several times between two saves.
-  unsaved: Map<Text, List<Report>> = Map(),
+  unsaved: Map<Text, List<Arrival>> = Map(),
   // What was last wrong with each file, so that reading it again doesn't repeat that in the log.
   complaints: Map<Text, LogLine> = Map(),
   pub readonly has_refused: Bool = false,
@@ -48,6 +59,7 @@ fn read_finished(folder: io.Folder, name: Str) -> List<u8>? {
 pub fn Inbox.read_all(edit self) {
   folder = io.Folder.open_to_read(@desk.inbox())
   names = Set.of(folder.list_names().filter(name => is_district_file(name)))
+  @seen.retain((name, _) => names.has(name))
   @complaints.retain((name, _) => names.has(name))
   for name in names {
     if @read(folder, name) is :unfinished {
@@ -80,11 +92,14 @@ fn Inbox.read(edit self, folder: io.Folder, name: Str) -> Reading {
 
   source = finished else return :unfinished
   report = parse_report(source) catch e {
+    _ = @seen.swap_remove(name)
     @refuse(name, "{e}")
     return :done
   }
 
-  _ = @unsaved.get_or_insert(name, []).push_unique(report)
+  digest = sha256(source)
+  if @seen.get(name)?.digest != digest { @seen[name] = Seen { digest } }
+  _ = @unsaved.get_or_insert(name, []).push_unique(Arrival { digest, report })
   :done
 }
 
@@ -97,22 +112,22 @@ fn judge(edit count: Tally, report: Report) -> Verdict {
 // Counts and publishes the reports that have been read. If they may not have been saved, they're
 // kept for another try.
 pub fn Inbox.deliver(edit self) {
-  var arrivals = @unsaved.map((name, reports) => reports.map(report => (name, report))).join([])
+  var arrivals = @unsaved.map((name, waiting) => waiting.map(each => (name, each))).join([])
 
   // In the feed's own order, a count that goes down is compared with the one that it revises.
-  arrivals.sort_by(((_, report)) => report.sequence)
+  arrivals.sort_by(((_, arrival)) => arrival.report.sequence)
 
   var verdicts = List<Verdict>(), unpublished: Unpublished? = none
   @desk.change((edit count) => {
     spec loaded = count
-    for (_, report) in arrivals {
+    for (_, arrival) in arrivals {
       invariant count.candidates == loaded.candidates
         and moves_on(loaded.districts, count.districts)
 
       // No approval is made here, so the feed has to lower nothing over the whole batch.
       invariant lowers_nothing(loaded.districts, count.districts)
 
-      verdicts.push(judge(edit count, report))
+      verdicts.push(judge(edit count, arrival.report))
     }
   }) catch Unpublished(e) {
     unpublished = e
@@ -120,15 +135,22 @@ pub fn Inbox.deliver(edit self) {
 
   // Once they're saved, another try couldn't tell what had become of them.
   @unsaved.clear()
-  for at, (name, report) in arrivals { @log(name, report, verdicts[at]) }
+  for at, (name, arrival) in arrivals { @log(name, arrival, verdicts[at]) }
   if unpublished is some(e) { fail e }
 }
 
-fn Inbox.log(edit self, name: Str, report: Report, verdict: Verdict) {
-  subject: LogLine = "version {report.sequence} of {report.district}"
+fn Inbox.log(edit self, name: Str, arrival: Arrival, verdict: Verdict) {
+  var was_accepted = false
+  if edit @seen.get(name) is some(seen) and seen.digest == arrival.digest {
+    if verdict is :taken(:accepted) { seen.was_accepted = true }
+    was_accepted = seen.was_accepted
+  }
+
+  subject: LogLine = "version {arrival.report.sequence} of {arrival.report.district}"
   match verdict {
     :refused(reason) => return @refuse(name, reason)
     :taken(:conflict) => return @refuse(name, "{subject} has already come with other counts")
+    :taken(:stale) if was_accepted => {}  // It came in its turn.
     :taken(:stale) => return @complain(name, "ignored: {subject} is older than the accepted one")
     :taken(:accepted) => Log.line("{name}: accepted {subject}")
     :taken(:held) => Log.line("{name}: held {subject} for an editor, as a count goes down")
