@@ -17,7 +17,16 @@ const max_rereads = 3
 type Digest = [u8; 32]
 
 // What a file held when it was last read.
-type Seen { digest: Digest, was_accepted: Bool = false }
+type Seen {
+  digest: Digest,
+  district: Text,
+  sequence: Int,
+  was_accepted: Bool = false,
+  is_queued: Bool = false,  // in `to_recheck`
+}
+
+// A version that's no newer than the accepted one can't change the count, whatever the election.
+fn Seen.is_spent(self, count: Tally) -> Bool { @sequence <= count.accepted_sequence(@district) }
 
 // A report that has been read, and isn't saved yet.
 type Arrival { digest: Digest, report: Report }
@@ -25,6 +34,8 @@ type Arrival { digest: Digest, report: Report }
 pub type Inbox {
   desk: Desk,
   seen: Map<Text, Seen> = Map(),  // by file name
+  // The files that only matter if they've changed, in the order that they'll be checked for that.
+  to_recheck: Deque<Text> = Deque(),
   // By file name. A file can be replaced several times between two saves.
   unsaved: Map<Text, List<Arrival>> = Map(),
   // What was last wrong with each file, so that reading it again doesn't repeat that in the log.
@@ -56,15 +67,45 @@ fn read_finished(folder: io.Folder, name: Str) -> List<u8>? {
   none
 }
 
-pub fn Inbox.read_all(edit self) {
+// Reads each file that's new, or that might yet count, as it could once the election is mended or
+// the ledger restored. The others are left to `recheck`. Without the saved count, only new files
+// are read.
+pub fn Inbox.scan(edit self, saved: Tally? = none) {
   folder = io.Folder.open_to_read(@desk.inbox())
   names = Set.of(folder.list_names().filter(name => is_district_file(name)))
   @seen.retain((name, _) => names.has(name))
   @complaints.retain((name, _) => names.has(name))
   for name in names {
-    if @read(folder, name) is :unfinished {
-      @complain(name, "not read yet: it's still open for writing")
+    if edit @seen.get(name) is some(seen) and (saved.map(count => seen.is_spent(count)) else true) {
+      if not seen.is_queued { @to_recheck.push_back(name) }
+      seen.is_queued = true
+    } else {
+      @read_listed(folder, name)
     }
+  }
+}
+
+// Spends up to this long on the files that scans have left, and reads those that have changed.
+// Returns true if some are still left.
+pub fn Inbox.recheck(edit self, time: Duration) -> Bool {
+  folder = io.Folder.open_to_read(@desk.inbox())
+  deadline = Clock.monotonic() + time
+  while Clock.monotonic() < deadline {
+    name = @to_recheck.pop_front() else return false
+    edit seen = @seen.get(name) else continue
+    seen.is_queued = false
+
+    // If it can't be read, the second try says why.
+    is_same = (sha256(folder.read(name, max_file_bytes)) == seen.digest) catch _ { false }
+    if not is_same { @read_listed(folder, name) }
+  }
+
+  true
+}
+
+fn Inbox.read_listed(edit self, folder: io.Folder, name: Str) {
+  if @read(folder, name) is :unfinished {
+    @complain(name, "not read yet: it's still open for writing")
   }
 }
 
@@ -98,7 +139,10 @@ fn Inbox.read(edit self, folder: io.Folder, name: Str) -> Reading {
   }
 
   digest = sha256(source)
-  if @seen.get(name)?.digest != digest { @seen[name] = Seen { digest } }
+  if @seen.get(name)?.digest != digest {
+    @seen[name] = Seen { digest, district: report.district, sequence: report.sequence }
+  }
+
   _ = @unsaved.get_or_insert(name, []).push_unique(Arrival { digest, report })
   :done
 }

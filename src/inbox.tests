@@ -4,7 +4,7 @@ import server/scenarios {
   main_host, read_file, remove_file, run_command, start_command, wait, write_file,
 }
 import ./main
-import ./nights { ledger_file, published_votes, results_file, set_up_night }
+import ./nights { ledger_file, published, published_votes, results_file, set_up_night }
 import ./samples { report, sample_election }
 
 // Changes a file with no event, as a write over NFS does.
@@ -36,6 +36,19 @@ test "no rescan keeps a new file waiting" with scenarios {
       write_file(path, json.encode(report("b", votes, 0, u8(votes))))
       wait(1s)
       expect published_votes() == [10, votes, 0]
+    }
+  })
+}
+
+test "an unreported change to any old file is found, even if scans overlap" with scenarios {
+  with_crowded_inbox(() => {
+    if each(true, false) { main_host().edit_disk(disk => disk.max_watches = 0) }
+    _ = start_command("watch night --rescan 1s")
+    wait(10s)
+    for at, name in ["a.1", "a.99", "a.300"] {  // the first name, the last and one between
+      write_unreported("night/inbox/{name}.json", json.encode(report("b", at + 1, 0, 0)))
+      wait(4s)
+      expect published().districts[1].sequence == at + 1
     }
   })
 }

@@ -60,7 +60,7 @@ fn watch(desk: Desk, options: Watch) -> u8 {
 
 fn count_once(desk: Desk) -> u8 {
   var files = Inbox.new(desk)
-  files.read_all()
+  files.scan()
   files.deliver()
   if files.has_refused { exit_refused_files } else { 0 }
 }

@@ -243,7 +243,7 @@ pub fn Tally.registered(self, id: Str) -> People {
   if @positions.get(id) is some(at) { @districts[at].place.registered } else { 0 }
 }
 
-fn Tally.accepted_sequence(self, id: Str) -> Sequence {
+pub fn Tally.accepted_sequence(self, id: Str) -> Sequence {
   if @positions.get(id) is some(at) { @districts[at].accepted.sequence } else { 0 }
 }
 

@@ -1,23 +1,31 @@
 // The loop that runs all night. It reads each file as soon as the kernel reports it, since the next
 // version may replace it at any moment, and it publishes what it has read in batches.
 import file_watch { TreeWatch }
+import io
 import system
 import tasks
 import ./desk { Desk }
 import ./inbox { Inbox }
+import ./tally { Tally }
 
 // The rest between two batches, which is also an editor's chance to take the lock.
 const batch_gap = 250ms
 const retry_delay = 1s
 const open_file_delay = 20ms
 
+// The watcher takes turns between checking old files and waiting for events.
+const recheck_slice = 100ms
+const recheck_gap = 10ms
+
 type Watcher {
   desk: Desk,
   files: Inbox,
   rescan_interval: Duration,
   events: TreeWatch? = none,
+  watched: io.Stat? = none,     // the folder that the inbox was when the watch began
   still_open: List<Text> = [],  // reported as finished, but then found open for writing
   next_scan: MonotonicTime,
+  is_rechecking: Bool = false,
   earliest_delivery: MonotonicTime,
   is_delivery_due: Bool = false,
   reading: Health = Health { job: "watch the inbox" },
@@ -46,30 +54,49 @@ pub fn run(desk: Desk, rescan_interval: Duration) {
 
 fn Watcher.take_turn(edit self) {
   if Clock.monotonic() >= @next_scan { @scan() }
+  if @is_rechecking { @recheck() }
   if @is_delivery_due and Clock.monotonic() >= @earliest_delivery { @deliver() }
 
   wake = if @is_delivery_due { min(@next_scan, @earliest_delivery) } else { @next_scan }
-  @await_changes(max(wake - Clock.monotonic(), 1ms)) catch e { @lose_watch("{e}") }
+  rest = if @is_rechecking { recheck_gap } else { max(wake - Clock.monotonic(), 1ms) }
+  @await_changes(rest) catch e { @lose_watch("{e}") }
 }
 
 // Events miss some changes, such as a write over NFS, a new hard link or a link that now leads to
-// another inbox. So every file is read again from time to time, under a new watch.
+// another inbox. So every file is read again from time to time.
 fn Watcher.scan(edit self) {
   // Even if the inbox can't be read, this brings the results file up to date.
   @is_delivery_due = true
 
   // The watch begins first, so that no file can arrive unseen between the two.
   var trouble: LogLine? = none
-  @events = file_watch.watch_tree(@desk.inbox(), []) catch e {
-    trouble = "{e}"
-    none
-  }
+  @watch() catch e { trouble = "{e}" }
 
-  @files.read_all() catch e { trouble = "{e}" }
+  saved: Tally? = @desk.load() catch _ { none }  // The delivery will say what's wrong.
+  @files.scan(saved) catch e { trouble = "{e}" }
+  @is_rechecking = true
 
   if trouble is some(reason) { return @lose_watch(reason) }
   @reading.succeed()
   @next_scan = Clock.monotonic() + @rescan_interval
+}
+
+// A watch is kept while the inbox is the same folder, since its unread events would go with it.
+fn Watcher.watch(edit self) {
+  found = io.stat(@desk.inbox())
+  is_same = found is some(now) and @watched is some(was) and now.is_same_file(was)
+  if is_same and @events is not none { return }
+  @events = file_watch.watch_tree(@desk.inbox(), [])
+  @watched = found
+}
+
+fn Watcher.recheck(edit self) {
+  @is_rechecking = @files.recheck(recheck_slice) catch e {
+    @lose_watch("{e}")
+    false
+  }
+
+  if @files.has_unsaved() { @is_delivery_due = true }
 }
 
 // Until there's a watch again, the inbox is polled.
@@ -89,6 +116,7 @@ fn Watcher.await_changes(edit self, time: Duration) {
   changes = tasks.limit_waits(limit, () => events.next()) else []
 
   if changes.any(change => change.kind is :events_lost | :watch_ended) {
+    @events = none
     @next_scan = Clock.monotonic()
     return
   }

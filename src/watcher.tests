@@ -34,7 +34,7 @@ test "a file that arrives at any point of a scan doesn't wait for the next one" 
   scenarios.run(main.main, autostart: false, () => {
     set_up_night()
     send(report("a", 1, 10, 10))
-    operation = each(1..=80)
+    operation = each(1..=110)
     (_, arrival) = sim.pause_at_file_operation(
       operation,
       1m,
@@ -45,7 +45,7 @@ test "a file that arrives at any point of a scan doesn't wait for the next one" 
       _ => send(report("b", 1, 5, 0)),
     )
 
-    if operation == 80 { expect arrival is none }  // So no operation was left out.
+    if operation == 110 { expect arrival is none }  // So no operation was left out.
     wait(1s)
     expect published_votes() == if arrival is none { [10, 10, 0] } else { [15, 10, 0] }
   })
