@@ -1,5 +1,6 @@
 // Reads the feed's files, keeps their reports until they've been saved, and logs what became of
 // them.
+import bytes
 import io
 import sha256 { sha256 }
 import ./desk { Desk, Unpublished }
@@ -22,22 +23,27 @@ type Seen {
   district: Text,
   sequence: Int,
   was_accepted: Bool = false,
+  is_unsaved: Bool = false,
   is_queued: Bool = false,  // in `to_recheck`
 }
 
 // A version that's no newer than the accepted one can't change the count, whatever the election.
 fn Seen.is_spent(self, count: Tally) -> Bool { @sequence <= count.accepted_sequence(@district) }
 
-// A report that has been read, and isn't saved yet.
-type Arrival { digest: Digest, report: Report }
+// A report that has been read, and isn't saved yet. A whole night's can be waiting at once, so it's
+// kept as bytes, which take a tenth of the room.
+type Arrival { name: Text, digest: Digest, sequence: Int, packed: List<u8> }
+
+fn Arrival.report(self) -> Report {
+  bytes.try_decode<Report>(@packed) else panic("it was packed from a report")
+}
 
 pub type Inbox {
   desk: Desk,
   seen: Map<Text, Seen> = Map(),  // by file name
   // The files that only matter if they've changed, in the order that they'll be checked for that.
   to_recheck: Deque<Text> = Deque(),
-  // By file name. A file can be replaced several times between two saves.
-  unsaved: Map<Text, List<Arrival>> = Map(),
+  unsaved: List<Arrival> = [],  // A file can be replaced several times between two saves.
   // What was last wrong with each file, so that reading it again doesn't repeat that in the log.
   complaints: Map<Text, LogLine> = Map(),
   pub readonly has_refused: Bool = false,
@@ -143,7 +149,10 @@ fn Inbox.read(edit self, folder: io.Folder, name: Str) -> Reading {
     @seen[name] = Seen { digest, district: report.district, sequence: report.sequence }
   }
 
-  _ = @unsaved.get_or_insert(name, []).push_unique(Arrival { digest, report })
+  if not replace(edit @seen[name].is_unsaved, true) {
+    @unsaved.push(Arrival { name, digest, sequence: report.sequence, packed: bytes.encode(report) })
+  }
+
   :done
 }
 
@@ -156,41 +165,43 @@ fn judge(edit count: Tally, report: Report) -> Verdict {
 // Counts and publishes the reports that have been read. If they may not have been saved, they're
 // kept for another try.
 pub fn Inbox.deliver(edit self) {
-  var arrivals = @unsaved.map((name, waiting) => waiting.map(each => (name, each))).join([])
-
   // In the feed's own order, a count that goes down is compared with the one that it revises.
-  arrivals.sort_by(((_, arrival)) => arrival.report.sequence)
+  @unsaved.sort_by(arrival => arrival.sequence)
 
   var verdicts = List<Verdict>(), unpublished: Unpublished? = none
   @desk.change((edit count) => {
     spec loaded = count
-    for (_, arrival) in arrivals {
+    for arrival in @unsaved {
       invariant count.candidates == loaded.candidates
         and moves_on(loaded.districts, count.districts)
 
       // No approval is made here, so the feed has to lower nothing over the whole batch.
       invariant lowers_nothing(loaded.districts, count.districts)
 
-      verdicts.push(judge(edit count, arrival.report))
+      verdicts.push(judge(edit count, arrival.report()))
     }
   }) catch Unpublished(e) {
     unpublished = e
   }
 
   // Once they're saved, another try couldn't tell what had become of them.
-  @unsaved.clear()
-  for at, (name, arrival) in arrivals { @log(name, arrival, verdicts[at]) }
+  for at, arrival in replace(edit @unsaved, []) { @conclude(arrival, verdicts[at]) }
   if unpublished is some(e) { fail e }
 }
 
-fn Inbox.log(edit self, name: Str, arrival: Arrival, verdict: Verdict) {
+fn Inbox.conclude(edit self, arrival: Arrival, verdict: Verdict) {
   var was_accepted = false
-  if edit @seen.get(name) is some(seen) and seen.digest == arrival.digest {
+  if edit @seen.get(arrival.name) is some(seen) and seen.digest == arrival.digest {
+    seen.is_unsaved = false
     if verdict is :taken(:accepted) { seen.was_accepted = true }
     was_accepted = seen.was_accepted
   }
 
-  subject: LogLine = "version {arrival.report.sequence} of {arrival.report.district}"
+  @log(arrival.name, arrival.report(), verdict, was_accepted)
+}
+
+fn Inbox.log(edit self, name: Str, report: Report, verdict: Verdict, was_accepted: Bool) {
+  subject: LogLine = "version {report.sequence} of {report.district}"
   match verdict {
     :refused(reason) => return @refuse(name, reason)
     :taken(:conflict) => return @refuse(name, "{subject} has already come with other counts")

@@ -4,7 +4,7 @@ import server/scenarios {
   main_host, read_file, remove_file, run_command, start_command, wait, write_file,
 }
 import ./main
-import ./nights { ledger_file, published, published_votes, results_file, set_up_night }
+import ./nights { ledger_file, published, published_votes, results_file, send, set_up_night }
 import ./samples { report, sample_election }
 
 // Changes a file with no event, as a write over NFS does.
@@ -50,6 +50,18 @@ test "an unreported change to any old file is found, even if scans overlap" with
       wait(4s)
       expect published().districts[1].sequence == at + 1
     }
+  })
+}
+
+test "a report waits only once, however often it's read before it can be saved" with scenarios {
+  scenarios.run(main.main, autostart: false, () => {
+    set_up_night()
+    send(report("a", 1, 10, 0))
+    main_host().run_function(() => {
+      var files = Inbox.new(Desk.new("night"))
+      for _ in 0..3 { _ = files.read_named(["a.json"]) }
+      expect files.unsaved.size == 1
+    })
   })
 }
 

@@ -1,4 +1,5 @@
 // One version of a district's cumulative count, and the checks that a district file has to pass.
+import bytes { Bytes }
 import json { Json }
 import ./election { People }
 
@@ -46,6 +47,7 @@ pub data Report {
 }
 
 pub Report is Json
+pub Report is Bytes
 
 // A feed may add fields of its own. A repeated name is refused, since either value could be meant.
 pub fn parse_report(source: [u8]) -> Report {
