@@ -27,9 +27,6 @@ type Seen {
   is_queued: Bool = false,  // in `to_recheck`
 }
 
-// A version that's no newer than the accepted one can't change the count, whatever the election.
-fn Seen.is_spent(self, count: Tally) -> Bool { @sequence <= count.accepted_sequence(@district) }
-
 // A report that has been read, and isn't saved yet. A whole night's can be waiting at once, so it's
 // kept as bytes, which take a tenth of the room.
 type Arrival { name: Text, digest: Digest, sequence: Int, packed: List<u8> }
@@ -40,9 +37,10 @@ fn Arrival.report(self) -> Report {
 
 pub type Inbox {
   desk: Desk,
-  seen: Map<Text, Seen> = Map(),  // by file name
-  // The files that only matter if they've changed, in the order that they'll be checked for that.
-  to_recheck: Deque<Text> = Deque(),
+  seen: Map<Text, Seen> = Map(),      // by file name
+  to_recheck: Deque<Text> = Deque(),  // files to compare with their digests
+  // files to read even if they're unchanged, from the last to the first
+  to_rejudge: List<Text> = [],
   unsaved: List<Arrival> = [],  // A file can be replaced several times between two saves.
   // What was last wrong with each file, so that reading it again doesn't repeat that in the log.
   complaints: Map<Text, LogLine> = Map(),
@@ -73,16 +71,14 @@ fn read_finished(folder: io.Folder, name: Str) -> List<u8>? {
   none
 }
 
-// Reads each file that's new, or that might yet count, as it could once the election is mended or
-// the ledger restored. The others are left to `recheck`. Without the saved count, only new files
-// are read.
-pub fn Inbox.scan(edit self, saved: Tally? = none) {
+// Reads the files that are new. Those that have been seen are left to `recheck`.
+pub fn Inbox.scan(edit self) {
   folder = io.Folder.open_to_read(@desk.inbox())
   names = Set.of(folder.list_names().filter(name => is_district_file(name)))
   @seen.retain((name, _) => names.has(name))
   @complaints.retain((name, _) => names.has(name))
   for name in names {
-    if edit @seen.get(name) is some(seen) and (saved.map(count => seen.is_spent(count)) else true) {
+    if edit @seen.get(name) is some(seen) {
       if not seen.is_queued { @to_recheck.push_back(name) }
       seen.is_queued = true
     } else {
@@ -91,22 +87,40 @@ pub fn Inbox.scan(edit self, saved: Tally? = none) {
   }
 }
 
-// Spends up to this long on the files that scans have left, and reads those that have changed.
-// Returns true if some are still left.
+// An unchanged file can come to count if the election is mended or the ledger restored, but only if
+// it's newer than its district's accepted version. This leaves each such file to `recheck`.
+pub fn Inbox.reconsider(edit self, saved: Tally) {
+  if not @to_rejudge.is_empty() { return }  // Starting again could mean never finishing.
+  newer = @seen.filter_map((name, seen) => {
+    is_newer = seen.sequence > saved.accepted_sequence(seen.district)
+    if is_newer and not seen.is_unsaved { (seen.district, seen.sequence, name) } else { none }
+  })
+
+  // They may take several batches, so each district's have to go in order.
+  @to_rejudge = newer.sorted().map(((_, _, name)) => name)
+  @to_rejudge.reverse()
+}
+
+// Spends about this long on the files that have been left to it. Returns true if there are more.
 pub fn Inbox.recheck(edit self, time: Duration) -> Bool {
   folder = io.Folder.open_to_read(@desk.inbox())
   deadline = Clock.monotonic() + time
-  while Clock.monotonic() < deadline {
-    name = @to_recheck.pop_front() else return false
-    edit seen = @seen.get(name) else continue
-    seen.is_queued = false
-
-    // If it can't be read, the second try says why.
-    is_same = (sha256(folder.read(name, max_file_bytes)) == seen.digest) catch _ { false }
-    if not is_same { @read_listed(folder, name) }
+  while not (@to_rejudge.is_empty() and @to_recheck.is_empty()) {
+    if Clock.monotonic() >= deadline { return true }
+    if @to_rejudge.pop() is some(name) { @read_listed(folder, name) }
+    if @to_recheck.pop_front() is some(name) { @read_if_changed(folder, name) }
   }
 
-  true
+  false
+}
+
+fn Inbox.read_if_changed(edit self, folder: io.Folder, name: Str) {
+  edit seen = @seen.get(name) else return
+  seen.is_queued = false
+
+  // If it can't be read, the second try says why.
+  is_same = (sha256(folder.read(name, max_file_bytes)) == seen.digest) catch _ { false }
+  if not is_same { @read_listed(folder, name) }
 }
 
 fn Inbox.read_listed(edit self, folder: io.Folder, name: Str) {

@@ -12,6 +12,13 @@ fn write_unreported(path: Str, contents: Str) {
   main_host().edit_disk(disk => disk.files[path] = copy contents.bytes)
 }
 
+// Mends the election's figure for district a.
+fn set_voters(registered: u8) {
+  var election = sample_election()
+  election.districts[0].registered = registered
+  write_file("night/election.json", json.encode(election))
+}
+
 // Simulated file operations take time, so reading this many files takes over a second.
 const crowd = 500
 
@@ -26,8 +33,11 @@ fn with_crowded_inbox(scene: fn()) {
   })
 }
 
-test "no rescan keeps a new file waiting" with scenarios {
+test "no rescan keeps a new file waiting, whether the old ones were accepted or refused"
+    with scenarios {
   with_crowded_inbox(() => {
+    is_disputed = each(false, true)
+    if is_disputed { set_voters(99) }
     _ = start_command("watch night --rescan 1s")
     wait(10s)
     name = each("b.json", "b.NUMBER.json")
@@ -35,7 +45,7 @@ test "no rescan keeps a new file waiting" with scenarios {
       path = "night/inbox/{name.replace("NUMBER", "{votes}")}"
       write_file(path, json.encode(report("b", votes, 0, u8(votes))))
       wait(1s)
-      expect published_votes() == [10, votes, 0]
+      expect published_votes() == [if is_disputed { 0 } else { 10 }, votes, 0]
     }
   })
 }
@@ -50,6 +60,20 @@ test "an unreported change to any old file is found, even if scans overlap" with
       wait(4s)
       expect published().districts[1].sequence == at + 1
     }
+  })
+}
+
+test "a crowd of refused files is counted in order once the election is mended" with scenarios {
+  with_crowded_inbox(() => {
+    set_voters(99)
+    write_file("night/inbox/a.490.json", json.encode(report("a", 490, 11, 0)))
+    watcher = start_command("watch night")
+    wait(5s)
+    set_voters(100)
+    wait(20s)
+    row = published().districts[0]
+    expect row.sequence == 490 and row.held.size == crowd - 490
+    expect not watcher.stderr().contains("older")
   })
 }
 
@@ -108,11 +132,7 @@ fn Feed.play(edit self, step: Step) {
     :remove(slot) => if read_file("night/inbox/{slot}.json") is not none {
       remove_file("night/inbox/{slot}.json")
     }
-    :mend(is_larger) => {
-      var election = sample_election()
-      election.districts[0].registered = voters(is_larger)
-      write_file("night/election.json", json.encode(election))
-    }
+    :mend(is_larger) => set_voters(voters(is_larger))
     :reject(sequence) => _ = run_command("reject night a {sequence}")
     :back_up => @backup = saved_ledger()
     :restore => write_file(ledger_file, @backup)

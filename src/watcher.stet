@@ -6,7 +6,6 @@ import system
 import tasks
 import ./desk { Desk }
 import ./inbox { Inbox }
-import ./tally { Tally }
 
 // The rest between two batches, which is also an editor's chance to take the lock.
 const batch_gap = 250ms
@@ -72,8 +71,8 @@ fn Watcher.scan(edit self) {
   var trouble: LogLine? = none
   @watch() catch e { trouble = "{e}" }
 
-  saved: Tally? = @desk.load() catch _ { none }  // The delivery will say what's wrong.
-  @files.scan(saved) catch e { trouble = "{e}" }
+  @files.scan() catch e { trouble = "{e}" }
+  @files.reconsider(@desk.load()) catch _ {}  // The delivery will say what's wrong.
   @is_rechecking = true
 
   if trouble is some(reason) { return @lose_watch(reason) }
