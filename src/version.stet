@@ -47,7 +47,7 @@ pub data Report {
 }
 
 pub Report is Json
-pub Report is Bytes
+pub Report is Bytes  // only in memory, though `stet accept` records every such type
 
 // A feed may add fields of its own. A repeated name is refused, since either value could be meant.
 pub fn parse_report(source: [u8]) -> Report {
