@@ -39,9 +39,9 @@ pub type Inbox {
   desk: Desk,
   seen: Map<Text, Seen> = Map(),      // by file name
   to_recheck: Deque<Text> = Deque(),  // files to compare with their digests
-  // files to read even if they're unchanged, from the last to the first
-  to_rejudge: List<Text> = [],
-  unsaved: List<Arrival> = [],  // A file can be replaced several times between two saves.
+  to_rejudge: List<Text> = [],        // files to read even if they're unchanged, last one first
+  // A file can be replaced several times between two saves.
+  unsaved: List<Arrival> = [],
   // What was last wrong with each file, so that reading it again doesn't repeat that in the log.
   complaints: Map<Text, LogLine> = Map(),
   pub readonly has_refused: Bool = false,
@@ -160,7 +160,8 @@ fn Inbox.read(edit self, folder: io.Folder, name: Str) -> Reading {
 
   digest = sha256(source)
   if @seen.get(name)?.digest != digest {
-    @seen[name] = Seen { digest, district: report.district, sequence: report.sequence }
+    is_queued = @seen.get(name)?.is_queued == true
+    @seen[name] = Seen { digest, district: report.district, sequence: report.sequence, is_queued }
   }
 
   if not replace(edit @seen[name].is_unsaved, true) {

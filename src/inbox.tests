@@ -77,14 +77,18 @@ test "a crowd of refused files is counted in order once the election is mended" 
   })
 }
 
-test "a report waits only once, however often it's read before it can be saved" with scenarios {
+test "work that's waiting doesn't pile up, however often a file is read" with scenarios {
   scenarios.run(main.main, autostart: false, () => {
     set_up_night()
-    send(report("a", 1, 10, 0))
     main_host().run_function(() => {
       var files = Inbox.new(Desk.new("night"))
-      for _ in 0..3 { _ = files.read_named(["a.json"]) }
-      expect files.unsaved.size == 1
+      for sequence in [1, 1, 2, 2, 3] {
+        send(report("a", sequence, 10, 0))
+        _ = files.read_named(["a.json"])
+        files.scan()
+      }
+
+      expect files.unsaved.size == 3 and files.to_recheck.size == 1
     })
   })
 }
