@@ -36,9 +36,9 @@ kill $!
 |-|-|
 | `tally watch FOLDER` | Counts files as they arrive, until SIGTERM, SIGINT or SIGHUP. It also reads every file each 10 seconds, or as often as `--rescan 30s` says, for changes that Linux doesn't report. |
 | `tally once FOLDER` | Counts what's in the inbox now, and exits. |
-| `tally held FOLDER` | Lists the held versions, with the counts that each would change. |
+| `tally held FOLDER` | Lists the held versions, with the counts that each would change, and then the disputes. |
 | `tally approve FOLDER DISTRICT SEQUENCE` | Counts a held version, or one that was rejected by mistake. |
-| `tally reject FOLDER DISTRICT SEQUENCE` | Sets a held version aside. |
+| `tally reject FOLDER DISTRICT SEQUENCE` | Sets a held version or a dispute aside, or both if they have that number. |
 
 They can all run at the same time, and a decision is published at once, even if no watcher is running. What became of each file is logged on standard error. If a change is saved but its results can't be published, the command reports both. The exit code is 1 for that or any other failure, 2 for a wrong command line, and 3 if `once` published but refused some files.
 
@@ -48,31 +48,41 @@ They can all run at the same time, and a decision is published at once, even if 
 |-|-|-|
 | election.json | you | The candidates, and each district's place and registered voters. |
 | inbox/*.json | the feed | District files, under any names. tally never changes them. |
-| state/ledger.json | tally | The accepted, held and rejected versions. |
+| state/ledger.json | tally | The accepted, held and rejected versions, and the disputes. |
 | public/results.json | tally | The file to serve. It's replaced whole, by a rename. |
 
 **A district file** has the fields shown above. `sequence` starts at 1 and rises with each version. `total` has to equal the candidates' votes plus `blank` and `null`. `absent` is optional, and counts those who didn't vote at the polling stations counted so far. `registered` has to match election.json, and be at least `total` plus `absent`. A file that fails a check is refused, and its district keeps its last count. A version in which any count is lower than in the accepted one is held.
 
-A version that's overwritten before tally can read it is never seen, as can happen while the watcher is stopped or saving. To rule that out, have the feed give each version its own name, such as pe-1.7.json, and remove it once it's been superseded. Each scan reads every file, and nothing is published meanwhile: 300,000 files take about 7 s and 1 GB. The feed should also rename each finished file into place. tally leaves a file alone while it's open for writing, but Linux can't always tell it so, as for another user's file.
+**A dispute** is a refused file that gives more registered voters than election.json does, would pass every check if its figure were right, and is newer than its district's accepted version. A district that election.json omits has 0 voters for this. The file enters no total, but the dispute is saved, and outlasts it. There's one for each district and number, with the highest figure seen. It ends when election.json gives at least that figure, when a version with its number or a higher one is accepted, or by `tally reject`, after which that number isn't disputed again. It can't be approved.
+
+A version that's overwritten before tally can read it is never seen, as can happen while the watcher is stopped or saving. To rule that out, have the feed give each version its own name, such as pe-1.7.json. Old files can stay. With 310,000 of them, a watcher takes about 10 s to catch up when it starts and under 300 MB, and from then on publishes a new file in about half a second, even during a rescan. The feed should also rename each finished file into place. tally leaves a file alone while it's open for writing, but Linux can't always tell it so, as for another user's file. One that's then read halfway is counted if it passes the checks.
 
 **The results** have `candidates`, `lead`, `national`, `states`, `cities` and `districts`. Each set of totals has `votes` (in the order of `candidates`), `blank`, `null`, `absent`, `uncounted` and `registered`. A district's row also has the `sequence` that's counted, which is 0 before its first, and those that are `held`.
 
-`lead` is null while first place is tied. Otherwise it has the leader's `name` and `position` in `candidates`, their `margin` over the runner-up, and their `worst_margin`. That's their least margin over any rival, if every uncounted voter chose that rival and every hold were decided in that rival's favor. `safe` is true if it's above zero. A revision that arrives later and lowers a count can make a safe lead unsafe again.
+`lead` is null while first place is tied. Otherwise it has the leader's `name` and `position` in `candidates`, their `margin` over the runner-up, and their `worst_margin`. That's their least margin over any rival, if every uncounted voter chose that rival and every hold were decided in that rival's favor. A district with disputes is wholly open, so it adds minus their highest figure, whatever has been counted there. `safe` is true if `worst_margin` is above zero. It means that the leader will finish first, and not that they'll avoid a second round. A later revision that lowers a count, or a later dispute, can make a safe lead unsafe again.
+
+## Limits
+
+- A far too high sequence number stands until the feed passes it.
+- A late, older version is ignored, whatever its counts.
+- A ledger that's restored from a backup is trusted, and takes the results back.
+- While publishing fails, the last results stay up, and only the log says so.
 
 ## What's proved
 
 **The results**
 - The national total, and each state, city and district row, is exactly the sum of its districts' accepted versions. Each state, city and district has exactly one row, and there are no others. A district's row names its accepted version and all its held ones.
 - There's a lead exactly when one candidate has more votes than each of the others. It names that candidate, and `margin`, `worst_margin` and `safe` are as described above.
-- A leader who is called safe finishes ahead of every rival, however the districts' counts grow from their accepted or held versions. Approving a rejected version isn't covered, and nor is a later revision that lowers a count.
+- A leader who is called safe finishes ahead of every rival, however the districts' counts grow from their accepted or held versions, and however a disputed district's voters vote, up to its disputed figure, even if the election omits it. Approving a rejected version isn't covered, and nor is a rejected dispute, a later one, or a later revision that lowers a count.
 
 **A file or a decision**
 - Once it has been parsed, a district file passes its checks exactly when it names a district, has a sequence number from 1 up and a count for just the candidates, its total adds up, and its registered voters match and suffice. Its version has the file's own numbers. No version that's kept has more voters than are registered.
-- A file that passes, with a newer, unused number, is accepted if no count goes down, and held if one does. Any other file changes nothing, and none changes another district.
-- A decision takes effect exactly when its version is waiting for it, and changes no other district. An approval accepts that version, or a later held one in which no count is lower. A version stays held until it's rejected, or it or a newer one is accepted.
+- A file that passes, with a newer, unused number, is accepted if no count goes down, and held if one does. Any other file changes no version, and none changes another district.
+- A file is disputed exactly as described above. It's then refused and changes no version, and its dispute has the highest figure seen, unless that number's dispute was rejected. A file, a decision or a mended election ends just the disputes that it should.
+- A decision takes effect exactly when its version or dispute is waiting for it, and changes no other district. An approval accepts that version, or a later held one in which no count is lower. A version stays held until it's rejected, or it or a newer one is accepted.
 
 **From one batch or command to the next**
-- The ledger's JSON has every accepted, held and rejected version. Restoring it gives each district the same ones, even in a mended election, and fails only if they don't fit that election.
+- The ledger's JSON has every accepted, held and rejected version, and every dispute. Restoring it gives each district the same ones, even in a mended election, but for the disputes that the mend ends. It fails only if they don't fit that election.
 - A command's election is the one in election.json, and its count comes from the ledger that it read. It starts from nothing only if it found neither a ledger nor results.
 - Between what a command loads and what it saves, no district is lost, an accepted version is only replaced by one with a higher number, and no count goes down unless an approval took effect. So a vanished file keeps its count, as long as the ledger that's read is the last one saved.
 - A change takes one exclusive lock on state/ before it loads the ledger, and still has it when it saves and publishes.
@@ -85,5 +95,7 @@ The proofs are about calls that return, and don't rule out a panic. Indexes, ove
 - That the ledger that's read is the last one saved, and that a reader always gets whole results. Those rest on the lock and the disk. Simulations try kills, power cuts, a failing disk and commands that run at once.
 - That each file in the inbox is found, parsed and handed to the tally in order, that unfinished ones are left alone, and that a command line becomes the right decision.
 - That a lead is called safe as soon as it is, and which of several later held versions an approval ends on. These are compared with a model that tries every ending of a tiny election.
+- That a rescan misses nothing. Generated nights of unreported changes, mended elections and restored ledgers compare the watcher with `tally once`.
+- That a ledger from before there were disputes still opens, and that no command waits at a named pipe.
 - The log, the exit codes and the list that `tally held` prints.
-- Watching, lost events, locking and signals, against the real kernel too. test/night.py plays a night of 6,200 districts and 12 candidates, at which size reading every file and publishing takes about 0.15 s. test/rewrite.py races the watcher against a feed that rewrites a file in place.
+- Watching, lost events, locking and signals, against the real kernel too. test/night.py plays a night of 6,200 districts and 12 candidates, at which size reading every file and publishing takes about 0.15 s. test/crowded.py leaves 50 versions of each in the inbox, and expects a new file to be published within 2 s, in under 400 MB. test/rewrite.py races the watcher against a feed that rewrites a file in place.
