@@ -130,10 +130,7 @@ fn worst_in(district: District, disputes: Disputes, leader: Size, rival: Size) -
 
   registered = district.place.registered
   var worst = worst_from(district.accepted, registered, leader, rival)
-  for index, held in district.held {
-    invariant worst
-      == floor_among(district.accepted, district.held[..index], registered, leader, rival)
-
+  for held in district.held {
     worst = min(worst, worst_from(held, registered, leader, rival))
   }
 

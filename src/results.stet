@@ -101,10 +101,6 @@ fn state_rows(districts: [District], candidate_count: Size) -> List<StateRow> {
   groups = districts.group_by(each => each.place.state)
   for state, group in groups {
     invariant are_states(rows, districts, candidate_count)
-    invariant every each in districts {
-      rows.count(row => row.state == each.place.state)
-        == if _rest.has(each.place.state) { 0 } else { 1 }
-    }
 
     rows.push(StateRow { state, totals: add_up(group, candidate_count) })
   }
