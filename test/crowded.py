@@ -94,6 +94,11 @@ def feed_the_night():
             send(district)
 
 
+if shutil.disk_usage(".").free < 2e9:
+    with open(os.environ["SKIP_FILE"], "w") as file:
+        file.write("the inbox needs 2 GB of free disk")
+    raise SystemExit
+
 os.makedirs("night/inbox")
 with open("night/election.json", "w") as file:
     places = [
