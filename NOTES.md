@@ -1,7 +1,7 @@
 # Notes
 
 ## Open questions
-None.
+1. **Does rejecting a number that's only held also stop it from being disputed later?** It doesn't, since the editor hasn't seen that figure, and its voters could erase a lead. The dispute needs a `tally reject` of its own.
 
 ## Rules that always hold
 These assume that nobody but tally changes state/.
@@ -23,7 +23,7 @@ These assume that nobody but tally changes state/.
 - A rejected version no longer counts against the lead, and isn't held again. It can be approved until a newer one is accepted.
 - A refused file doesn't use up its sequence number, and has no effect on the lead unless it's disputed.
 - The first version with a sequence number stands. Another with that number and other counts is refused, and doesn't go to an editor.
-- Rejecting a number that's only held doesn't stop it from being disputed later, since the editor hasn't seen that figure. A dispute's rejection can't be undone.
+- A dispute's rejection can't be undone.
 - Approving a number that's both held and disputed accepts the held version, which ends the dispute.
 - `tally held` shows a control character in a disputed district's id as U+FFFD.
 - A district file has to give a count for every candidate, and for nobody else. Other fields are ignored.

@@ -78,7 +78,7 @@ A version that's overwritten before tally can read it is never seen, as can happ
 **A file or a decision**
 - Once it has been parsed, a district file passes its checks exactly when it names a district, has a sequence number from 1 up and a count for just the candidates, its total adds up, and its registered voters match and suffice. Its version has the file's own numbers. No version that's kept has more voters than are registered.
 - A file that passes, with a newer, unused number, is accepted if no count goes down, and held if one does. Any other file changes no version, and none changes another district.
-- A file is disputed exactly as described above. It's then refused and changes no version, and its dispute has the highest figure seen, unless that number's dispute was rejected. A file, a decision or a mended election ends just the disputes that it should.
+- A file is disputed exactly as described above. It's then refused and changes no version, and its dispute has the highest figure seen, unless that number's dispute was rejected. A dispute ends in the three ways described above, and in no other.
 - A decision takes effect exactly when its version or dispute is waiting for it, and changes no other district. An approval accepts that version, or a later held one in which no count is lower. A version stays held until it's rejected, or it or a newer one is accepted.
 
 **From one batch or command to the next**
