@@ -1,4 +1,5 @@
-// Who is ahead nationally, and whether anything that's still to come could change that.
+// Who is ahead in the nation, a state or a city, and whether anything that's still to come could
+// change that.
 import json { Json }
 import ./disputes { Disputes, has_no_ended_dispute }
 import ./district { District, grows_into }
@@ -16,48 +17,25 @@ pub data Lead {
 
 pub Lead is Json
 
-// Returns none while first place is tied, as it is before the first votes.
+// The national lead.
 pub fn find(tally: Tally) -> Lead? {
   require tally.candidates.size >= 2
-  claim if result is some(lead) {
-    lead.position < tally.candidates.size and lead.name == tally.candidates[lead.position]
-  }
+  claim is_lead(result, tally, tally.districts)
 
-  claim if result is some(lead) {
-    lead.safe == every rival in 0..tally.candidates.size {
-      rival == lead.position or national_floor(tally, lead.position, rival) > 0
-    }
-  }
+  find_in(tally, tally.districts, omitted_voters(tally))
+}
 
-  // There's a lead exactly when one candidate has more votes than each of the others.
-  claim if result is some(lead) {
-    is_ahead(tally, lead.position)
-  } else {
-    every candidate in 0..tally.candidates.size { not is_ahead(tally, candidate) }
-  }
-
-  claim if result is some(lead) {
-    is_least(
-      lead.margin,
-      lead.position,
-      tally.candidates.size,
-      rival => national_votes(tally, lead.position) - national_votes(tally, rival),
-    )
-  }
-
-  claim if result is some(lead) {
-    is_least(
-      lead.worst_margin,
-      lead.position,
-      tally.candidates.size,
-      rival => national_floor(tally, lead.position, rival),
-    )
-  }
+// The lead over these districts. Returns none while first place is tied, as it is before the first
+// votes. The omitted voters count against every place, so the caller adds them up just once.
+pub fn find_in(tally: Tally, districts: [District], omitted_total: Int) -> Lead? {
+  require tally.candidates.size >= 2
+  proved require omitted_total == omitted_figures(tally)
+  claim is_lead(result, tally, districts)
 
   count = tally.candidates.size
-  votes = List.filled_by(count, at => tally.districts.sum(each => Int(each.accepted.votes[at])))
+  votes = List.filled_by(count, at => districts.sum(each => Int(each.accepted.votes[at])))
   leader = votes.find_max_by(total => total) else panic("there are candidates")
-  prove every at in 0..count { votes[at] == national_votes(tally, at) }
+  prove every at in 0..count { votes[at] == total_votes(districts, at) }
   var margin = Int.max_value(), worst_margin = Int.max_value()
   for rival in 0..count {
     invariant if rival == 0 or (rival == 1 and leader == 0) {
@@ -67,13 +45,19 @@ pub fn find(tally: Tally) -> Lead? {
         margin,
         leader,
         rival,
-        other => national_votes(tally, leader) - national_votes(tally, other),
-      ) and is_least(worst_margin, leader, rival, other => national_floor(tally, leader, other))
+        other => total_votes(districts, leader) - total_votes(districts, other),
+      )
+        and is_least(
+          worst_margin,
+          leader,
+          rival,
+          other => total_floor(tally, districts, leader, other),
+        )
     }
 
     if rival == leader { continue }
     margin = min(margin, votes[leader] - votes[rival])
-    worst_margin = min(worst_margin, worst_against(tally, leader, rival))
+    worst_margin = min(worst_margin, worst_against(tally, districts, omitted_total, leader, rival))
   }
 
   if margin == 0 { return none }
@@ -81,13 +65,39 @@ pub fn find(tally: Tally) -> Lead? {
   Lead { position: leader, name, margin, worst_margin, safe: worst_margin > 0 }
 }
 
-spec fn national_votes(tally: Tally, candidate: Int) -> Int {
-  tally.districts.sum(each => votes_in(each.accepted, candidate))
+// There's a lead exactly when one candidate has more votes in these districts than each of the
+// others.
+pub spec fn is_lead(found: Lead?, tally: Tally, districts: [District]) -> Bool {
+  count = tally.candidates.size
+  lead = found else return every candidate in 0..count { not is_ahead(districts, count, candidate) }
+  leader = lead.position
+  leader < count
+    and lead.name == tally.candidates[leader]
+    and is_ahead(districts, count, leader)
+    and is_least(
+      lead.margin,
+      leader,
+      count,
+      rival => total_votes(districts, leader) - total_votes(districts, rival),
+    )
+    and is_least(
+      lead.worst_margin,
+      leader,
+      count,
+      rival => total_floor(tally, districts, leader, rival),
+    )
+    and lead.safe == every rival in 0..count {
+      rival == leader or total_floor(tally, districts, leader, rival) > 0
+    }
 }
 
-spec fn is_ahead(tally: Tally, leader: Int) -> Bool {
-  every rival in 0..tally.candidates.size {
-    rival == leader or national_votes(tally, leader) > national_votes(tally, rival)
+spec fn total_votes(districts: [District], candidate: Int) -> Int {
+  districts.sum(each => votes_in(each.accepted, candidate))
+}
+
+spec fn is_ahead(districts: [District], count: Int, leader: Int) -> Bool {
+  every rival in 0..count {
+    rival == leader or total_votes(districts, leader) > total_votes(districts, rival)
   }
 }
 
@@ -98,13 +108,31 @@ spec fn is_least(least: Int, leader: Int, count: Int, margin_over: fn(Int) -> In
 }
 
 // The leader's margin over this rival, if all that's still open goes the rival's way.
-fn worst_against(tally: Tally, leader: Size, rival: Size) -> Int {
-  claim result == national_floor(tally, leader, rival)
+fn worst_against(
+  tally: Tally,
+  districts: [District],
+  omitted_total: Int,
+  leader: Size,
+  rival: Size,
+) -> Int {
+  proved require omitted_total == omitted_figures(tally)
+  claim result == total_floor(tally, districts, leader, rival)
 
   var total = 0
-  for each in tally.districts { total += worst_in(each, tally.disputes, leader, rival) }
+  for each in districts { total += worst_in(each, tally.disputes, leader, rival) }
 
-  total - omitted(tally).sum(id => Int(tally.disputes.highest(id)))
+  total - omitted_total
+}
+
+// The most voters that there could be in the disputed districts that the election omits.
+pub fn omitted_voters(tally: Tally) -> Int {
+  claim result == omitted_figures(tally)
+
+  omitted(tally).sum(id => Int(tally.disputes.highest(id)))
+}
+
+pub spec fn omitted_figures(tally: Tally) -> Int {
+  omitted(tally).sum(id => tally.disputes.highest(id))
 }
 
 // The districts that only their disputes tell of.
@@ -144,30 +172,31 @@ fn worst_from(version: Version, registered: People, leader: Size, rival: Size) -
 }
 
 // A leader who is called safe finishes ahead of every rival, however the count ends in each of the
-// election's districts, and in each disputed one that it omits.
+// place's districts, and in each disputed one that the election omits.
 pub proof fn safe_leader_wins(
   tally: Tally,
+  districts: [District],
+  lead: Lead,
   endings: [Version],
   omitted_endings: [Version],
   rival: Size,
 ) {
-  require tally.candidates.size >= 2, rival < tally.candidates.size
-  require endings.size == tally.districts.size
-  require every at, ending in endings { could_end_as(tally.districts[at], tally.disputes, ending) }
+  require every each in districts { tally.districts.has(each) }
+  require is_lead(lead, tally, districts), rival < tally.candidates.size
+  require endings.size == districts.size
+  require every at, ending in endings { could_end_as(districts[at], tally.disputes, ending) }
   require omitted_endings.size == omitted(tally).size
   require every at, ending in omitted_endings {
     fits_a_dispute(omitted(tally)[at], tally.disputes, ending)
   }
 
-  claim if find(tally) is some(lead) and lead.safe and rival != lead.position {
+  claim if lead.safe and rival != lead.position {
     (endings + omitted_endings).sum(ending => votes_in(ending, lead.position))
       > (endings + omitted_endings).sum(ending => votes_in(ending, rival))
   }
 
-  if find(tally) is some(lead) {
-    floors_add_up(tally.districts, tally.disputes, endings, lead.position, rival)
-    figures_add_up(omitted(tally), tally.disputes, omitted_endings, lead.position, rival)
-  }
+  floors_add_up(districts, tally.disputes, endings, lead.position, rival)
+  figures_add_up(omitted(tally), tally.disputes, omitted_endings, lead.position, rival)
 }
 
 // The count could end this way in the district: by growing from its accepted version or from a held
@@ -189,9 +218,8 @@ pub spec fn votes_in(version: Version, candidate: Int) -> Int {
   version.votes.get(candidate) else 0
 }
 
-spec fn national_floor(tally: Tally, leader: Int, rival: Int) -> Int {
-  tally.districts.sum(each => floor(each, tally.disputes, leader, rival))
-    - omitted(tally).sum(id => tally.disputes.highest(id))
+spec fn total_floor(tally: Tally, districts: [District], leader: Int, rival: Int) -> Int {
+  districts.sum(each => floor(each, tally.disputes, leader, rival)) - omitted_figures(tally)
 }
 
 // The lowest that the leader's margin over the rival can end in this district.

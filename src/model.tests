@@ -2,6 +2,7 @@
 // electorate is tiny, so the model can judge a lead by trying every way that the count could end.
 import json
 import ./election { Election, Place }
+import ./lead { Lead }
 import ./ledger { Ledger }
 import ./results
 import ./tally { Decision, Tally }
@@ -97,18 +98,18 @@ fn Model.endings(self) -> List<List<Int>> {
   // If a disputed file is right, nothing is known but how many voters there are.
   for (_, figure) in @disputes() { starts.push(([0, 0, 0, 0], figure)) }
 
-  var found = List<List<Int>>()
+  var found = Set<List<Int>>()
   for (start, left) in starts {
     for ana in 0..=left {
       for bruno in 0..=left - ana {
         for caio in 0..=left - ana - bruno {
-          found.push([start[0] + ana, start[1] + bruno, start[2] + caio])
+          found.add([start[0] + ana, start[1] + bruno, start[2] + caio])
         }
       }
     }
   }
 
-  found
+  found.keys()
 }
 
 fn both(north: [Int], south: [Int]) -> List<Int> { List.filled_by(3, at => north[at] + south[at]) }
@@ -142,6 +143,12 @@ fn Count.report(self, district: Str, registered: Voters) -> Report {
   }
 }
 
+// Every set of votes that two districts could finish with between them.
+fn joint_endings(north: Model, south: Model) -> List<List<Int>> {
+  south_endings = south.endings()
+  Set.of(north.endings().flat_map(first => south_endings.map(second => both(first, second)))).keys()
+}
+
 fn compare(published: results.Results, north: Model, south: Model) {
   for at, model in [north, south] {
     if model.registered == 0 { continue }
@@ -152,25 +159,29 @@ fn compare(published: results.Results, north: Model, south: Model) {
 
   votes = both(north.columns(), south.columns())
   expect published.national.votes == votes and published.states[0].totals.votes == votes
-  expect (published.lead is none) == (sole_winner(votes) is none)
-  lead = published.lead else return
+  endings = joint_endings(north, south)
+  compare_lead(published.lead, votes, endings)
+  compare_lead(published.states[0].lead, votes, endings)
+
+  // If the election omits the south, it could be in the north's city.
+  if south.registered == 0 {
+    return compare_lead(published.cities[0].lead, votes, endings)
+  }
+
+  for at, model in [north, south] {
+    compare_lead(published.cities[at].lead, model.columns()[..3], model.endings())
+  }
+}
+
+fn compare_lead(published: Lead?, votes: [Int], endings: [List<Int>]) {
+  expect (published is none) == (sole_winner(votes) is none)
+  lead = published else return
   expect sole_winner(votes) == Int(lead.position)
   expect lead.margin == votes.sorted()[2] - votes.sorted()[1]
-
-  north_endings = north.endings()
-  south_endings = south.endings()
-  expect lead.safe == north_endings.all(first => {
-    south_endings.all(second => sole_winner(both(first, second)) == Int(lead.position))
-  })
+  expect lead.safe == endings.all(ending => sole_winner(ending) == Int(lead.position))
 
   rivals = [0, 1, 2].filter(rival => rival != lead.position)
-  expect lead.worst_margin
-    == rivals
-      .map(rival => {
-        least_margin(north_endings, lead.position, rival)
-          + least_margin(south_endings, lead.position, rival)
-      })
-      .min()
+  expect lead.worst_margin == rivals.map(rival => least_margin(endings, lead.position, rival)).min()
 }
 
 fn least_margin(endings: [List<Int>], leader: Int, rival: Int) -> Int {

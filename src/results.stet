@@ -1,7 +1,7 @@
 // What gets published. It's worked out afresh from the tally each time, so no total can drift.
 import json { Json }
 import ./district { District }
-import ./lead { Lead, votes_in }
+import ./lead { Lead, is_lead, omitted_voters, votes_in }
 import ./tally { Tally }
 
 pub data Results {
@@ -24,8 +24,11 @@ pub data Totals {
   registered: Int,
 }
 
-pub data StateRow { state: Text, totals: Totals }
-pub data CityRow { state: Text, city: Text, totals: Totals }
+pub data StateRow { state: Text, lead: Lead?, totals: Totals }
+pub data CityRow { state: Text, city: Text, lead: Lead?, totals: Totals }
+
+pub StateRow is Json { writes_null = true }
+pub CityRow is Json { writes_null = true }
 
 pub data DistrictRow {
   id: Text,
@@ -51,8 +54,8 @@ pub spec fn is_sum(totals: Totals, districts: [District], candidate_count: Int) 
 pub fn of(tally: Tally) -> Results {
   claim result.candidates == tally.candidates and result.lead == lead.find(tally)
   claim is_sum(result.national, tally.districts, tally.candidates.size)
-  claim are_states(result.states, tally.districts, tally.candidates.size)
-  claim are_cities(result.cities, tally.districts, tally.candidates.size)
+  claim are_states(result.states, tally)
+  claim are_cities(result.cities, tally)
   claim has_each_state(result.states, tally.districts)
   claim has_each_city(result.cities, tally.districts)
   claim result.districts.size == tally.districts.size and every at, row in result.districts {
@@ -68,8 +71,8 @@ pub fn of(tally: Tally) -> Results {
     candidates: tally.candidates,
     lead: lead.find(tally),
     national: add_up(tally.districts, count),
-    states: state_rows(tally.districts, count),
-    cities: city_rows(tally.districts, count),
+    states: state_rows(tally),
+    cities: city_rows(tally),
     districts: tally.districts.map(each => DistrictRow {
       id: each.place.id,
       sequence: each.accepted.sequence,
@@ -79,9 +82,19 @@ pub fn of(tally: Tally) -> Results {
   }
 }
 
-spec fn are_states(rows: [StateRow], districts: [District], candidate_count: Int) -> Bool {
+// A state's or a city's totals and lead are those of its own districts.
+spec fn describes(totals: Totals, found: Lead?, tally: Tally, districts: [District]) -> Bool {
+  is_sum(totals, districts, tally.candidates.size) and is_lead(found, tally, districts)
+}
+
+spec fn are_states(rows: [StateRow], tally: Tally) -> Bool {
   every row in rows {
-    is_sum(row.totals, districts.filter(each => each.place.state == row.state), candidate_count)
+    describes(
+      row.totals,
+      row.lead,
+      tally,
+      tally.districts.filter(each => each.place.state == row.state),
+    )
   }
 }
 
@@ -93,27 +106,33 @@ spec fn has_each_state(rows: [StateRow], districts: [District]) -> Bool {
     }
 }
 
-fn state_rows(districts: [District], candidate_count: Size) -> List<StateRow> {
-  claim has_each_state(result, districts)
-  claim are_states(result, districts, candidate_count)
+fn state_rows(tally: Tally) -> List<StateRow> {
+  claim has_each_state(result, tally.districts)
+  claim are_states(result, tally)
 
   var rows = List<StateRow>()
-  groups = districts.group_by(each => each.place.state)
+  omitted_total = omitted_voters(tally)
+  groups = tally.districts.group_by(each => each.place.state)
   for state, group in groups {
-    invariant are_states(rows, districts, candidate_count)
+    invariant are_states(rows, tally)
 
-    rows.push(StateRow { state, totals: add_up(group, candidate_count) })
+    rows.push(StateRow {
+      state,
+      lead: lead.find_in(tally, group, omitted_total),
+      totals: add_up(group, tally.candidates.size),
+    })
   }
 
   rows
 }
 
-spec fn are_cities(rows: [CityRow], districts: [District], candidate_count: Int) -> Bool {
+spec fn are_cities(rows: [CityRow], tally: Tally) -> Bool {
   every row in rows {
-    is_sum(
+    describes(
       row.totals,
-      districts.filter(each => (each.place.state, each.place.city) == (row.state, row.city)),
-      candidate_count,
+      row.lead,
+      tally,
+      tally.districts.filter(each => (each.place.state, each.place.city) == (row.state, row.city)),
     )
   }
 }
@@ -129,24 +148,30 @@ spec fn is_in(district: District, row: CityRow) -> Bool {
 }
 
 // Many cities share a name with one in another state, so a city is known by both names.
-fn city_rows(districts: [District], candidate_count: Size) -> List<CityRow> {
-  claim has_each_city(result, districts)
-  claim are_cities(result, districts, candidate_count)
+fn city_rows(tally: Tally) -> List<CityRow> {
+  claim has_each_city(result, tally.districts)
+  claim are_cities(result, tally)
 
   var rows = List<CityRow>()
-  groups = districts.group_by(each => (each.place.state, each.place.city))
+  omitted_total = omitted_voters(tally)
+  groups = tally.districts.group_by(each => (each.place.state, each.place.city))
   for (state, city), group in groups {
-    invariant are_cities(rows, districts, candidate_count)
-    invariant every each in districts {
+    invariant are_cities(rows, tally)
+    invariant every each in tally.districts {
       rows.count(row => is_in(each, row))
         == if _rest.has((each.place.state, each.place.city)) { 0 } else { 1 }
     }
 
     invariant every row in rows {
-      any each in districts { is_in(each, row) }
+      any each in tally.districts { is_in(each, row) }
     }
 
-    rows.push(CityRow { state, city, totals: add_up(group, candidate_count) })
+    rows.push(CityRow {
+      state,
+      city,
+      lead: lead.find_in(tally, group, omitted_total),
+      totals: add_up(group, tally.candidates.size),
+    })
   }
 
   rows
