@@ -1,7 +1,8 @@
 // What gets published. It's worked out afresh from the tally each time, so no total can drift.
 import json { Json }
 import ./district { District }
-import ./lead { Lead, is_lead, omitted_voters, votes_in }
+import ./lead { Lead, is_lead }
+import ./margins { omitted_voters, votes_in }
 import ./tally { Tally }
 
 pub data Results {
