@@ -3,11 +3,9 @@
 import json { Json }
 import ./district { District }
 import ./margins {
-  could_end_as, figures_add_up, fits_a_dispute, floors_add_up, omitted, omitted_figures,
-  omitted_voters, total_floor, votes_in, worst_against,
+  Ending, is_ending, no_ending_is_worse, omitted_figures, omitted_voters, total_floor, total_votes,
 }
 import ./tally { Tally }
-import ./version { Version }
 
 pub data Lead {
   position: Size,  // among the candidates
@@ -53,13 +51,16 @@ pub fn find_in(tally: Tally, districts: [District], omitted_total: Int) -> Lead?
           worst_margin,
           leader,
           rival,
-          other => total_floor(tally, districts, leader, other),
+          other => total_floor(tally, districts, :over_rival(leader, other)),
         )
     }
 
     if rival == leader { continue }
     margin = min(margin, votes[leader] - votes[rival])
-    worst_margin = min(worst_margin, worst_against(tally, districts, omitted_total, leader, rival))
+    worst_margin = min(
+      worst_margin,
+      margins.worst_margin(tally, districts, omitted_total, :over_rival(leader, rival)),
+    )
   }
 
   if margin == 0 { return none }
@@ -86,15 +87,11 @@ pub spec fn is_lead(found: Lead?, tally: Tally, districts: [District]) -> Bool {
       lead.worst_margin,
       leader,
       count,
-      rival => total_floor(tally, districts, leader, rival),
+      rival => total_floor(tally, districts, :over_rival(leader, rival)),
     )
     and lead.safe == every rival in 0..count {
-      rival == leader or total_floor(tally, districts, leader, rival) > 0
+      rival == leader or total_floor(tally, districts, :over_rival(leader, rival)) > 0
     }
-}
-
-spec fn total_votes(districts: [District], candidate: Int) -> Int {
-  districts.sum(each => votes_in(each.accepted, candidate))
 }
 
 spec fn is_ahead(districts: [District], count: Int, leader: Int) -> Bool {
@@ -115,24 +112,15 @@ pub proof fn safe_leader_wins(
   tally: Tally,
   districts: [District],
   lead: Lead,
-  endings: [Version],
-  omitted_endings: [Version],
+  ending: Ending,
   rival: Size,
 ) {
   require every each in districts { tally.districts.has(each) }
   require is_lead(lead, tally, districts), rival < tally.candidates.size
-  require endings.size == districts.size
-  require every at, ending in endings { could_end_as(districts[at], tally.disputes, ending) }
-  require omitted_endings.size == omitted(tally).size
-  require every at, ending in omitted_endings {
-    fits_a_dispute(omitted(tally)[at], tally.disputes, ending)
-  }
-
+  require is_ending(ending, tally, districts)
   claim if lead.safe and rival != lead.position {
-    (endings + omitted_endings).sum(ending => votes_in(ending, lead.position))
-      > (endings + omitted_endings).sum(ending => votes_in(ending, rival))
+    ending.votes(lead.position) > ending.votes(rival)
   }
 
-  floors_add_up(districts, tally.disputes, endings, lead.position, rival)
-  figures_add_up(omitted(tally), tally.disputes, omitted_endings, lead.position, rival)
+  no_ending_is_worse(tally, districts, ending, :over_rival(lead.position, rival))
 }

@@ -5,19 +5,24 @@ import ./election { People }
 import ./tally { Tally }
 import ./version { Version, is_possible }
 
-// The leader's margin over this rival, if all that's still open goes the rival's way.
-pub fn worst_against(
+// One side's votes less the other's. In each of these, one voter can take at most 1 off the margin.
+pub type Contest =
+  | over_rival(candidate: Size, rival: Size)
+  | over_the_rest(candidate: Size)  // above 0 if they have more than half of the valid votes
+  | the_rest_over(candidate: Size)  // below 0 if they have
+
+// The margin over these districts, if all that's still open goes the other side's way.
+pub fn worst_margin(
   tally: Tally,
   districts: [District],
   omitted_total: Int,
-  leader: Size,
-  rival: Size,
+  contest: Contest,
 ) -> Int {
   proved require omitted_total == omitted_figures(tally)
-  claim result == total_floor(tally, districts, leader, rival)
+  claim result == total_floor(tally, districts, contest)
 
   var total = 0
-  for each in districts { total += worst_in(each, tally.disputes, leader, rival) }
+  for each in districts { total += worst_in(each, tally.disputes, contest) }
 
   total - omitted_total
 }
@@ -48,25 +53,48 @@ pub fn omitted(tally: Tally) -> List<Text> {
 
 // A district with disputes is wholly open. In any other, an editor could approve any of the
 // held versions, or none of them.
-fn worst_in(district: District, disputes: Disputes, leader: Size, rival: Size) -> Int {
-  claim result == floor(district, disputes, leader, rival)
+fn worst_in(district: District, disputes: Disputes, contest: Contest) -> Int {
+  claim result == floor(district, disputes, contest)
 
   disputed = disputes.highest(district.place.id)
   if disputed > 0 { return -disputed }
 
   registered = district.place.registered
-  var worst = worst_from(district.accepted, registered, leader, rival)
-  for held in district.held {
-    worst = min(worst, worst_from(held, registered, leader, rival))
-  }
+  var worst = worst_from(district.accepted, registered, contest)
+  for held in district.held { worst = min(worst, worst_from(held, registered, contest)) }
 
   worst
 }
 
-fn worst_from(version: Version, registered: People, leader: Size, rival: Size) -> Int {
-  claim result == floor_from(version, registered, leader, rival)
+fn worst_from(version: Version, registered: People, contest: Contest) -> Int {
+  claim result == floor_from(version, registered, contest)
 
-  version.votes[leader] - version.votes[rival] - version.uncounted(registered)
+  votes = version.votes
+  margin = match contest {
+    :over_rival(candidate, rival) => votes[candidate] - votes[rival]
+    :over_the_rest(candidate) => 2 * votes[candidate] - votes.sum()
+    :the_rest_over(candidate) => votes.sum() - 2 * votes[candidate]
+  }
+
+  margin - version.uncounted(registered)
+}
+
+// The last count of each of a place's districts, and of each disputed one that the election omits.
+pub spec data Ending { listed: List<Version>, omitted: List<Version> }
+
+pub spec fn Ending.votes(self, candidate: Int) -> Int {
+  (@listed + @omitted).sum(last => votes_in(last, candidate))
+}
+
+pub spec fn Ending.valid_votes(self) -> Int { (@listed + @omitted).sum(last => last.votes.sum()) }
+
+pub spec fn is_ending(ending: Ending, tally: Tally, districts: [District]) -> Bool {
+  ending.listed.size == districts.size
+    and (every at, last in ending.listed { could_end_as(districts[at], tally.disputes, last) })
+    and ending.omitted.size == omitted(tally).size
+    and every at, last in ending.omitted {
+      fits_a_dispute(omitted(tally)[at], tally.disputes, last)
+    }
 }
 
 // The count could end this way in the district: by growing from its accepted version or from a held
@@ -88,87 +116,95 @@ pub spec fn votes_in(version: Version, candidate: Int) -> Int {
   version.votes.get(candidate) else 0
 }
 
-pub spec fn total_floor(tally: Tally, districts: [District], leader: Int, rival: Int) -> Int {
-  districts.sum(each => floor(each, tally.disputes, leader, rival)) - omitted_figures(tally)
+pub spec fn total_votes(districts: [District], candidate: Int) -> Int {
+  districts.sum(each => votes_in(each.accepted, candidate))
 }
 
-// The lowest that the leader's margin over the rival can end in this district.
-spec fn floor(district: District, disputes: Disputes, leader: Int, rival: Int) -> Int {
+spec fn margin_in(version: Version, contest: Contest) -> Int {
+  match contest {
+    :over_rival(candidate, rival) => votes_in(version, candidate) - votes_in(version, rival)
+    :over_the_rest(candidate) => 2 * votes_in(version, candidate) - version.votes.sum()
+    :the_rest_over(candidate) => version.votes.sum() - 2 * votes_in(version, candidate)
+  }
+}
+
+pub spec fn total_floor(tally: Tally, districts: [District], contest: Contest) -> Int {
+  districts.sum(each => floor(each, tally.disputes, contest)) - omitted_figures(tally)
+}
+
+// The lowest that the margin can end in this district.
+spec fn floor(district: District, disputes: Disputes, contest: Contest) -> Int {
   if disputes.highest(district.place.id) > 0 { return -disputes.highest(district.place.id) }
-  floor_among(district.accepted, district.held, district.place.registered, leader, rival)
+  floor_among(district.accepted, district.held, district.place.registered, contest)
 }
 
-spec fn floor_among(
-  accepted: Version,
-  held: [Version],
-  registered: Int,
-  leader: Int,
-  rival: Int,
-) -> Int {
-  claim result <= floor_from(accepted, registered, leader, rival)
-  claim every version in held { result <= floor_from(version, registered, leader, rival) }
+spec fn floor_among(accepted: Version, held: [Version], registered: Int, contest: Contest) -> Int {
+  claim result <= floor_from(accepted, registered, contest)
+  claim every version in held { result <= floor_from(version, registered, contest) }
 
-  last = held.last() else return floor_from(accepted, registered, leader, rival)
+  last = held.last() else return floor_from(accepted, registered, contest)
   min(
-    floor_among(accepted, held[..held.size - 1], registered, leader, rival),
-    floor_from(last, registered, leader, rival),
+    floor_among(accepted, held[..held.size - 1], registered, contest),
+    floor_from(last, registered, contest),
   )
 }
 
-spec fn floor_from(version: Version, registered: Int, leader: Int, rival: Int) -> Int {
+spec fn floor_from(version: Version, registered: Int, contest: Contest) -> Int {
   counted = version.votes.sum() + version.blank + version.null + version.absent
-  votes_in(version, leader) - votes_in(version, rival) - (registered - counted)
+  margin_in(version, contest) - (registered - counted)
 }
 
-pub proof fn floors_add_up(
+// No ending takes a margin below its floor.
+pub proof fn no_ending_is_worse(
+  tally: Tally,
+  districts: [District],
+  ending: Ending,
+  contest: Contest,
+) {
+  require every each in districts { tally.districts.has(each) }
+  require is_ending(ending, tally, districts)
+  claim total_floor(tally, districts, contest) <= match contest {
+    :over_rival(candidate, rival) => ending.votes(candidate) - ending.votes(rival)
+    :over_the_rest(candidate) => 2 * ending.votes(candidate) - ending.valid_votes()
+    :the_rest_over(candidate) => ending.valid_votes() - 2 * ending.votes(candidate)
+  }
+
+  floors_add_up(districts, tally.disputes, ending.listed, contest)
+  figures_add_up(omitted(tally), tally.disputes, ending.omitted, contest)
+}
+
+proof fn floors_add_up(
   districts: [District],
   disputes: Disputes,
   endings: [Version],
-  leader: Int,
-  rival: Int,
+  contest: Contest,
 ) {
   require every each in districts { has_no_ended_dispute(each, disputes) }
   require endings.size == districts.size
   require every at, ending in endings { could_end_as(districts[at], disputes, ending) }
-  claim endings.sum(ending => votes_in(ending, leader))
-      - endings.sum(ending => votes_in(ending, rival))
-    >= districts.sum(each => floor(each, disputes, leader, rival))
+  claim endings.sum(ending => margin_in(ending, contest))
+    >= districts.sum(each => floor(each, disputes, contest))
 
   if districts.size > 0 {
     last = districts.size - 1
-    floors_add_up(districts[..last], disputes, endings[..last], leader, rival)
-    floor_holds(districts[last], disputes, endings[last], leader, rival)
+    floors_add_up(districts[..last], disputes, endings[..last], contest)
+    floor_holds(districts[last], disputes, endings[last], contest)
   }
 }
 
-pub proof fn figures_add_up(
-  ids: [Text],
-  disputes: Disputes,
-  endings: [Version],
-  leader: Int,
-  rival: Int,
-) {
+proof fn figures_add_up(ids: [Text], disputes: Disputes, endings: [Version], contest: Contest) {
   require endings.size == ids.size
   require every at, ending in endings { fits_a_dispute(ids[at], disputes, ending) }
-  claim endings.sum(ending => votes_in(ending, rival))
-      - endings.sum(ending => votes_in(ending, leader))
-    <= ids.sum(id => disputes.highest(id))
+  claim endings.sum(ending => margin_in(ending, contest)) >= -ids.sum(id => disputes.highest(id))
 
   if ids.size > 0 {
     last = ids.size - 1
-    figures_add_up(ids[..last], disputes, endings[..last], leader, rival)
+    figures_add_up(ids[..last], disputes, endings[..last], contest)
   }
 }
 
-// Without a dispute, the leader keeps their votes, and the rival gains at most those uncounted.
-proof fn floor_holds(
-  district: District,
-  disputes: Disputes,
-  ending: Version,
-  leader: Int,
-  rival: Int,
-) {
+// Without a dispute, one side keeps its votes, and the other gains at most those uncounted.
+proof fn floor_holds(district: District, disputes: Disputes, ending: Version, contest: Contest) {
   require has_no_ended_dispute(district, disputes), could_end_as(district, disputes, ending)
-  claim votes_in(ending, leader) - votes_in(ending, rival)
-    >= floor(district, disputes, leader, rival)
+  claim margin_in(ending, contest) >= floor(district, disputes, contest)
 }

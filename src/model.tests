@@ -1,7 +1,8 @@
 // Plays generated election nights through the tally and through a slow model of the spec. The
 // electorate is tiny, so the model can judge a lead by trying every way that the count could end.
 import json
-import ./election { Election, Place }
+import ./call { Call }
+import ./election { Election, Name, Place }
 import ./lead { Lead }
 import ./ledger { Ledger }
 import ./results
@@ -10,6 +11,7 @@ import ./version { Report }
 
 const usual_voters = 4
 const ids: List<Text> = ["north", "south"]
+const names: List<Name> = ["Ana", "Bruno", "Caio"]
 
 type Which = Int where 0 <= it <= 1
 type Number = Int where 1 <= it <= 5
@@ -127,7 +129,7 @@ fn tiny_election(models: [Model]) -> Election {
     }
   }
 
-  Election { candidates: ["Ana", "Bruno", "Caio"], districts }
+  Election { candidates: names, districts }
 }
 
 fn Count.report(self, district: Str, registered: Voters) -> Report {
@@ -160,6 +162,7 @@ fn compare(published: results.Results, north: Model, south: Model) {
   votes = both(north.columns(), south.columns())
   expect published.national.votes == votes and published.states[0].totals.votes == votes
   endings = joint_endings(north, south)
+  compare_call(published.call, endings)
   compare_lead(published.lead, votes, endings)
   compare_lead(published.states[0].lead, votes, endings)
 
@@ -182,6 +185,23 @@ fn compare_lead(published: Lead?, votes: [Int], endings: [List<Int>]) {
 
   rivals = [0, 1, 2].filter(rival => rival != lead.position)
   expect lead.worst_margin == rivals.map(rival => least_margin(endings, lead.position, rival)).min()
+}
+
+fn has_majority(votes: [Int], candidate: Int) -> Bool { 2 * votes[candidate] > votes.sum() }
+
+fn compare_call(published: Call, endings: [List<Int>]) {
+  everyone = [0, 1, 2]
+  winner = everyone.first_where(at => endings.all(votes => has_majority(votes, at)))
+  expect published.winner == winner.map(at => names[at])
+  expect (published.outcome == :elected) == (winner is not none)
+  expect (published.outcome == :second_round)
+    == endings.all(votes => not everyone.any(at => has_majority(votes, at)))
+
+  top_two = everyone.filter(at => {
+    everyone.count(rival => endings.all(votes => votes[at] > votes[rival])) >= names.size - 2
+  })
+
+  expect published.top_two == top_two.map(at => names[at])
 }
 
 fn least_margin(endings: [List<Int>], leader: Int, rival: Int) -> Int {

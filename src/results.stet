@@ -1,5 +1,6 @@
 // What gets published. It's worked out afresh from the tally each time, so no total can drift.
 import json { Json }
+import ./call { Call, is_call }
 import ./district { District }
 import ./lead { Lead, is_lead }
 import ./margins { omitted_voters, votes_in }
@@ -8,6 +9,7 @@ import ./tally { Tally }
 pub data Results {
   candidates: List<Text>,
   lead: Lead?,
+  call: Call,
   national: Totals,
   states: List<StateRow>,
   cities: List<CityRow>,
@@ -54,6 +56,7 @@ pub spec fn is_sum(totals: Totals, districts: [District], candidate_count: Int) 
 
 pub fn of(tally: Tally) -> Results {
   claim result.candidates == tally.candidates and result.lead == lead.find(tally)
+  claim is_call(result.call, tally)
   claim is_sum(result.national, tally.districts, tally.candidates.size)
   claim are_states(result.states, tally)
   claim are_cities(result.cities, tally)
@@ -71,6 +74,7 @@ pub fn of(tally: Tally) -> Results {
   Results {
     candidates: tally.candidates,
     lead: lead.find(tally),
+    call: call.make(tally),
     national: add_up(tally.districts, count),
     states: state_rows(tally),
     cities: city_rows(tally),
