@@ -7,6 +7,7 @@ import sockets
 import ./desk { Desk, Unpublished }
 import ./inbox { Inbox }
 import ./review
+import ./summary { Area }
 import ./tally { Decision, Tally, lowers_nothing, moves_on }
 import ./watcher
 
@@ -29,6 +30,7 @@ claim never uses Tally.decide except [decide]
 type Command =
   | watch(folder: cli.File, Watch)  // count files as they arrive, until it's stopped
   | once(folder: cli.File)  // count the files that are in the inbox now, and exit
+  | summary(folder: cli.File, state: Text?, city: Text?)  // describe the nation, a state or a city
   | held(folder: cli.File)  // list the holds and disputes that are waiting for an editor
   | approve(folder: cli.File, district: Text, sequence: Int)  // count a held or rejected version
   | reject(folder: cli.File, district: Text, sequence: Int)  // set a hold or a dispute aside
@@ -65,6 +67,19 @@ fn count_once(desk: Desk) -> u8 {
   if files.has_refused { exit_refused_files } else { 0 }
 }
 
+fn summarize(desk: Desk, state: Text?, city: Text?) -> u8 {
+  claim never uses files except [files.read]
+
+  area: Area = match (state, city) {
+    (none, _) => :nation
+    (some(name), none) => :state(name)
+    (some(state_name), some(name)) => :city(state_name, name)
+  }
+
+  io.write_stdout(summary.of(desk.load(), area).describe())
+  0
+}
+
 fn list_held(desk: Desk) -> u8 {
   io.write_stdout(review.describe_held(desk.load()))
   0
@@ -96,6 +111,7 @@ fn run(command: Command) -> u8 {
   match command {
     :watch(folder, options) => watch(Desk.new(folder.path()), options)
     :once(folder) => count_once(Desk.new(folder.path()))
+    :summary(folder, state, city) => summarize(Desk.new(folder.path()), state, city)
     :held(folder) => list_held(Desk.new(folder.path()))
     :approve(folder, id, sequence) => decide(Desk.new(folder.path()), :approve, id, sequence)
     :reject(folder, id, sequence) => decide(Desk.new(folder.path()), :reject, id, sequence)

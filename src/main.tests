@@ -5,6 +5,7 @@ import server/scenarios {
   CommandResult, check_concurrent, main_host, start_command, wait, power_loss, read_file,
   remove_file, run_command, write_file,
 }
+import ./call { Call }
 import ./election { Election, People, Place }
 import ./lead { Lead }
 import ./nights { ledger_file, published, published_votes, results_file, send, set_up_night }
@@ -374,6 +375,133 @@ test "a night that was saved before there were disputes carries on" with scenari
   })
 }
 
+// Version 1 of a has 900 ballots, and that of c has 200. Nothing has come from b.
+fn count_three_districts(in_a: [u16], in_c: [u16]) {
+  election = Election {
+    candidates: ["Ana", "Bruno", "Caio"],
+    districts: [
+      Place { id: "a", state: "PE", city: "Recife", registered: 1000 },
+      Place { id: "b", state: "PE", city: "Olinda", registered: 200 },
+      Place { id: "c", state: "SP", city: "Santos", registered: 300 },
+    ],
+  }
+
+  write_file("night/election.json", json.encode(election))
+  count([from_recife(1, in_a), Report { ..three_way("c", 1, 300, in_c), absent: 100 }])
+}
+
+fn three_way(district: Str, sequence: Int, registered: u16, counts: [u16]) -> Report {
+  votes: Map<Text, People> =
+    Map.of_pairs([("Ana", counts[0]), ("Bruno", counts[1]), ("Caio", counts[2])])
+  Report {
+    district,
+    sequence,
+    registered,
+    votes,
+    blank: 0,
+    null: 0,
+    total: counts.sum(each => Int(each)),
+  }
+}
+
+fn from_recife(sequence: Int, counts: [u16]) -> Report {
+  Report { ..three_way("a", sequence, 1000, counts), blank: 20, null: 30, total: 900, absent: 100 }
+}
+
+test "the summary calls a winner, until a hold and a dispute take that back" with scenarios {
+  on_the_night(() => {
+    count_three_districts([560, 240, 50], [100, 90, 10])
+    expect published().call == Call { outcome: :elected, winner: "Ana", top_two: ["Ana", "Bruno"] }
+    expect run_command("summary night") == CommandResult {
+      stdout: """
+        Counted: 86.66% of 1500 voters
+        Ana: 660 (62.86%)
+        Bruno: 330 (31.43%)
+        Caio: 60 (5.71%)
+        Lead: Ana by 330, safe
+        Waiting: 0 held, 0 disputed
+        Call: Ana is elected
+        Top two: Ana, Bruno
+
+        """,
+    }
+
+    send(from_recife(2, [400, 400, 50]))
+    send(three_way("z", 1, 50, [10, 20, 5]))
+    result = once()
+    expect result.exit_code == 3 and result.stderr.contains("held")
+    expect published().call == Call { outcome: :open, winner: none, top_two: ["Ana", "Bruno"] }
+    expect run_command("summary night") == CommandResult {
+      stdout: """
+        Counted: 86.66% of 1500 voters
+        Ana: 660 (62.86%)
+        Bruno: 330 (31.43%)
+        Caio: 60 (5.71%)
+        Lead: Ana by 330, not safe
+        Waiting: 1 held, 1 disputed
+        Call: open
+        Top two: Ana, Bruno
+
+        """,
+    }
+
+    expect run_command("summary night SP Santos") == CommandResult {
+      stdout: """
+        Counted: 100.00% of 300 voters
+        Ana: 100 (50.00%)
+        Bruno: 90 (45.00%)
+        Caio: 10 (5.00%)
+        Lead: Ana by 10, not safe
+        Waiting: 0 held, 1 disputed
+
+        """,
+    }
+  })
+}
+
+test "the summary calls a second round, and names a place that it doesn't know" with scenarios {
+  on_the_night(() => {
+    count_three_districts([375, 270, 205], [50, 140, 10])
+    expect run_command("summary night") == CommandResult {
+      stdout: """
+        Counted: 86.66% of 1500 voters
+        Ana: 425 (40.48%)
+        Bruno: 410 (39.05%)
+        Caio: 215 (20.48%)
+        Lead: Ana by 15, not safe
+        Waiting: 0 held, 0 disputed
+        Call: second round
+        Top two: Ana
+
+        """,
+    }
+
+    expect run_command("summary night SP Recife")
+      == CommandResult { exit_code: 1, stderr: "tally: the election has no city Recife in SP\n" }
+    expect run_command("summary night RJ")
+      == CommandResult { exit_code: 1, stderr: "tally: the election has no state RJ\n" }
+  })
+}
+
+test "the summary reads the saved count, and not the inbox or the results" with scenarios {
+  on_the_night(() => {
+    send(report("b", 1, 10, 20))
+    expect run_command("summary night MS").stdout.starts_with("Counted: 0.00% of 100 voters\n")
+    expect read_file(ledger_file) is none and read_file(results_file) is none
+
+    expect once().exit_code == 0
+    send(report("b", 2, 30, 20))
+    write_file(results_file, "[]")
+    saved = read_file(ledger_file)
+    main_host().run_function(() => {
+      _lock = io.lock("night/state/")
+      expect run_command("summary night MS").stdout.starts_with("Counted: 30.00% of 100 voters\n")
+    })
+
+    expect read_file(ledger_file) == saved and read_file(results_file) == "[]"
+  })
+}
+
 // The ledger can still be saved, but the results can't.
 fn with_results_blocked(scene: fn() -> CommandResult) -> CommandResult {
   main_host().run_function(() => io.remove_tree("night/public"))
@@ -411,6 +539,7 @@ test "an editor learns what became of a decision even if the results can't be pu
 table Concurrent | arguments: Str {
   once           | "once night"
   held           | "held night"
+  summary        | "summary night"
   approve        | "approve night a 2"
   reject         | "reject night a 2"
 }
@@ -440,11 +569,11 @@ test "a command waits 30 seconds for one that's stuck, and then changes nothing"
   })
 }
 
-// `held` takes no lock, so both files can appear between its look for one and for the other.
+// `held` and `summary` take no lock, so both files can appear between a look for one and the other.
 test "the first count of the night isn't mistaken for a lost ledger" with scenarios {
   on_the_night(() => {
     send(report("a", 1, 10, 20))
-    check_concurrent(each("held night", "once night"), "once night")
+    check_concurrent(each("held night", "summary night", "once night"), "once night")
   })
 }
 

@@ -32,7 +32,8 @@ mv night usual
 
 for how in pipe link; do
   for path in night/election.json night/state/ledger.json night/state; do
-    for command in 'once night' 'watch night' 'held night' 'approve night a 2' 'reject night a 2'; do
+    for command in 'once night' 'watch night' 'held night' 'summary night' \
+      'approve night a 2' 'reject night a 2'; do
       put_pipe $how $path
       expect_exit 1 tally $command
       expect_text err $path
@@ -49,6 +50,7 @@ for how in pipe link; do
 
   put_pipe $how night/public/results.json
   expect_exit 0 tally held night
+  expect_exit 0 tally summary night
   expect_exit 0 tally once night
   expect_results 30,20
 

@@ -14,6 +14,14 @@ send a 1 30 20
 expect_exit 0 "$PROGRAM" once night
 has_votes 30,20
 
+expect_exit 0 "$PROGRAM" summary night SP 'São Paulo'
+expect_text out 'Lead: tied'
+expect_exit 1 "$PROGRAM" summary night PE 'São Paulo'
+expect_text err 'São Paulo'
+test ! -s out
+expect_exit 1 "$PROGRAM" summary night ''
+expect_exit 2 "$PROGRAM" summary night PE Recife a
+
 # Nothing but a small regular file is read, so none of these can hang the count or get into it.
 report b 1 5 5 > outside.json
 ln -s ../../outside.json night/inbox/link.json
