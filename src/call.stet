@@ -1,6 +1,9 @@
 // Whether the election has been won, or has to go to a second round, however the count ends.
 import json { Json }
-import ./margins { omitted_figures, omitted_voters, total_floor, total_votes, worst_margin }
+import ./margins {
+  Ending, count_could_stop, is_ending, no_ending_is_worse, omitted_figures, omitted_voters,
+  total_floor, total_votes, worst_margin,
+}
 import ./tally { Tally }
 
 pub type Outcome = elected | second_round | open
@@ -22,6 +25,9 @@ pub fn make(tally: Tally) -> Call {
   top_two = find_top_two(tally, omitted_total)
   for candidate, name in tally.candidates {
     if worst_margin(tally, districts, omitted_total, :over_the_rest(candidate)) > 0 {
+      proof count_could_stop(tally, :over_the_rest(candidate))
+      proof count_could_stop(tally, :the_rest_over(candidate))
+      prove is_elected(tally, candidate) and not is_short_of_majority(tally, candidate)
       return Call { outcome: :elected, winner: name, top_two }
     }
   }
@@ -43,28 +49,60 @@ fn find_top_two(tally: Tally, omitted_total: Int) -> List<Text> {
   for candidate, name in tally.candidates {
     invariant names == names_of_top_two(tally, candidate)
 
-    // The count could stop here, so at most two candidates are worth trying against each rival.
-    if has_two_threats(candidate, count, rival => votes[candidate] - votes[rival]) { continue }
-    if has_two_threats(
-      candidate,
-      count,
-      rival => worst_margin(tally, tally.districts, omitted_total, :over_rival(candidate, rival)),
-    ) {
-      continue
-    }
-
-    names.push(name)
+    if is_sure_of_top_two(tally, votes, omitted_total, candidate) { names.push(name) }
   }
 
   names
 }
 
-fn has_two_threats(candidate: Size, count: Size, margin_over: fn(Size) -> Int) -> Bool {
-  var has_one = false
-  for rival in 0..count {
-    if rival == candidate or margin_over(rival) > 0 { continue }
-    if has_one { return true }
-    has_one = true
+fn is_sure_of_top_two(tally: Tally, votes: [Int], omitted_total: Int, candidate: Size) -> Bool {
+  proved require omitted_total == omitted_figures(tally)
+  require candidate < votes.size
+  proved require votes.size == tally.candidates.size
+    and every at, total in votes { total == total_votes(tally.districts, at) }
+  claim result == is_top_two(tally, candidate)
+
+  prove every rival in 0..votes.size {
+    rival == candidate or votes[candidate] > votes[rival] or could_catch(tally, rival, candidate)
+  } by {
+    count_could_stop(tally, :over_rival(candidate, rival))
+  }
+
+  // The count could stop here, so at most two candidates are worth trying against each rival.
+  margins = List.filled_by(votes.size, rival => votes[candidate] - votes[rival])
+  if has_two_threats(candidate, margins) { return false }
+
+  worst_margins = List.filled_by(
+    votes.size,
+    rival => worst_margin(tally, tally.districts, omitted_total, :over_rival(candidate, rival)),
+  )
+  prove every rival in 0..votes.size {
+    could_catch(tally, rival, candidate) == (rival != candidate and worst_margins[rival] <= 0)
+  }
+
+  not has_two_threats(candidate, worst_margins)
+}
+
+fn has_two_threats(candidate: Size, margins: [Int]) -> Bool {
+  claim result == any second in 0..margins.size {
+    any first in 0..second {
+      first != candidate and second != candidate and margins[first] <= 0 and margins[second] <= 0
+    }
+  }
+
+  var threat: Int? = none
+  for rival, margin in margins {
+    invariant if threat is some(first) {
+      0 <= first < rival and first != candidate and margins[first] <= 0
+    }
+
+    invariant every other in 0..rival {
+      other == candidate or threat == other or margins[other] > 0
+    }
+
+    if rival == candidate or margin > 0 { continue }
+    if threat is not none { return true }
+    threat = rival
   }
 
   false
@@ -94,6 +132,12 @@ spec fn is_short_of_majority(tally: Tally, candidate: Int) -> Bool {
 
 // Those of the first `count` candidates who are sure to beat all their rivals but at most one.
 spec fn names_of_top_two(tally: Tally, count: Int) -> [Text] {
+  claim every name in result {
+    any candidate in 0..tally.candidates.size {
+      tally.candidates[candidate] == name and is_top_two(tally, candidate)
+    }
+  }
+
   if count <= 0 or count > tally.candidates.size { return [] }
   last = count - 1
   names_of_top_two(tally, last)
@@ -110,4 +154,70 @@ spec fn is_top_two(tally: Tally, candidate: Int) -> Bool {
 
 spec fn could_catch(tally: Tally, rival: Int, candidate: Int) -> Bool {
   rival != candidate and total_floor(tally, tally.districts, :over_rival(candidate, rival)) <= 0
+}
+
+// Whatever is called is true in every ending.
+pub proof fn call_holds(tally: Tally, call: Call, ending: Ending) {
+  require is_call(call, tally), is_ending(ending, tally, tally.districts)
+
+  spec count = tally.candidates.size
+  claim if call.outcome == :elected {
+    any at in 0..count {
+      call.winner == tally.candidates[at] and 2 * ending.votes(at) > ending.valid_votes()
+    }
+  }
+
+  claim if call.outcome == :second_round {
+    every at in 0..count { 2 * ending.votes(at) <= ending.valid_votes() }
+  }
+
+  claim every name in call.top_two {
+    any at in 0..count {
+      tally.candidates[at] == name and is_first_or_second(ending, count, at)
+    }
+  }
+
+  prove every at in 0..count {
+    if is_elected(tally, at) { 2 * ending.votes(at) > ending.valid_votes() }
+  } by {
+    no_ending_is_worse(tally, tally.districts, ending, :over_the_rest(at))
+  }
+
+  prove every at in 0..count {
+    if is_short_of_majority(tally, at) { 2 * ending.votes(at) <= ending.valid_votes() }
+  } by {
+    no_ending_is_worse(tally, tally.districts, ending, :the_rest_over(at))
+  }
+
+  prove every at in 0..count {
+    if is_top_two(tally, at) { is_first_or_second(ending, count, at) }
+  } by {
+    top_two_holds(tally, ending, at)
+  }
+}
+
+// No two rivals finish level with the candidate or ahead.
+spec fn is_first_or_second(ending: Ending, count: Int, candidate: Int) -> Bool {
+  every second in 0..count {
+    every first in 0..second {
+      first == candidate
+        or second == candidate
+        or ending.votes(candidate) > min(ending.votes(first), ending.votes(second))
+    }
+  }
+}
+
+proof fn top_two_holds(tally: Tally, ending: Ending, candidate: Size) {
+  require is_ending(ending, tally, tally.districts)
+  claim if is_top_two(tally, candidate) {
+    is_first_or_second(ending, tally.candidates.size, candidate)
+  }
+
+  prove every rival in 0..tally.candidates.size {
+    rival == candidate
+      or could_catch(tally, rival, candidate)
+      or ending.votes(candidate) > ending.votes(rival)
+  } by {
+    no_ending_is_worse(tally, tally.districts, ending, :over_rival(candidate, rival))
+  }
 }

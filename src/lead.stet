@@ -71,6 +71,7 @@ pub fn find_in(tally: Tally, districts: [District], omitted_total: Int) -> Lead?
 // There's a lead exactly when one candidate has more votes in these districts than each of the
 // others.
 pub spec fn is_lead(found: Lead?, tally: Tally, districts: [District]) -> Bool {
+  opaque
   count = tally.candidates.size
   lead = found else return every candidate in 0..count { not is_ahead(districts, count, candidate) }
   leader = lead.position

@@ -171,6 +171,36 @@ pub proof fn no_ending_is_worse(
 
   floors_add_up(districts, tally.disputes, ending.listed, contest)
   figures_add_up(omitted(tally), tally.disputes, ending.omitted, contest)
+  margins_add_up(ending.listed + ending.omitted, contest)
+}
+
+// The count could stop where it is, so no floor is above the margin that it has now.
+pub proof fn count_could_stop(tally: Tally, contest: Contest) {
+  spec districts = tally.districts
+  spec valid_votes = districts.sum(each => each.accepted.votes.sum())
+  claim total_floor(tally, districts, contest) <= match contest {
+    :over_rival(candidate, rival) =>
+      total_votes(districts, candidate) - total_votes(districts, rival)
+    :over_the_rest(candidate) => 2 * total_votes(districts, candidate) - valid_votes
+    :the_rest_over(candidate) => valid_votes - 2 * total_votes(districts, candidate)
+  }
+
+  spec accepted = districts.map(each => each.accepted)
+  floors_add_up(districts, tally.disputes, accepted, contest)
+  margins_add_up(accepted, contest)
+  prove omitted_figures(tally) >= 0
+}
+
+proof fn margins_add_up(versions: [Version], contest: Contest) {
+  spec valid_votes = versions.sum(each => each.votes.sum())
+  claim versions.sum(each => margin_in(each, contest)) == match contest {
+    :over_rival(candidate, rival) =>
+      versions.sum(each => votes_in(each, candidate)) - versions.sum(each => votes_in(each, rival))
+    :over_the_rest(candidate) => 2 * versions.sum(each => votes_in(each, candidate)) - valid_votes
+    :the_rest_over(candidate) => valid_votes - 2 * versions.sum(each => votes_in(each, candidate))
+  }
+
+  if versions.size > 0 { margins_add_up(versions[..versions.size - 1], contest) }
 }
 
 proof fn floors_add_up(
@@ -203,8 +233,30 @@ proof fn figures_add_up(ids: [Text], disputes: Disputes, endings: [Version], con
   }
 }
 
-// Without a dispute, one side keeps its votes, and the other gains at most those uncounted.
 proof fn floor_holds(district: District, disputes: Disputes, ending: Version, contest: Contest) {
   require has_no_ended_dispute(district, disputes), could_end_as(district, disputes, ending)
   claim margin_in(ending, contest) >= floor(district, disputes, contest)
+
+  prove margin_in(ending, contest) >= -ending.votes.sum()
+  prove every start in [district.accepted] + district.held {
+    if grows_into(start, ending)
+        and is_possible(ending, ending.votes.size, district.place.registered) {
+      margin_in(ending, contest) >= floor_from(start, district.place.registered, contest)
+    }
+  } by {
+    growth_is_limited(start, ending, contest)
+  }
+}
+
+// One side keeps its votes, and the other gains at most those that are added.
+proof fn growth_is_limited(start: Version, ending: Version, contest: Contest) {
+  claim if grows_into(start, ending) {
+    margin_in(start, contest) - margin_in(ending, contest) <= ending.votes.sum() - start.votes.sum()
+  }
+
+  if grows_into(start, ending) {
+    prove every at: Int {
+      0 <= votes_in(ending, at) - votes_in(start, at) <= ending.votes.sum() - start.votes.sum()
+    }
+  }
 }

@@ -171,6 +171,8 @@ fn city_rows(tally: Tally) -> List<CityRow> {
       any each in tally.districts { is_in(each, row) }
     }
 
+    prove group
+      == tally.districts.filter(each => (each.place.state, each.place.city) == (state, city))
     rows.push(CityRow {
       state,
       city,

@@ -37,6 +37,7 @@ pub data Summary {
 }
 
 pub fn of(tally: Tally, area: Area) -> Summary {
+  claim succeeds == (area is :nation or any each in tally.districts { area.has(each.place) })
   claim if succeeds { agrees(result, area, results.of(tally)) }
 
   published = results.of(tally)
