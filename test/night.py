@@ -5,11 +5,11 @@ Files arrive out of order, some revisions go down, an editor approves them, and 
 part of the way through. For a larger night, pass a number of districts.
 """
 import json
+import multiprocessing
 import os
 import random
 import subprocess
 import sys
-import threading
 import time
 
 DISTRICTS = int(sys.argv[1]) if len(sys.argv) > 1 else 6200
@@ -75,10 +75,16 @@ def read_results():
     return results
 
 
+def summary(*area):
+    output = subprocess.check_output([PROGRAM, "summary", "night", *area], text=True)
+    return output.splitlines()
+
+
 def feed_while_reading(sequences):
-    thread = threading.Thread(target=feed, args=[sequences])
-    thread.start()
-    while thread.is_alive():
+    # A thread would stand still whenever the results are being checked.
+    feeder = multiprocessing.get_context("fork").Process(target=feed, args=[sequences])
+    feeder.start()
+    while feeder.is_alive():
         read_results()
         time.sleep(0.2)
 
@@ -113,18 +119,27 @@ try:
     watcher.wait()
     watcher = start()
     feed_while_reading([3, 4])
-    assert not read_results()["lead"]["safe"]
+    assert not read_results()["lead"]["safe"] and read_results()["call"]["outcome"] == "open"
 
     feed_while_reading([LAST - 1])
     wait_until(lambda _: min(counted) == LAST - 1)
     feed_while_reading([LAST])
     wait_until(has_everything)
+    assert f"Waiting: {len(corrected)} held, 0 disputed" in summary()
 
     editors = [
         subprocess.Popen([PROGRAM, "approve", "night", f"d{n}", str(LAST)]) for n in corrected
     ]
     assert all(editor.wait() == 0 for editor in editors)
     assert read_results()["lead"]["safe"] and min(counted) == LAST
+
+    results = read_results()
+    assert results["call"] == {"outcome": "second_round", "winner": None, "top_two": CANDIDATES[:2]}
+    assert summary()[-2:] == ["Call: second round", "Top two: Candidate 0, Candidate 1"]
+    assert all(row["lead"]["safe"] for row in results["states"] + results["cities"])
+    for row in [results["states"][0], results["cities"][0], results["cities"][-1]]:
+        area = [row[name] for name in ["state", "city"] if name in row]
+        assert f"Lead: {row['lead']['name']} by {row['lead']['margin']}, safe" in summary(*area)
 finally:
     watcher.terminate()
     watcher.wait()
