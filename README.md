@@ -1,6 +1,6 @@
 # tally
 
-Watches a folder of cumulative district counts on election night, and publishes one results file with city, state and national totals. It holds counts that go down for an editor, and says when the leader can no longer be caught.
+Watches a folder of cumulative district counts on election night, and publishes one results file with city, state and national totals. It holds counts that go down for an editor, says when each place's leader can no longer be caught, and calls the election or a second round.
 
 Build it with `stet build`, which writes tmp/main, and put that on your PATH as `tally`.
 
@@ -20,6 +20,7 @@ cat > night/inbox/pe-1.json <<'END'
  "blank": 10, "null": 20, "total": 830, "absent": 150}
 END
 sleep 1; cat night/public/results.json    # Ana is safe: 400 ahead, with 220 uncounted.
+tally summary night                       # So she's elected.
 
 cat > night/inbox/pe-1.json <<'END'
 {"district": "pe-1", "sequence": 2, "registered": 1000, "votes": {"Ana": 450, "Bruno": 350},
@@ -36,6 +37,7 @@ kill $!
 |-|-|
 | `tally watch FOLDER` | Counts files as they arrive, until SIGTERM, SIGINT or SIGHUP. It also reads every file each 10 seconds, or as often as `--rescan 30s` says, for changes that Linux doesn't report. |
 | `tally once FOLDER` | Counts what's in the inbox now, and exits. |
+| `tally summary FOLDER [STATE [CITY]]` | Describes the saved count of the nation, or of that state or city. Names have to match exactly. |
 | `tally held FOLDER` | Lists the held versions, with the counts that each would change, and then the disputes. |
 | `tally approve FOLDER DISTRICT SEQUENCE` | Counts a held version, or one that was rejected by mistake. |
 | `tally reject FOLDER DISTRICT SEQUENCE` | Sets a held version or a dispute aside, or both if they have that number. |
@@ -57,9 +59,33 @@ They can all run at the same time, and a decision is published at once, even if 
 
 A version that's overwritten before tally can read it is never seen, as can happen while the watcher is stopped or saving. To rule that out, have the feed give each version its own name, such as pe-1.7.json. Old files can stay. With 310,000 of them, a watcher takes about 10 s to catch up when it starts and under 300 MB, and from then on publishes a new file in about half a second, even during a rescan. The feed should also rename each finished file into place. tally leaves a file alone while it's open for writing, but Linux can't always tell it so, as for another user's file. One that's then read halfway is counted if it passes the checks.
 
-**The results** have `candidates`, `lead`, `national`, `states`, `cities` and `districts`. Each set of totals has `votes` (in the order of `candidates`), `blank`, `null`, `absent`, `uncounted` and `registered`. A district's row also has the `sequence` that's counted, which is 0 before its first, and those that are `held`.
+**The results** have `candidates`, `lead`, `call`, `national`, `states`, `cities` and `districts`. Each set of totals has `votes` (in the order of `candidates`), `blank`, `null`, `absent`, `uncounted` and `registered`. A district's row also has the `sequence` that's counted, which is 0 before its first, and those that are `held`.
 
 `lead` is null while first place is tied. Otherwise it has the leader's `name` and `position` in `candidates`, their `margin` over the runner-up, and their `worst_margin`. That's their least margin over any rival, if every uncounted voter chose that rival and every hold were decided in that rival's favor. A district with disputes is wholly open, so it adds minus their highest figure, whatever has been counted there. `safe` is true if `worst_margin` is above zero. It means that the leader will finish first, and not that they'll avoid a second round. A later revision that lowers a count, or a later dispute, can make a safe lead unsafe again.
+
+Each state's and city's row has a `lead` too, over its own districts. A disputed district that election.json omits could be anywhere, so it counts against all of them.
+
+**The call** looks at every *ending*, or way that the count could finish. Each district goes on from its accepted version or from a held one, and its uncounted voters do anything. A district with disputes can end in any way with at most its highest figure of voters. *Valid votes* are the candidates' votes, without blank or null.
+- `outcome` is `"elected"` if the same candidate has more than half of the valid votes in every ending. It's `"second_round"` if nobody has more than half in any, and there are at least three candidates. Otherwise it's `"open"`.
+- `winner` is the elected candidate's name, or null.
+- `top_two` names, in the order of `candidates`, those who have more votes in every ending than each of their rivals but at most one. That one has to be the same rival in all of them.
+
+A later hold, dispute or decision can take a call back.
+
+**The summary** gives the same figures as the results:
+
+```
+Counted: 86.66% of 1500 voters
+Ana: 660 (62.86%)
+Bruno: 330 (31.43%)
+Caio: 60 (5.71%)
+Lead: Ana by 330, safe
+Waiting: 0 held, 0 disputed
+Call: Ana is elected
+Top two: Ana, Bruno
+```
+
+`Counted` is rounded down, so 100.00% means that no voter is left. The candidates' shares are of the valid votes, to the nearest hundredth, with halves up. `Waiting` counts the held versions and the disputes that count against the place. The last two lines are for the nation alone.
 
 ## Limits
 
@@ -72,8 +98,12 @@ A version that's overwritten before tally can read it is never seen, as can happ
 
 **The results**
 - The national total, and each state, city and district row, is exactly the sum of its districts' accepted versions. Each state, city and district has exactly one row, and there are no others. A district's row names its accepted version and all its held ones.
-- There's a lead exactly when one candidate has more votes than each of the others. It names that candidate, and `margin`, `worst_margin` and `safe` are as described above.
-- A leader who is called safe finishes ahead of every rival, however the districts' counts grow from their accepted or held versions, and however a disputed district's voters vote, up to its disputed figure, even if the election omits it. Approving a rejected version isn't covered, and nor is a rejected dispute, a later one, or a later revision that lowers a count.
+- In the nation, and in each state and city, there's a lead exactly when one candidate has more votes than each of the others. It names that candidate, and `margin`, `worst_margin` and `safe` are as described above.
+- A leader who is called safe finishes ahead of every rival in that place, however the districts' counts grow from their accepted or held versions, and however a disputed district's voters vote, up to its disputed figure, even if the election omits it. Approving a rejected version isn't covered, and nor is a rejected dispute, a later one, or a later revision that lowers a count.
+- In every such ending, a candidate who is called elected has more than half of the valid votes, nobody has if a second round is called, and at most one rival finishes level with or ahead of anyone in `top_two`. Each of these is called exactly when the districts' worst cases add up to it.
+
+**The summary**
+- It has the totals, the lead and the call that the results of the same count have for that place, and it's refused exactly when the election has no such state or city. Its percentages are rounded as described above. The command writes no file. Putting those figures into lines is only tested, and so is `Waiting`.
 
 **A file or a decision**
 - Once it has been parsed, a district file passes its checks exactly when it names a district, has a sequence number from 1 up and a count for just the candidates, its total adds up, and its registered voters match and suffice. Its version has the file's own numbers. No version that's kept has more voters than are registered.
@@ -93,9 +123,9 @@ The proofs are about calls that return, and don't rule out a panic. Indexes, ove
 ## What's only tested
 
 - That the ledger that's read is the last one saved, and that a reader always gets whole results. Those rest on the lock and the disk. Simulations try kills, power cuts, a failing disk and commands that run at once.
-- That each file in the inbox is found, parsed and handed to the tally in order, that unfinished ones are left alone, and that a command line becomes the right decision.
-- That a lead is called safe as soon as it is, and which of several later held versions an approval ends on. These are compared with a model that tries every ending of a tiny election.
+- That each file in the inbox is found, parsed and handed to the tally in order, that unfinished ones are left alone, and that a command line becomes the right decision or place.
+- That a lead is called safe, and the call is made, as soon as every ending allows it, and which of several later held versions an approval ends on. These are compared with a model that tries every ending of a tiny election.
 - That a rescan misses nothing. Generated nights of unreported changes, mended elections and restored ledgers compare the watcher with `tally once`.
 - That a ledger from before there were disputes still opens, and that no command waits at a named pipe.
-- The log, the exit codes and the list that `tally held` prints.
+- The log, the exit codes, and what `tally held` and `tally summary` print.
 - Watching, lost events, locking and signals, against the real kernel too. test/night.py plays a night of 6,200 districts and 12 candidates, at which size reading every file and publishing takes about 0.15 s. test/crowded.py leaves 50 versions of each in the inbox, and expects a new file to be published within 2 s, in under 400 MB. test/rewrite.py races the watcher against a feed that rewrites a file in place.
