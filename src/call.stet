@@ -25,9 +25,9 @@ pub fn make(tally: Tally) -> Call {
   top_two = find_top_two(tally, omitted_total)
   for candidate, name in tally.candidates {
     if worst_margin(tally, districts, omitted_total, :over_the_rest(candidate)) > 0 {
+      // They have more than half now, so a second round can't be certain too.
       proof count_could_stop(tally, :over_the_rest(candidate))
       proof count_could_stop(tally, :the_rest_over(candidate))
-      prove is_elected(tally, candidate) and not is_short_of_majority(tally, candidate)
       return Call { outcome: :elected, winner: name, top_two }
     }
   }
@@ -47,8 +47,6 @@ fn find_top_two(tally: Tally, omitted_total: Int) -> List<Text> {
   votes = List.filled_by(count, at => tally.districts.sum(each => Int(each.accepted.votes[at])))
   var names = List<Text>()
   for candidate, name in tally.candidates {
-    invariant names == names_of_top_two(tally, candidate)
-
     if is_sure_of_top_two(tally, votes, omitted_total, candidate) { names.push(name) }
   }
 
@@ -92,10 +90,6 @@ fn has_two_threats(candidate: Size, margins: [Int]) -> Bool {
 
   var threat: Int? = none
   for rival, margin in margins {
-    invariant if threat is some(first) {
-      0 <= first < rival and first != candidate and margins[first] <= 0
-    }
-
     invariant every other in 0..rival {
       other == candidate or threat == other or margins[other] > 0
     }

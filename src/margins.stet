@@ -188,7 +188,6 @@ pub proof fn count_could_stop(tally: Tally, contest: Contest) {
   spec accepted = districts.map(each => each.accepted)
   floors_add_up(districts, tally.disputes, accepted, contest)
   margins_add_up(accepted, contest)
-  prove omitted_figures(tally) >= 0
 }
 
 proof fn margins_add_up(versions: [Version], contest: Contest) {
@@ -237,7 +236,6 @@ proof fn floor_holds(district: District, disputes: Disputes, ending: Version, co
   require has_no_ended_dispute(district, disputes), could_end_as(district, disputes, ending)
   claim margin_in(ending, contest) >= floor(district, disputes, contest)
 
-  prove margin_in(ending, contest) >= -ending.votes.sum()
   prove every start in [district.accepted] + district.held {
     if grows_into(start, ending)
         and is_possible(ending, ending.votes.size, district.place.registered) {

@@ -161,7 +161,10 @@ fn city_rows(tally: Tally) -> List<CityRow> {
   omitted_total = omitted_voters(tally)
   groups = tally.districts.group_by(each => (each.place.state, each.place.city))
   for (state, city), group in groups {
+    // The rows so far are right.
     invariant are_cities(rows, tally)
+
+    // A district is in one row once its city's turn has come, and in none before.
     invariant every each in tally.districts {
       rows.count(row => is_in(each, row))
         == if _rest.has((each.place.state, each.place.city)) { 0 } else { 1 }
