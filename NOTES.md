@@ -1,8 +1,8 @@
 # Notes
 
 ## Open questions
-1. **Should `top_two` list a candidate whom either of two rivals could catch, but not both at once?** They're sure of second place, but the ticket's exact rule leaves them out, so they aren't listed.
-2. **Does a number that's both held and disputed count twice in the summary's `Waiting`?** It counts once as held and once as disputed, as `tally held` lists it under both.
+1. **Should an embargo take down votes that are already on the site?** The ticket has an embargoed district look as if it hadn't reported, but rule 4 says that no published count goes down without an approval, and the ticket doesn't lift that rule. So a district that had been published before its embargo keeps showing that version, and only what comes later is withheld. If a late embargo should take those votes down, rule 4 needs that exception.
+2. **Does an embargo follow a district that a mend moves to another state?** It doesn't. The mend is taken to say where the district always was, so moving one out of an embargoed state publishes its count.
 
 ## Rules that always hold
 These assume that nobody but tally changes state/.
@@ -18,6 +18,8 @@ These assume that nobody but tally changes state/.
 9. A night that an earlier tally saved carries on.
 10. Nobody is called elected or sure of the top two, and no second round is called, unless that's true in every ending.
 11. For the same saved count, the summary and the results agree.
+12. No count that arrives for a state while it's embargoed is published before the embargo is lifted.
+13. Once every embargo is lifted, the results are just what they'd have been without any.
 
 ## Other rules
 - Blank, null and absent are counts too, so a version that lowers one of them is held.
@@ -30,6 +32,8 @@ These assume that nobody but tally changes state/.
 - Rejecting a number that's only held doesn't stop it from being disputed later. That dispute needs a `tally reject` of its own.
 - Approving a number that's both held and disputed accepts the held version, which ends the dispute.
 - `tally held` shows a control character in a disputed district's id as U+FFFD.
+- A candidate whom either of two rivals could catch, but not both at once, isn't in `top_two`.
+- A number that's both held and disputed counts once under each in the summary's `Waiting`.
 - With two candidates, both are in `top_two` from the start, and a final tie stays open. With more, a count that ends with no valid votes is a second round.
 - If the summary is given an unknown state and a city, its message names the state.
 - A district file has to give a count for every candidate, and for nobody else. Other fields are ignored.
@@ -40,6 +44,10 @@ These assume that nobody but tally changes state/.
 - The inbox may be a link, but not to a place outside the night's folder.
 - An election has at least two candidates, and a district has at most a billion voters. A city is known by its state and its name.
 - election.json may be mended during the count. Nothing is published while it changes the candidates or their order, drops a district that has reported, or has too few voters for a saved version. The candidates are fixed by the first run, even if no district has reported.
+- An embargoed state's files are judged, saved, logged and decided on like any others. In the results and the summary its districts haven't reported, but their disputes count.
+- A version that was saved while its district had no embargo counts as published, even if the results file couldn't be written then. It stays up under a later embargo, even if an editor approves a lower one meanwhile.
+- The worst margins and the call take all of an embargoed district's voters as uncounted, even if it still shows an earlier version.
+- Nothing is published while `embargoed` has a name that isn't exactly one of the election's states, or is anything but a list.
 - Nothing is published if the ledger is damaged, or is missing while there are results. To start again, as after a rehearsal, stop the watcher, remove state/ and public/, and empty the inbox.
 - Once it has started, the watcher outlasts a full disk, a missing inbox or a broken election.json. It logs the trouble once, tries again each second, and leaves the last results up.
 - A results file that's removed, edited or replaced by a named pipe is put back at the next scan. A pipe in place of election.json or the ledger is trouble, like a damaged file.
