@@ -9,7 +9,11 @@ pub type Name = Text where not it.is_blank(), "can't be blank"
 // A district's place on the map, and the size of its electorate.
 pub data Place { id: Name, state: Name, city: Name, registered: People }
 
-pub data Election { candidates: List<Name>, districts: List<Place> }
+pub data Election {
+  candidates: List<Name>,
+  districts: List<Place>,
+  embargoed: List<Text> = [],  // the states whose votes may not be shown yet
+}
 
 pub Election is Json
 
@@ -18,6 +22,7 @@ pub type ElectionError =
   | no_districts
   | repeated_candidate(Text)
   | repeated_district(Text)
+  | unknown_embargoed_state(Text)
 
 pub ElectionError is Shown {
   fn text(self) -> LogLine {
@@ -26,6 +31,7 @@ pub ElectionError is Shown {
       :no_districts => "there are no districts"
       :repeated_candidate(name) => "candidate {name} is listed twice"
       :repeated_district(id) => "district {id} is listed twice"
+      :unknown_embargoed_state(name) => "{name} is embargoed, but the election has no such state"
     }
   }
 }
@@ -41,6 +47,13 @@ pub fn parse(source: [u8]) -> Election {
   claim if succeeds { json.decode_strict<Election>(source) == result }
   claim if succeeds { has_distinct_ids(result.districts) }
 
+  // A misspelled embargo would hide nothing.
+  claim if succeeds {
+    every name in result.embargoed {
+      any place in result.districts { place.state == name }
+    }
+  }
+
   election = json.decode_strict<Election>(source)
   if election.candidates.size < 2 { fail ElectionError.too_few_candidates }
   if election.districts.is_empty() { fail ElectionError.no_districts }
@@ -54,6 +67,11 @@ pub fn parse(source: [u8]) -> Election {
   for place in election.districts {
     if ids.has(place.id) { fail ElectionError.repeated_district(place.id) }
     ids.add(place.id)
+  }
+
+  states = Set.of(election.districts.map(place => Text(place.state)))
+  for name in election.embargoed {
+    if not states.has(name) { fail ElectionError.unknown_embargoed_state(name) }
   }
 
   election

@@ -29,3 +29,20 @@ test "a district's fields are checked" {
   (good, bad) = each(("100", "-1"), ("100", "1000000001"), ("Recife", " "), ("city", "town"))
   expect parse(file(`"Ana", "Bruno"`, recife.replace(good, bad))) fails json.Error { .. }
 }
+
+fn with_embargo(list: Str) -> Text {
+  `{"embargoed": ` + list + ", " + file(`"Ana", "Bruno"`, recife)[1..]
+}
+
+test "an embargo lists states, and may be empty or repeat one" {
+  expect parse(with_embargo("[]")) == parse(file(`"Ana", "Bruno"`, recife))
+  expect parse(with_embargo(`["PE", "PE"]`)).embargoed == ["PE", "PE"]
+  expect parse(with_embargo(each(`"PE"`, "null", "[1]"))) fails json.Error { .. }
+}
+
+test "an embargoed name has to be exactly one of the election's states" {
+  name = each("pe", "PE ", "", "Recife", "pe-1")
+  expect parse(with_embargo(`["PE", "` + name + `"]`)) fails ElectionError.unknown_embargoed_state(
+    name
+  )
+}
