@@ -9,11 +9,14 @@ pub type District {
   pub readonly held: List<Version> = [],
   // Remembered so that a file that's still in the inbox isn't held again.
   pub readonly rejected: List<Version> = [],
+  // While the district is embargoed, the version that's shown in place of the accepted one.
+  pub readonly stand_in: Version? = none,
 }
   // No version that's kept has more voters than are registered.
   claim is_possible(@accepted, @accepted.votes.size, @place.registered)
   claim every version in @held { may_follow(@accepted, version, @place.registered) }
   claim every version in @rejected { may_follow(@accepted, version, @place.registered) }
+  claim if @stand_in is some(version) { may_stand_in(version, @accepted, @place.registered) }
   // A district that hasn't reported has nothing to lose, so the ledger can leave it out.
   claim @accepted.sequence > 0 or (is_zero(@accepted) and @held.is_empty() and @rejected.is_empty())
   // An older version never displaces a newer one, and neither does one with the same number.
@@ -23,10 +26,18 @@ pub type District {
   claim every method {
     @place == old @place and @accepted.votes.size == (old @accepted).votes.size
   }
+  // No file and no decision gets past an embargo.
+  claim every method { @stand_in == old @stand_in }
 
 // Only a version that could still be accepted is kept beside the accepted one.
 spec fn may_follow(accepted: Version, version: Version, registered: Int) -> Bool {
   version.sequence > accepted.sequence and is_possible(version, accepted.votes.size, registered)
+}
+
+spec fn may_stand_in(version: Version, accepted: Version, registered: Int) -> Bool {
+  version.sequence <= accepted.sequence
+    and is_possible(version, accepted.votes.size, registered)
+    and (version.sequence > 0 or is_zero(version))
 }
 
 spec fn is_zero(version: Version) -> Bool {
@@ -34,8 +45,17 @@ spec fn is_zero(version: Version) -> Bool {
     and every votes in version.votes { votes == 0 }
 }
 
-pub fn District.new(place: Place, candidate_count: Size) -> District {
-  District { place, accepted: Version.before_counting(candidate_count) }
+pub fn District.new(place: Place, candidate_count: Size, is_embargoed: Bool) -> District {
+  nothing = Version.before_counting(candidate_count)
+  District { place, accepted: nothing, stand_in: if is_embargoed { nothing } else { none } }
+}
+
+pub fn District.is_embargoed(self) -> Bool { @stand_in is not none }
+
+// The district, with nothing that an embargo withholds.
+pub fn District.as_shown(self) -> District {
+  stand_in = @stand_in else return self
+  District { place: @place, accepted: stand_in, stand_in }
 }
 
 // A district with this electorate could have reported these versions.
@@ -51,10 +71,16 @@ pub spec fn District.has_history(self, history: History) -> Bool {
 }
 
 // Returns none if the history breaks a District's rules, as when the electorate has been lowered.
-pub fn District.restore(place: Place, candidate_count: Size, history: History) -> District? {
+pub fn District.restore(
+  place: Place,
+  candidate_count: Size,
+  is_embargoed: Bool,
+  history: History,
+) -> District? {
   claim (result is not none) == could_have(history, candidate_count, place.registered)
   claim if result is some(district) {
     district.place == place
+      and district.is_embargoed() == is_embargoed
       and district.has_history(history)
       and district.accepted.votes.size == candidate_count
   }
@@ -67,7 +93,8 @@ pub fn District.restore(place: Place, candidate_count: Size, history: History) -
     return none
   }
 
-  District { place, accepted, held, rejected }
+  stand_in = if is_embargoed { Version.before_counting(candidate_count) } else { none }
+  District { place, accepted, held, rejected, stand_in }
 }
 
 pub fn District.history(self) -> History {

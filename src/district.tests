@@ -6,7 +6,11 @@ fn count(sequence: Size, ana: u8, bruno: u8) -> Version {
 }
 
 fn after(versions: [Version]) -> District {
-  var district = District.new(Place { id: "a", state: "PE", city: "Recife", registered: 1000 }, 2)
+  var district = District.new(
+    Place { id: "a", state: "PE", city: "Recife", registered: 1000 },
+    2,
+    is_embargoed: false,
+  )
   for version in versions {
     // `stet test --coverage` calls this with any versions, and `offer` takes only checked ones.
     if not version.fits(2, 1000) { panic("the test's versions fit its district") }

@@ -54,7 +54,9 @@ pub spec fn is_sum(totals: Totals, districts: [District], candidate_count: Int) 
       == totals.registered - totals.votes.sum() - totals.blank - totals.null - totals.absent
 }
 
-pub fn of(tally: Tally) -> Results {
+// Nothing that an embargo withholds gets any further than this.
+pub fn of(count: Tally) -> Results {
+  spec tally = count.as_shown()
   claim result.candidates == tally.candidates and result.lead == lead.find(tally)
   claim is_call(result.call, tally)
   claim is_sum(result.national, tally.districts, tally.candidates.size)
@@ -70,19 +72,20 @@ pub fn of(tally: Tally) -> Results {
       and is_sum(row.totals, [tally.districts[at]], tally.candidates.size)
   }
 
-  count = tally.candidates.size
+  shown = count.as_shown()
+  candidate_count = shown.candidates.size
   Results {
-    candidates: tally.candidates,
-    lead: lead.find(tally),
-    call: call.make(tally),
-    national: add_up(tally.districts, count),
-    states: state_rows(tally),
-    cities: city_rows(tally),
-    districts: tally.districts.map(each => DistrictRow {
+    candidates: shown.candidates,
+    lead: lead.find(shown),
+    call: call.make(shown),
+    national: add_up(shown.districts, candidate_count),
+    states: state_rows(shown),
+    cities: city_rows(shown),
+    districts: shown.districts.map(each => DistrictRow {
       id: each.place.id,
       sequence: each.accepted.sequence,
       held: each.held.map(version => Int(version.sequence)).sorted(),
-      totals: add_up([each], count),
+      totals: add_up([each], candidate_count),
     }),
   }
 }

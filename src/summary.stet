@@ -42,7 +42,7 @@ pub fn of(tally: Tally, area: Area) -> Summary {
 
   published = results.of(tally)
   (totals, lead) = find_row(published, area)
-  districts = tally.districts.filter(each => area.has(each.place))
+  districts = tally.districts.filter(each => area.has(each.place)).map(each => each.as_shown())
 
   // A disputed district that the election omits could be anywhere.
   ids = districts.map(each => Text(each.place.id)) + omitted(tally)

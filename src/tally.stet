@@ -15,7 +15,7 @@ pub type Tally {
   claim every id, at in @positions { at < @districts.size and @districts[at].place.id == id }
   claim every at, each in @districts { @positions.get(each.place.id) == at }
   claim every each in @districts { has_no_ended_dispute(each, @disputes) }
-  // No district is lost, and none goes back to an older version.
+  // No district is lost, none goes back to an older version, and no embargo gives way.
   claim every method {
     moves_on(old @districts, @districts) and @candidates == old @candidates
   }
@@ -23,6 +23,7 @@ pub type Tally {
 pub spec fn moves_on(earlier: [District], later: [District]) -> Bool {
   earlier.size == later.size and every at, was in earlier {
     later[at].place == was.place
+      and later[at].stand_in == was.stand_in
       and (later[at].accepted == was.accepted
         or later[at].accepted.sequence > was.accepted.sequence)
   }
@@ -38,9 +39,10 @@ pub fn Tally.new(election: Election) -> Tally {
   claim result.is_for(election)
   claim every each in result.districts { each.accepted.sequence == 0 }
 
+  embargoed = Set.of(election.embargoed)
   var districts = List<District>(), positions = Map<Text, Size>()
   for at, place in election.districts {
-    districts.push(District.new(place, election.candidates.size))
+    districts.push(District.new(place, election.candidates.size, embargoed.has(place.state)))
     positions[place.id] = at
   }
 
@@ -50,7 +52,28 @@ pub fn Tally.new(election: Election) -> Tally {
 pub spec fn Tally.is_for(self, election: Election) -> Bool {
   @candidates == election.candidates
     and @districts.size == election.districts.size
-    and every at, each in @districts { each.place == election.districts[at] }
+    and every at, each in @districts {
+      each.place == election.districts[at]
+        and each.is_embargoed() == election.embargoed.has(each.place.state)
+    }
+}
+
+// The count as the results and the summary may show it.
+pub fn Tally.as_shown(self) -> Tally {
+  claim result.candidates == @candidates and identical(result.disputes, @disputes)
+  claim result.districts.size == @districts.size and every at, each in @districts {
+    if each.stand_in is some(version) {
+      result.districts[at].place == each.place
+        and result.districts[at].accepted == version
+        and result.districts[at].stand_in == version
+        and result.districts[at].held.is_empty()
+        and result.districts[at].rejected.is_empty()
+    } else {
+      result.districts[at] == each
+    }
+  }
+
+  Tally { ..self, districts: @districts.map(each => each.as_shown()) }
 }
 
 // The ledger has all the versions of each district that has reported, and nothing else.
@@ -104,7 +127,9 @@ pub fn Tally.restore(election: Election, saved: Ledger) -> Tally {
   for id, history in saved.districts {
     invariant districts.size == election.districts.size
     invariant every at, each in districts {
-      each.place == election.districts[at] and each.accepted.votes.size == candidates.size
+      each.place == election.districts[at]
+        and each.is_embargoed() == election.embargoed.has(each.place.state)
+        and each.accepted.votes.size == candidates.size
     }
 
     invariant every each in districts {
@@ -118,8 +143,13 @@ pub fn Tally.restore(election: Election, saved: Ledger) -> Tally {
     invariant every done, _ in saved.districts { _rest.has(done) or positions.has(done) }
 
     at = positions.get(id) else fail Mismatch.district_is_gone(id)
-    districts[at] = District.restore(districts[at].place, candidates.size, history)
-      else fail Mismatch.does_not_fit(id)
+    district = districts[at]
+    districts[at] = District.restore(
+      district.place,
+      candidates.size,
+      district.is_embargoed(),
+      history,
+    ) else fail Mismatch.does_not_fit(id)
   }
 
   var disputes = saved.disputes

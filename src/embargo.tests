@@ -1,0 +1,185 @@
+// Embargoes, through the real commands on a simulated machine.
+import json
+import server/scenarios {
+  CommandResult, read_file, remove_file, run_command, start_command, wait, write_file,
+}
+import ./election { Election, People, Place }
+import ./main
+import ./nights { published, published_votes, results_file, send }
+import ./version { Report }
+
+fn embargo(states: List<Text>) {
+  election = Election {
+    candidates: ["Ana", "Bruno"],
+    districts: [
+      Place { id: "pe-1", state: "PE", city: "Recife", registered: 1000 },
+      Place { id: "zz-1", state: "ZZ", city: "Lisboa", registered: 400 },
+    ],
+    embargoed: states,
+  }
+
+  write_file("night/election.json", json.encode(election))
+}
+
+fn report(
+  district: Str,
+  sequence: Int,
+  registered: u16,
+  ana: u16,
+  bruno: u16,
+  absent: u16,
+) -> Report {
+  votes: Map<Text, People> = Map.of_pairs([("Ana", ana), ("Bruno", bruno)])
+  Report {
+    district,
+    sequence,
+    registered,
+    votes,
+    blank: 0,
+    null: 0,
+    total: Int(ana) + bruno,
+    absent,
+  }
+}
+
+fn from_lisbon(sequence: Int, ana: u16, bruno: u16) -> Report {
+  report("zz-1", sequence, 400, ana, bruno, 50)
+}
+
+// Recife has finished, and its file is in the inbox.
+fn on_the_night(embargoed: List<Text>, scene: fn()) {
+  scenarios.run(main.main, autostart: false, () => {
+    embargo(embargoed)
+    send(report("pe-1", 1, 1000, 600, 300, 100))
+    scene()
+  })
+}
+
+fn once() -> CommandResult { run_command("once night") }
+
+fn count(version: Report) {
+  send(version)
+  expect once().exit_code == 0
+}
+
+test "an embargoed state is counted and held as usual, but only shown once it's lifted"
+    with scenarios {
+  on_the_night(["ZZ"], () => {
+    count(from_lisbon(1, 250, 100))
+    expect run_command("summary night") == CommandResult {
+      stdout: """
+        Counted: 71.42% of 1400 voters
+        Ana: 600 (66.67%)
+        Bruno: 300 (33.33%)
+        Lead: Ana by 300, not safe
+        Waiting: 0 held, 0 disputed
+        Call: open
+        Top two: Ana, Bruno
+
+        """,
+    }
+
+    count(from_lisbon(2, 200, 150))
+    expect run_command("held night") == CommandResult {
+      stdout: """
+        zz-1 (Lisboa, ZZ): version 2 would replace version 1
+          Ana: 250 -> 200 (down 50)
+          Bruno: 100 -> 150
+
+        """,
+    }
+
+    expect run_command("summary night ZZ") == CommandResult {
+      stdout: """
+        Counted: 0.00% of 400 voters
+        Ana: 0 (0.00%)
+        Bruno: 0 (0.00%)
+        Lead: tied
+        Waiting: 0 held, 0 disputed
+
+        """,
+    }
+
+    if each(true, false) { remove_file("night/inbox/zz-1.json") }
+    embargo([])
+    expect once() == CommandResult {}
+    expect run_command("summary night") == CommandResult {
+      stdout: """
+        Counted: 100.00% of 1400 voters
+        Ana: 850 (68.00%)
+        Bruno: 400 (32.00%)
+        Lead: Ana by 450, safe
+        Waiting: 1 held, 0 disputed
+        Call: Ana is elected
+        Top two: Ana, Bruno
+
+        """,
+    }
+
+    expect published_votes() == [850, 400] and published().districts[1].held == [2]
+  })
+}
+
+test "no file or decision of an embargoed state changes a byte of the results" with scenarios {
+  on_the_night(["ZZ", "ZZ"], () => {
+    expect once().exit_code == 0
+    before = read_file(results_file)
+    send(from_lisbon(1, 250, 100))
+    expect once() == CommandResult { stderr: "\"zz-1.json\": accepted version 1 of zz-1\n" }
+    count(from_lisbon(2, 200, 150))
+    expect read_file(results_file) == before
+
+    (decision, votes) = each(("approve", [800, 450]), ("reject", [850, 400]))
+    expect run_command("{decision} night zz-1 2").exit_code == 0
+    expect read_file(results_file) == before
+
+    embargo([])
+    expect once() == CommandResult {} and published_votes() == votes
+  })
+}
+
+test "an embargoed district's dispute counts, until a version that isn't shown ends it"
+    with scenarios {
+  on_the_night(["ZZ"], () => {
+    send(report("zz-1", 1, 900, 250, 100, 50))
+    expect once().exit_code == 3 and published().lead?.worst_margin == -600
+    expect run_command("summary night ZZ").stdout.ends_with("Waiting: 0 held, 1 disputed\n")
+    count(from_lisbon(1, 250, 100))
+    expect published().lead?.worst_margin == -100 and published_votes() == [600, 300]
+    expect run_command("summary night ZZ").stdout.ends_with("Waiting: 0 held, 0 disputed\n")
+  })
+}
+
+test "no command goes on with an embargo that names no state" with scenarios {
+  on_the_night(["Lisboa"], () => {
+    command =
+      each("once night", "watch night", "summary night", "held night", "reject night zz-1 1")
+    expect run_command(command) == CommandResult {
+      exit_code: 1,
+      stderr: "tally: \"night/election.json\": \"Lisboa\" is embargoed, but the election has no such state\n",
+    }
+
+    expect read_file(results_file) is none
+  })
+}
+
+test "the watcher waits out a misspelled embargo, and picks up a lifted one" with scenarios {
+  on_the_night(["ZZ"], () => {
+    watcher = start_command("watch night")
+    wait(1s)
+    embargo(["zz"])
+    send(from_lisbon(1, 250, 100))
+    wait(15s)
+    expect published_votes() == [600, 300] and watcher.stderr().count(`"zz" is embargoed`) == 1
+
+    remove_file("night/inbox/zz-1.json")
+    embargo(["ZZ"])
+    wait(15s)
+    expect published_votes() == [600, 300]
+      and watcher.stderr().contains("accepted version 1 of zz-1")
+
+    embargo([])
+    wait(11s)
+    expect published_votes() == [850, 400]
+  })
+}
