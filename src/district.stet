@@ -9,7 +9,8 @@ pub type District {
   pub readonly held: List<Version> = [],
   // Remembered so that a file that's still in the inbox isn't held again.
   pub readonly rejected: List<Version> = [],
-  // While the district is embargoed, the version that's shown in place of the accepted one.
+  // While the district is embargoed, the version that's shown in place of the accepted one. It's
+  // version 0, unless a count was published before the embargo, since that mustn't go down.
   pub readonly stand_in: Version? = none,
 }
   // No version that's kept has more voters than are registered.
@@ -59,15 +60,24 @@ pub fn District.as_shown(self) -> District {
 }
 
 // A district with this electorate could have reported these versions.
-pub spec fn could_have(history: History, candidate_count: Int, registered: Int) -> Bool {
+pub spec fn could_have(
+  history: History,
+  candidate_count: Int,
+  registered: Int,
+  is_embargoed: Bool,
+) -> Bool {
   history.accepted.sequence > 0
     and is_possible(history.accepted, candidate_count, registered)
     and (every version in history.held { may_follow(history.accepted, version, registered) })
     and (every version in history.rejected { may_follow(history.accepted, version, registered) })
+    and (not is_embargoed or may_stand_in(history.shown(), history.accepted, registered))
 }
 
 pub spec fn District.has_history(self, history: History) -> Bool {
-  @accepted == history.accepted and @held == history.held and @rejected == history.rejected
+  @accepted == history.accepted
+    and @held == history.held
+    and @rejected == history.rejected
+    and (@stand_in is none or @stand_in == history.shown())
 }
 
 // Returns none if the history breaks a District's rules, as when the electorate has been lowered.
@@ -77,7 +87,7 @@ pub fn District.restore(
   is_embargoed: Bool,
   history: History,
 ) -> District? {
-  claim (result is not none) == could_have(history, candidate_count, place.registered)
+  claim (result is not none) == could_have(history, candidate_count, place.registered, is_embargoed)
   claim if result is some(district) {
     district.place == place
       and district.is_embargoed() == is_embargoed
@@ -85,7 +95,7 @@ pub fn District.restore(
       and district.accepted.votes.size == candidate_count
   }
 
-  History { accepted, held, rejected } = history
+  History { accepted, held, rejected, .. } = history
   if accepted.sequence == 0 or not accepted.fits(candidate_count, place.registered) { return none }
   if not (held + rejected).all(
     each => each.sequence > accepted.sequence and each.fits(candidate_count, place.registered)
@@ -93,12 +103,19 @@ pub fn District.restore(
     return none
   }
 
-  stand_in = if is_embargoed { Version.before_counting(candidate_count) } else { none }
+  if not is_embargoed { return District { place, accepted, held, rejected } }
+
+  stand_in = history.shown()
+  if stand_in.sequence > accepted.sequence or not stand_in.fits(candidate_count, place.registered) {
+    return none
+  }
+
+  if stand_in.sequence == 0 and stand_in != Version.before_counting(candidate_count) { return none }
   District { place, accepted, held, rejected, stand_in }
 }
 
 pub fn District.history(self) -> History {
-  History { accepted: @accepted, held: @held, rejected: @rejected }
+  History { accepted: @accepted, held: @held, rejected: @rejected, stand_in: @stand_in }
 }
 
 // What became of a version that passed its checks.

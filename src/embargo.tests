@@ -1,11 +1,11 @@
 // Embargoes, through the real commands on a simulated machine.
 import json
 import server/scenarios {
-  CommandResult, read_file, remove_file, run_command, start_command, wait, write_file,
+  CommandResult, power_loss, read_file, remove_file, run_command, start_command, wait, write_file,
 }
 import ./election { Election, People, Place }
 import ./main
-import ./nights { published, published_votes, results_file, send }
+import ./nights { ledger_file, published, published_votes, results_file, send }
 import ./version { Report }
 
 fn embargo(states: List<Text>) {
@@ -181,5 +181,80 @@ test "the watcher waits out a misspelled embargo, and picks up a lifted one" wit
     embargo([])
     wait(11s)
     expect published_votes() == [850, 400]
+  })
+}
+
+test "a late embargo lowers no published count, and withholds all that comes after it"
+    with scenarios {
+  on_the_night([], () => {
+    count(from_lisbon(1, 200, 100))
+    embargo(["ZZ"])
+    if each(true, false) { expect once() == CommandResult {} }
+    count(from_lisbon(2, 250, 100))
+    count(from_lisbon(3, 0, 350))
+    count(report("pe-1", 2, 1000, 600, 300, 100))
+    expect published().districts.map(row => "{row.sequence} {row.held}") == ["2 []", "1 []"]
+    expect published_votes() == [800, 400]
+
+    // For all that the site knows, Lisbon's 400 voters could still do anything.
+    expect published().lead?.worst_margin == -100 and published().call.outcome == :open
+    expect run_command("summary night ZZ") == CommandResult {
+      stdout: """
+        Counted: 87.50% of 400 voters
+        Ana: 200 (66.67%)
+        Bruno: 100 (33.33%)
+        Lead: Ana by 100, not safe
+        Waiting: 0 held, 0 disputed
+
+        """,
+    }
+
+    expect run_command("approve night zz-1 3").exit_code == 0 and published_votes() == [800, 400]
+    embargo([])
+    expect once() == CommandResult {} and published_votes() == [600, 650]
+
+    // A second embargo starts from what the first one let out.
+    embargo(["ZZ"])
+    count(from_lisbon(4, 0, 350))
+    expect published().districts[1].sequence == 3 and published_votes() == [600, 650]
+  })
+}
+
+test "a night that was saved before there were embargoes keeps its published counts"
+    with scenarios {
+  on_the_night(["ZZ"], () => {
+    write_file(ledger_file, """
+      \{"candidates":["Ana","Bruno"],"districts":\{"zz-1":\{
+        "accepted":\{"sequence":1,"votes":[30,20],"blank":0,"null":0,"absent":0},
+        "held":[],"rejected":[]}},"disputes":\{"open":\{},"rejected":\{}}}
+      """)
+    count(from_lisbon(2, 250, 100))
+    expect published_votes() == [630, 320]
+  })
+}
+
+test "a ledger with an impossible stand-in is damaged" with scenarios {
+  on_the_night(["ZZ"], () => {
+    count(from_lisbon(1, 250, 100))
+    saved = read_file(ledger_file) else panic("it was saved")
+    damage = each(`0,"votes":[1,0]`, `2,"votes":[0,0]`, `1,"votes":[401,0]`, `1,"votes":[0]`)
+    write_file(ledger_file, saved.replace(`0,"votes":[0,0]`, damage))
+    expect once().exit_code == 1 and published_votes() == [600, 300]
+  })
+}
+
+test "whatever fails, an embargoed count is neither published early nor lost" with scenarios {
+  on_the_night([], () => {
+    count(from_lisbon(1, 200, 100))
+    embargo(["ZZ"])
+    send(from_lisbon(2, 250, 100))
+    was_saved = simulate(() => once().exit_code == 0)
+    expect published_votes() == [800, 400]
+
+    power_loss()
+    if was_saved { remove_file("night/inbox/zz-1.json") }
+    expect once().exit_code == 0 and published_votes() == [800, 400]
+    embargo([])
+    expect once().exit_code == 0 and published_votes() == [850, 400]
   })
 }

@@ -11,7 +11,14 @@ pub data Ledger {
   disputes: Disputes = Disputes {},
 }
 
-pub data History { accepted: Version, held: List<Version>, rejected: List<Version> }
+pub data History {
+  accepted: Version,
+  held: List<Version>,
+  rejected: List<Version>,
+  stand_in: Version? = none,  // what was shown instead, if this was saved under an embargo
+}
+
+pub fn History.shown(self) -> Version { @stand_in else @accepted }
 
 pub Ledger is Json { is_saved = true }
 

@@ -51,8 +51,8 @@ pub fn omitted(tally: Tally) -> List<Text> {
   tally.disputes.open.keys().filter(id => not tally.has_district(id))
 }
 
-// A district with disputes is wholly open. In any other, an editor could approve any of the
-// held versions, or none of them.
+// A district with disputes is wholly open. So is an embargoed one, whose stand-in may since have
+// been revised. In any other, an editor could approve any of the held versions, or none of them.
 fn worst_in(district: District, disputes: Disputes, contest: Contest) -> Int {
   claim result == floor(district, disputes, contest)
 
@@ -60,6 +60,8 @@ fn worst_in(district: District, disputes: Disputes, contest: Contest) -> Int {
   if disputed > 0 { return -disputed }
 
   registered = district.place.registered
+  if district.is_embargoed() { return -registered }
+
   var worst = worst_from(district.accepted, registered, contest)
   for held in district.held { worst = min(worst, worst_from(held, registered, contest)) }
 
@@ -99,10 +101,12 @@ pub spec fn is_ending(ending: Ending, tally: Tally, districts: [District]) -> Bo
 
 // The count could end this way in the district: by growing from its accepted version or from a held
 // one, with no more voters than are registered, or in any way at all that a disputed figure allows.
+// An embargoed district needn't grow from anything.
 pub spec fn could_end_as(district: District, disputes: Disputes, ending: Version) -> Bool {
   fits_a_dispute(district.place.id, disputes, ending)
     or (is_possible(ending, district.accepted.votes.size, district.place.registered)
-      and (grows_into(district.accepted, ending)
+      and (district.is_embargoed()
+        or grows_into(district.accepted, ending)
         or any held in district.held { grows_into(held, ending) }))
 }
 
@@ -135,6 +139,7 @@ pub spec fn total_floor(tally: Tally, districts: [District], contest: Contest) -
 // The lowest that the margin can end in this district.
 spec fn floor(district: District, disputes: Disputes, contest: Contest) -> Int {
   if disputes.highest(district.place.id) > 0 { return -disputes.highest(district.place.id) }
+  if district.is_embargoed() { return -district.place.registered }
   floor_among(district.accepted, district.held, district.place.registered, contest)
 }
 

@@ -109,7 +109,13 @@ pub spec fn Tally.keeps_disputes(self, saved: Disputes) -> Bool {
 pub spec fn suits(saved: Ledger, election: Election) -> Bool {
   saved.candidates == election.candidates and every id, history in saved.districts {
     any place in election.districts {
-      place.id == id and could_have(history, election.candidates.size, place.registered)
+      place.id == id
+        and could_have(
+          history,
+          election.candidates.size,
+          place.registered,
+          election.embargoed.has(place.state),
+        )
     }
   }
 }

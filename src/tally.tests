@@ -127,3 +127,29 @@ test "rejecting a hold doesn't rule out a dispute that the editor hasn't seen" {
   count.refuse(with_voters("a", 2, 200))
   expect count.disputes.highest("a") == 200
 }
+
+fn Tally.shown_sequences(self) -> List<Int> { @as_shown().sequences() }
+
+test "a district that's moved into an embargoed state keeps its count, and one moved out shows it" {
+  var election = Election { ..sample_election(), embargoed: ["PE"] }
+  var count = Tally.new(election)
+  for id in ["a", "b", "c"] { expect count.receive(report(id, 1, 9, 9)) == :accepted }
+  expect count.shown_sequences() == [0, 1, 0, 0]
+
+  election.districts[0].state = "MS"
+  election.districts[1].state = "PE"
+  count = Tally.restore(election, count.ledger())
+  expect count.receive(report("b", 2, 9, 9)) == :accepted
+  expect count.shown_sequences() == [1, 1, 0, 0]
+}
+
+test "a district needs enough voters for its stand-in, but only while that's shown" {
+  var election = Election { ..sample_election(), embargoed: ["PE"] }
+  var count = Tally.restore(election, tally_of([report("a", 1, 30, 30)]).ledger())
+  expect count.receive(report("a", 2, 20, 20)) == :held and count.decide(:approve, "a", 2)
+
+  election.districts[0].registered = 59
+  expect Tally.restore(election, count.ledger()) fails Mismatch.does_not_fit("a")
+  election.embargoed = []
+  expect Tally.restore(election, count.ledger()).shown_sequences() == [2, 0, 0, 0]
+}
