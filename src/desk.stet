@@ -80,12 +80,15 @@ pub fn Desk.load(self) -> Tally {
         and every each in result.districts { each.accepted.sequence == 0 })
   }
 
+  // The ledger is saved before the results, so they have to be looked for in the other order.
+  has_published = io.exists(@results_file()) and not is_pipe(@results_file())
+  found: List<u8>? = read_regular(@ledger_file()) catch io.Error { reason: :missing, .. } { none }
+
+  // The election is read last, or a count could be shown whose embargo began in between.
   source = read_regular(@election_file())
   described = election.parse(source) catch e { fail unusable(@election_file(), "{e}") }
 
-  // The ledger is saved before the results, so they have to be looked for in the other order.
-  has_published = io.exists(@results_file()) and not is_pipe(@results_file())
-  saved = read_regular(@ledger_file()) catch io.Error { reason: :missing, .. } {
+  saved = found else {
     if has_published {
       fail unusable(@ledger_file(), "it's missing, but there are published results")
     }

@@ -1,5 +1,6 @@
 // Embargoes, through the real commands on a simulated machine.
 import json
+import sim
 import server/scenarios {
   CommandResult, power_loss, read_file, remove_file, run_command, start_command, wait, write_file,
 }
@@ -256,5 +257,27 @@ test "whatever fails, an embargoed count is neither published early nor lost" wi
     expect once().exit_code == 0 and published_votes() == [800, 400]
     embargo([])
     expect once().exit_code == 0 and published_votes() == [850, 400]
+  })
+}
+
+// The summary takes no lock, so both files can change between a look at one and the other.
+test "a summary shows no count whose embargo begins at any point of it" with scenarios {
+  on_the_night([], () => {
+    expect once().exit_code == 0
+    operation = each(1..=30)
+    (result, arrival) = sim.pause_at_file_operation(
+      operation,
+      1m,
+      () => run_command("summary night ZZ"),
+      _ => {
+        embargo(["ZZ"])
+        send(from_lisbon(1, 250, 100))
+        once().exit_code
+      },
+    )
+
+    if arrival is some(exit_code) { expect exit_code == 0 }
+    if operation == 30 { expect arrival is none }  // So no operation was left out.
+    expect result.stdout.starts_with("Counted: 0.00% of 400 voters\n")
   })
 }
