@@ -38,6 +38,8 @@ type Model {
   versions: Map<Int, (Count, Fate)> = Map(),
   disputed: List<(Int, Int)> = [],  // each disputed file's number and figure
   rejected_disputes: List<Int> = [],
+  state: Name = "PE",
+  embargoed_at: Int? = none,  // the number that was counted when its embargo began
 }
 
 fn Model.sequence(self) -> Int {
@@ -45,8 +47,17 @@ fn Model.sequence(self) -> Int {
     else 0
 }
 
-fn Model.columns(self) -> List<Int> {
-  if @versions.get(@sequence()) is some((count, _)) { count.columns() } else { [0, 0, 0, 0] }
+fn Model.columns_of(self, number: Int) -> List<Int> {
+  if @versions.get(number) is some((count, _)) { count.columns() } else { [0, 0, 0, 0] }
+}
+
+fn Model.columns(self) -> List<Int> { @columns_of(@sequence()) }
+
+fn Model.shown_sequence(self) -> Int { @embargoed_at else @sequence() }
+fn Model.shown_votes(self) -> List<Int> { @columns_of(@shown_sequence())[..3] }
+
+fn Model.shown_held(self) -> List<Int> {
+  if @embargoed_at is none { @held() } else { [] }
 }
 
 fn Model.held(self) -> List<Int> {
@@ -82,9 +93,10 @@ fn Model.reject(edit self, number: Int) {
 
 // Whether the election could give the district this many voters, and lose none of its versions.
 fn Model.has_room(self, voters: Voters) -> Bool {
-  @versions.all(
-    (number, (count, _)) => number < @sequence() or (voters > 0 and count.columns().sum() <= voters)
-  )
+  @versions.all((number, (count, _)) => {
+    is_kept = number >= @sequence() or number == @embargoed_at
+    not is_kept or (voters > 0 and count.columns().sum() <= voters)
+  })
 }
 
 fn Model.mend(edit self, voters: Voters) {
@@ -99,6 +111,9 @@ fn Model.endings(self) -> List<List<Int>> {
 
   // If a disputed file is right, nothing is known but how many voters there are.
   for (_, figure) in @disputes() { starts.push(([0, 0, 0, 0], figure)) }
+
+  // An embargoed district's voters are all uncounted.
+  if @embargoed_at is not none { starts.push(([0, 0, 0, 0], @registered)) }
 
   var found = Set<List<Int>>()
   for (start, left) in starts {
@@ -121,15 +136,16 @@ fn sole_winner(votes: [Int]) -> Int? {
 }
 
 fn tiny_election(models: [Model]) -> Election {
-  var districts = List<Place>()
+  var districts = List<Place>(), embargoed = List<Text>()
   for at, id in ids {
-    registered = models[at].registered
+    Model { registered, state, embargoed_at, .. } = models[at]
     if registered > 0 {
-      districts.push(Place { id, state: "PE", city: id, registered })
+      districts.push(Place { id, state, city: id, registered })
+      if embargoed_at is not none { embargoed.push(state) }
     }
   }
 
-  Election { candidates: names, districts }
+  Election { candidates: names, districts, embargoed }
 }
 
 fn Count.report(self, district: Str, registered: Voters) -> Report {
@@ -155,16 +171,23 @@ fn compare(published: results.Results, north: Model, south: Model) {
   for at, model in [north, south] {
     if model.registered == 0 { continue }
     row = published.districts[at]
-    expect row.sequence == model.sequence() and row.held == model.held()
-    expect published.cities[at].totals.votes == model.columns()[..3]
+    expect row.sequence == model.shown_sequence() and row.held == model.shown_held()
+    expect published.cities[at].totals.votes == model.shown_votes()
   }
 
-  votes = both(north.columns(), south.columns())
-  expect published.national.votes == votes and published.states[0].totals.votes == votes
+  votes = both(north.shown_votes(), south.shown_votes())
+  expect published.national.votes == votes
   endings = joint_endings(north, south)
   compare_call(published.call, endings)
   compare_lead(published.lead, votes, endings)
-  compare_lead(published.states[0].lead, votes, endings)
+  if north.state == south.state {
+    expect published.states[0].totals.votes == votes
+    compare_lead(published.states[0].lead, votes, endings)
+  } else {
+    // Each state is just one city.
+    expect published.states.map(row => (row.totals, row.lead))
+      == published.cities.map(row => (row.totals, row.lead))
+  }
 
   // If the election omits the south, it could be in the north's city.
   if south.registered == 0 {
@@ -172,7 +195,7 @@ fn compare(published: results.Results, north: Model, south: Model) {
   }
 
   for at, model in [north, south] {
-    compare_lead(published.cities[at].lead, model.columns()[..3], model.endings())
+    compare_lead(published.cities[at].lead, model.shown_votes(), model.endings())
   }
 }
 
@@ -210,8 +233,8 @@ fn least_margin(endings: [List<Int>], leader: Int, rival: Int) -> Int {
 
 type Night { count: Tally, models: List<Model> }
 
-fn Night.new(south_voters: Voters) -> Night {
-  models: List<Model> = [Model {}, Model { registered: south_voters }]
+fn Night.new(south_voters: Voters, south_state: Name = "PE") -> Night {
+  models: List<Model> = [Model {}, Model { registered: south_voters, state: south_state }]
   Night { count: Tally.new(tiny_election(models)), models }
 }
 
@@ -254,21 +277,54 @@ test "the published results match the model after every step" (steps: List<Step>
 
 type Twist = usual(Step) | other_figure(Which, Count, Voters) | mend_south(Voters)
 
+fn Night.twist(edit self, twist: Twist) {
+  match twist {
+    :usual(step) => @play(step)
+    :other_figure(at, version, figure) => @arrive(at, version, figure)
+    :mend_south(voters) => if @models[1].has_room(voters) {
+      @models[1].mend(voters)
+      @restart()
+    }
+  }
+}
+
 test "they match it too when the feed and the election disagree on who is registered" (
   south_voters: Voters,
   twists: List<Twist>,
 ) {
   var night = Night.new(south_voters)
   for twist in twists {
-    match twist {
-      :usual(step) => night.play(step)
-      :other_figure(at, version, figure) => night.arrive(at, version, figure)
-      :mend_south(voters) => if night.models[1].has_room(voters) {
-        night.models[1].mend(voters)
-        night.restart()
-      }
-    }
-
+    night.twist(twist)
     night.compare()
   }
+}
+
+fn Night.set_embargo(edit self, at: Which, is_embargoed: Bool) {
+  edit model = @models[at]
+  model.embargoed_at = if is_embargoed { model.shown_sequence() } else { none }
+  @restart()
+}
+
+data Spell { embargoed: (Bool, Bool), steps: List<Step>, last: Twist }
+
+test "they match it as embargoes come and go, and end as they would have without any" (
+  spells: List<Spell>,
+) {
+  var night = Night.new(usual_voters, "ZZ"), plain = Night.new(usual_voters, "ZZ")
+  for spell in spells {
+    night.set_embargo(0, spell.embargoed.0)
+    night.set_embargo(1, spell.embargoed.1)
+    night.compare()
+    for twist in spell.steps.map(step => Twist.usual(step)) + [spell.last] {
+      // A mend that leaves no room for what's shown is refused, so neither night makes it.
+      if twist is :mend_south(voters) and not night.models[1].has_room(voters) { continue }
+      night.twist(twist)
+      plain.twist(twist)
+      night.compare()
+    }
+  }
+
+  night.set_embargo(0, false)
+  night.set_embargo(1, false)
+  expect results.of(night.count) == results.of(plain.count)
 }

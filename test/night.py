@@ -2,7 +2,8 @@
 """Plays a night of Brazil's size against the built watcher, and checks each results file it sees.
 
 Files arrive out of order, some revisions go down, an editor approves them, and the watcher is killed
-part of the way through. For a larger night, pass a number of districts.
+part of the way through. Two states are embargoed at first. For a larger night, pass a number of
+districts.
 """
 import json
 import multiprocessing
@@ -24,6 +25,14 @@ places = [
     for n in range(DISTRICTS)
 ]
 corrected = range(0, DISTRICTS, DISTRICTS // 5)  # Their final versions take votes away.
+embargoed = [n for n, place in enumerate(places) if place["state"] in ["S0", "S26"]]
+
+
+def write_election(embargoed_states):
+    with open("night/election.new", "w") as file:
+        election = {"candidates": CANDIDATES, "districts": places, "embargoed": embargoed_states}
+        json.dump(election, file)
+    os.rename("night/election.new", "night/election.json")
 
 
 def votes_in(district, sequence):
@@ -108,8 +117,7 @@ def start():
 
 
 os.makedirs("night/inbox")
-with open("night/election.json", "w") as file:
-    json.dump({"candidates": CANDIDATES, "districts": places}, file)
+write_election(["S0", "S26"])
 subprocess.run([PROGRAM, "once", "night"], check=True)
 
 watcher = start()
@@ -120,6 +128,12 @@ try:
     watcher = start()
     feed_while_reading([3, 4])
     assert not read_results()["lead"]["safe"] and read_results()["call"]["outcome"] == "open"
+
+    # No district ever goes back, so these have shown nothing all along.
+    assert not any(counted[n] for n in embargoed)
+    assert summary("S0")[0].startswith("Counted: 0.00% of")
+    write_election([])
+    wait_until(lambda _: all(counted[n] for n in embargoed))
 
     feed_while_reading([LAST - 1])
     wait_until(lambda _: min(counted) == LAST - 1)
