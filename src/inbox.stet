@@ -177,6 +177,25 @@ fn judge(edit count: Tally, report: Report) -> Verdict {
   :taken(count.receive(report) catch e { return :refused("{e}") })
 }
 
+fn judge_all(edit count: Tally, arrivals: [Arrival]) -> List<Verdict> {
+  claim count.candidates == (old count).candidates
+  claim moves_on((old count).districts, count.districts)
+
+  // No approval is made here, so the feed has to lower nothing over the whole batch.
+  claim lowers_nothing((old count).districts, count.districts)
+
+  var verdicts = List<Verdict>()
+  for arrival in arrivals {
+    invariant count.candidates == (old count).candidates
+      and moves_on((old count).districts, count.districts)
+    invariant lowers_nothing((old count).districts, count.districts)
+
+    verdicts.push(judge(edit count, arrival.report()))
+  }
+
+  verdicts
+}
+
 // Counts and publishes the reports that have been read. If they may not have been saved, they're
 // kept for another try.
 pub fn Inbox.deliver(edit self) {
@@ -184,18 +203,7 @@ pub fn Inbox.deliver(edit self) {
   @unsaved.sort_by(arrival => arrival.sequence)
 
   var verdicts = List<Verdict>(), unpublished: Unpublished? = none
-  @desk.change((edit count) => {
-    spec loaded = count
-    for arrival in @unsaved {
-      invariant count.candidates == loaded.candidates
-        and moves_on(loaded.districts, count.districts)
-
-      // No approval is made here, so the feed has to lower nothing over the whole batch.
-      invariant lowers_nothing(loaded.districts, count.districts)
-
-      verdicts.push(judge(edit count, arrival.report()))
-    }
-  }) catch Unpublished(e) {
+  @desk.change((edit count) => verdicts = judge_all(edit count, @unsaved)) catch Unpublished(e) {
     unpublished = e
   }
 

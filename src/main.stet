@@ -15,7 +15,7 @@ import ./watcher
 claim never uses files except [files.read, Desk.change]
 
 // From the tally that any command loads to the one that it saves, no district is lost or goes back
-// to an older version, and no count goes down without an editor's approval.
+// to an older version, no stand-in changes, and no count goes down without an editor's approval.
 claim before Desk.save_ledger(_, saved) inside Desk.change {
   last Desk.load returned loaded
     and saved.candidates == loaded.candidates

@@ -179,6 +179,13 @@ pub proof fn no_ending_is_worse(
   margins_add_up(ending.listed + ending.omitted, contest)
 }
 
+// What's true in every ending of the count that's shown is true in every ending of the real one.
+pub proof fn embargo_hides_no_ending(district: District, disputes: Disputes, ending: Version) {
+  claim if could_end_as(district, disputes, ending) {
+    could_end_as(district.as_shown(), disputes, ending)
+  }
+}
+
 // The count could stop where it is, so no floor is above the margin that it has now.
 pub proof fn count_could_stop(tally: Tally, contest: Contest) {
   spec districts = tally.districts

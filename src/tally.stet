@@ -166,6 +166,9 @@ pub fn Tally.restore(election: Election, saved: Ledger) -> Tally {
 
 pub fn Tally.ledger(self) -> Ledger {
   claim @is_recorded_in(result) and identical(result.disputes, @disputes)
+  claim every each in @districts {
+    if result.districts.get(each.place.id) is some(history) { history.stand_in == each.stand_in }
+  }
 
   var districts = Map<Text, History>()
   for at, each in @districts {
@@ -173,7 +176,11 @@ pub fn Tally.ledger(self) -> Ledger {
       is_entry(districts.get(@districts[done].place.id), @districts[done])
     }
 
-    invariant every id, _ in districts { @positions.get(id) is some(done) and done < at }
+    invariant every id, history in districts {
+      @positions.get(id) is some(done)
+        and done < at
+        and history.stand_in == @districts[done].stand_in
+    }
 
     if each.accepted.sequence > 0 { districts[each.place.id] = each.history() }
   }
@@ -195,6 +202,26 @@ pub proof fn mending_keeps_counts(count: Tally, mended: Election) {
       was.accepted.sequence == 0 or any now in restored.districts {
         now.place.id == was.place.id
           and (now.accepted, now.held, now.rejected) == (was.accepted, was.held, was.rejected)
+      }
+    }
+  }
+}
+
+// However the election is mended, what's shown of a district stays as it was, unless the district
+// now has no embargo. Then its accepted version is shown.
+pub proof fn only_lifting_shows_more(count: Tally, mended: Election) {
+  require has_distinct_ids(mended.districts)
+  claim if Tally.restore(mended, count.ledger()) returns restored {
+    every was in count.districts {
+      every now in restored.districts {
+        if now.place.id == was.place.id and was.accepted.sequence > 0 {
+          now.as_shown().accepted
+            == if mended.embargoed.has(now.place.state) {
+              was.as_shown().accepted
+            } else {
+              was.accepted
+            }
+        }
       }
     }
   }
