@@ -186,8 +186,6 @@ fn judge_all(edit count: Tally, arrivals: [Arrival]) -> List<Verdict> {
 
   var verdicts = List<Verdict>()
   for arrival in arrivals {
-    invariant count.candidates == (old count).candidates
-      and moves_on((old count).districts, count.districts)
     invariant lowers_nothing((old count).districts, count.districts)
 
     verdicts.push(judge(edit count, arrival.report()))

@@ -254,6 +254,7 @@ proof fn floor_holds(district: District, disputes: Disputes, ending: Version, co
       margin_in(ending, contest) >= floor_from(start, district.place.registered, contest)
     }
   } by {
+    // Only the uncounted voters can be added, and each takes at most 1 off the margin.
     growth_is_limited(start, ending, contest)
   }
 }
