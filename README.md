@@ -1,6 +1,6 @@
 # tally
 
-Watches a folder of cumulative district counts on election night, and publishes one results file with city, state and national totals. It holds counts that go down for an editor, says when each place's leader can no longer be caught, and calls the election or a second round.
+Watches a folder of cumulative district counts on election night, and publishes one results file with city, state and national totals. It holds counts that go down for an editor, says when each place's leader can no longer be caught, and calls the election or a second round. A state's votes can be kept off the site until its embargo is lifted.
 
 Build it with `stet build`, which writes tmp/main, and put that on your PATH as `tally`.
 
@@ -48,9 +48,9 @@ They can all run at the same time, and a decision is published at once, even if 
 
 | Path | Written by | What it is |
 |-|-|-|
-| election.json | you | The candidates, and each district's place and registered voters. |
+| election.json | you | The candidates, each district's place and registered voters, and any embargoed states. |
 | inbox/*.json | the feed | District files, under any names. tally never changes them. |
-| state/ledger.json | tally | The accepted, held and rejected versions, and the disputes. |
+| state/ledger.json | tally | The accepted, held and rejected versions, the disputes, and what each embargoed district shows. It has the embargoed counts, so don't serve it. |
 | public/results.json | tally | The file to serve. It's replaced whole, by a rename. |
 
 **A district file** has the fields shown above. `sequence` starts at 1 and rises with each version. `total` has to equal the candidates' votes plus `blank` and `null`. `absent` is optional, and counts those who didn't vote at the polling stations counted so far. `registered` has to match election.json, and be at least `total` plus `absent`. A file that fails a check is refused, and its district keeps its last count. A version in which any count is lower than in the accepted one is held.
@@ -71,6 +71,10 @@ Each state's and city's row has a `lead` too, over its own districts. A disputed
 - `top_two` names, in the order of `candidates`, those who have more votes in every ending than each of their rivals but at most one. That one has to be the same rival in all of them.
 
 A later hold, dispute or decision can take a call back.
+
+**An embargo** keeps a state's votes off the site. List the states in election.json, as in `"embargoed": ["ZZ"]`. Their files are checked, saved and logged as usual, and `tally held`, `approve` and `reject` work on them. But in the results and the summary their districts look as if they hadn't reported, and only their disputes count. Taking a state off the list publishes its saved count, at the watcher's next batch or rescan, or by `tally once`. A name that isn't exactly one of the election's states stops all publishing until it's mended.
+
+List a state before its first file arrives, because **an embargo doesn't take down what has been published.** A district that's already on the site keeps showing that version, with none held, and all that comes later is withheld. Since that may include a revision, `worst_margin` and the call take all of an embargoed district's voters as uncounted, whatever it shows.
 
 **The summary** gives the same figures as the results:
 
@@ -97,13 +101,18 @@ Top two: Ana, Bruno
 ## What's proved
 
 **The results**
-- The national total, and each state, city and district row, is exactly the sum of its districts' accepted versions. Each state, city and district has exactly one row, and there are no others. A district's row names its accepted version and all its held ones.
+- The national total, and each state, city and district row, is exactly the sum of its districts' accepted versions. Each state, city and district has exactly one row, and there are no others. A district's row names its accepted version and all its held ones. In all of the results, an embargoed district has its *stand-in* in place of its accepted version, and none held.
 - In the nation, and in each state and city, there's a lead exactly when one candidate has more votes than each of the others. It names that candidate, and `margin`, `worst_margin` and `safe` are as described above.
-- A leader who is called safe finishes ahead of every rival in that place, however the districts' counts grow from their accepted or held versions, and however a disputed district's voters vote, up to its disputed figure, even if the election omits it. Approving a rejected version isn't covered, and nor is a rejected dispute, a later one, or a later revision that lowers a count.
+- A leader who is called safe finishes ahead of every rival in that place, however the districts' counts grow from their accepted or held versions, however an embargoed district's voters vote, and however a disputed district's voters vote, up to its disputed figure, even if the election omits it. Approving a rejected version isn't covered, and nor is a rejected dispute, a later one, or a later revision that lowers a count.
 - In every such ending, a candidate who is called elected has more than half of the valid votes, nobody has if a second round is called, and at most one rival finishes level with or ahead of anyone in `top_two`. Each of these is called exactly when the districts' worst cases add up to it.
 
 **The summary**
 - It has the totals, the lead and the call that the results of the same count have for that place, and it's refused exactly when the election has no such state or city. Its percentages are rounded as described above. The command writes no file. Putting those figures into lines is only tested, and so is `Waiting`.
+
+**An embargo**
+- When a count is loaded, a district has a stand-in exactly if election.json lists its state, and every name on that list is one of the election's states.
+- The stand-in is the version that the district showed when the ledger was saved, or version 0, with no counts, if it hadn't reported. No file or decision changes it, and nor does any mend that leaves the district embargoed.
+- A district with no embargo shows its accepted version. What's proved below of files and decisions holds with or without one.
 
 **A file or a decision**
 - Once it has been parsed, a district file passes its checks exactly when it names a district, has a sequence number from 1 up and a count for just the candidates, its total adds up, and its registered voters match and suffice. Its version has the file's own numbers. No version that's kept has more voters than are registered.
@@ -125,7 +134,8 @@ The proofs are about calls that return, and don't rule out a panic. Indexes, ove
 - That the ledger that's read is the last one saved, and that a reader always gets whole results. Those rest on the lock and the disk. Simulations try kills, power cuts, a failing disk and commands that run at once.
 - That each file in the inbox is found, parsed and handed to the tally in order, that unfinished ones are left alone, and that a command line becomes the right decision or place.
 - That a lead is called safe, and the call is made, as soon as every ending allows it, and which of several later held versions an approval ends on. These are compared with a model that tries every ending of a tiny election.
+- That a whole night ends with the same results once its embargoes are lifted as it would have without them, which the model checks too. That a summary shows no count whose embargo begins while it runs.
 - That a rescan misses nothing. Generated nights of unreported changes, mended elections and restored ledgers compare the watcher with `tally once`.
-- That a ledger from before there were disputes still opens, and that no command waits at a named pipe.
+- That a ledger from before there were disputes or embargoes still opens, and that no command waits at a named pipe.
 - The log, the exit codes, and what `tally held` and `tally summary` print.
-- Watching, lost events, locking and signals, against the real kernel too. test/night.py plays a night of 6,200 districts and 12 candidates, at which size reading every file and publishing takes about 0.15 s. test/crowded.py leaves 50 versions of each in the inbox, and expects a new file to be published within 2 s, in under 400 MB. test/rewrite.py races the watcher against a feed that rewrites a file in place.
+- Watching, lost events, locking and signals, against the real kernel too. test/night.py plays a night of 6,200 districts and 12 candidates, with two states embargoed at first, at which size reading every file and publishing takes about 0.15 s. test/crowded.py leaves 50 versions of each in the inbox, and expects a new file to be published within 2 s, in under 400 MB. test/rewrite.py races the watcher against a feed that rewrites a file in place.
