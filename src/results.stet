@@ -72,7 +72,8 @@ pub fn of(count: Tally) -> Results {
       and is_sum(row.totals, [tally.districts[at]], tally.candidates.size)
   }
 
-  shown = count.as_shown()
+  // Most of the night has no embargo, and needs no copy of the count.
+  shown = if count.districts.any(each => each.is_embargoed()) { count.as_shown() } else { count }
   candidate_count = shown.candidates.size
   Results {
     candidates: shown.candidates,

@@ -42,7 +42,7 @@ pub fn of(tally: Tally, area: Area) -> Summary {
 
   published = results.of(tally)
   (totals, lead) = find_row(published, area)
-  districts = tally.districts.filter(each => area.has(each.place)).map(each => each.as_shown())
+  districts = tally.districts.filter(each => area.has(each.place))
 
   // A disputed district that the election omits could be anywhere.
   ids = districts.map(each => Text(each.place.id)) + omitted(tally)
@@ -50,7 +50,7 @@ pub fn of(tally: Tally, area: Area) -> Summary {
     candidates: published.candidates,
     totals,
     lead,
-    held: districts.sum(each => each.held.size),
+    held: districts.sum(each => if each.is_embargoed() { 0 } else { each.held.size }),
     disputed: ids.sum(id => tally.disputes.open.get(id)?.size else 0),
     call: if area is :nation { published.call } else { none },
   }
