@@ -121,7 +121,7 @@ Top two: Ana, Bruno
 - A decision takes effect exactly when its version or dispute is waiting for it, and changes no other district. An approval accepts that version, or a later held one in which no count is lower. A version stays held until it's rejected, or it or a newer one is accepted.
 
 **From one batch or command to the next**
-- The ledger's JSON has every accepted, held and rejected version, and every dispute. Restoring it gives each district the same ones, even in a mended election, but for the disputes that the mend ends. It fails only if they don't fit that election.
+- The ledger's JSON has every accepted, held and rejected version, every stand-in and every dispute. Restoring it gives each district the same ones, even in a mended election, but for the disputes that the mend ends, and the embargoes that it begins or lifts. It fails only if they don't fit that election.
 - A command's election is the one in election.json, and its count comes from the ledger that it read. It starts from nothing only if it found neither a ledger nor results.
 - Between what a command loads and what it saves, no district is lost, an accepted version is only replaced by one with a higher number, and no count goes down unless an approval took effect. So a vanished file keeps its count, as long as the ledger that's read is the last one saved.
 - A change takes one exclusive lock on state/ before it loads the ledger, and still has it when it saves and publishes.
