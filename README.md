@@ -100,19 +100,31 @@ Top two: Ana, Bruno
 
 ## What's proved
 
+These are about the saved count and election.json as it stands. They say nothing of a file that's in the inbox but hasn't been judged, or hasn't been judged again since election.json was mended.
+
 **The results**
-- The national total, and each state, city and district row, is exactly the sum of its districts' accepted versions. Each state, city and district has exactly one row, and there are no others. A district's row names its accepted version and all its held ones. In all of the results, an embargoed district has its *stand-in* in place of its accepted version, and none held.
+- The national total, and each state, city and district row, is exactly the sum of its districts' accepted versions. Each state, city and district has exactly one row, and there are no others. A district's row names its accepted version and all its held ones.
+- All through the results, an embargoed district has no held versions, and a *stand-in* takes the place of its accepted one. That's the version that it had when its embargo began, or no votes if it hadn't reported.
 - In the nation, and in each state and city, there's a lead exactly when one candidate has more votes than each of the others. It names that candidate, and `margin`, `worst_margin` and `safe` are as described above.
-- A leader who is called safe finishes ahead of every rival in that place, however the districts' counts grow from their accepted or held versions, however an embargoed district's voters vote, and however a disputed district's voters vote, up to its disputed figure, even if the election omits it. Approving a rejected version isn't covered, and nor is a rejected dispute, a later one, or a later revision that lowers a count.
-- In every such ending, a candidate who is called elected has more than half of the valid votes, nobody has if a second round is called, and at most one rival finishes level with or ahead of anyone in `top_two`. Each of these is called exactly when the districts' worst cases add up to it.
+- A leader who is called safe finishes ahead of every rival in that place, in every ending. Endings are as described under "The call", and in them an embargoed district's voters may vote in any way.
+- In every ending, a candidate who is called elected has more than half of the valid votes. If a second round is called, nobody has. At most one rival finishes level with or ahead of anyone in `top_two`. Each of these is called exactly when it holds with every district at its worst case.
+
+A safe lead or a call can still be overturned by what the endings leave out:
+- a later revision that lowers a count, or a later dispute
+- a rejected version or dispute, or a refused file that isn't disputed
+- a mend to election.json, such as one that adds voters
+- a disputed file, once a mend has ended its dispute. Its lower counts aren't held until the file is judged again, so a winner can be called in between (see REVIEWS.md).
 
 **The summary**
-- It has the totals, the lead and the call that the results of the same count have for that place, and it's refused exactly when the election has no such state or city. Its percentages are rounded as described above. The command writes no file. Putting those figures into lines is only tested, and so is `Waiting`.
+- It has the totals, the lead and the call that the results would have for that place if they were published now. So just after election.json is edited, it can be ahead of the site.
+- It's refused exactly when the election has no such state or city, and it writes no file.
+- Its percentages are rounded as described above. Putting the figures into lines is only tested, and so is `Waiting`.
 
 **An embargo**
-- When a count is loaded, a district has a stand-in exactly if election.json lists its state, and every name on that list is one of the election's states.
-- The stand-in is the version that the district showed when the ledger was saved, or version 0, with no counts, if it hadn't reported. No file or decision changes it, and nor does any mend that leaves the district embargoed.
-- A district with no embargo shows its accepted version. What's proved below of files and decisions holds with or without one.
+- A district is embargoed exactly when election.json lists its state, and every name on that list is one of the election's states.
+- No file or decision changes a stand-in, and nor does any mend that leaves the district embargoed. A mend that moves it to a state with no embargo shows its count.
+- A stand-in is the last version that was *saved* without an embargo. If publishing failed then, its votes can first reach the site during the embargo.
+- A district with no embargo shows its accepted version. What's proved below of files and decisions holds with or without an embargo.
 
 **A file or a decision**
 - Once it has been parsed, a district file passes its checks exactly when it names a district, has a sequence number from 1 up and a count for just the candidates, its total adds up, and its registered voters match and suffice. Its version has the file's own numbers. No version that's kept has more voters than are registered.
@@ -134,8 +146,8 @@ The proofs are about calls that return, and don't rule out a panic. Indexes, ove
 - That the ledger that's read is the last one saved, and that a reader always gets whole results. Those rest on the lock and the disk. Simulations try kills, power cuts, a failing disk and commands that run at once.
 - That each file in the inbox is found, parsed and handed to the tally in order, that unfinished ones are left alone, and that a command line becomes the right decision or place.
 - That a lead is called safe, and the call is made, as soon as every ending allows it, and which of several later held versions an approval ends on. These are compared with a model that tries every ending of a tiny election.
-- That a whole night ends with the same results once its embargoes are lifted as it would have without them, which the model checks too. That a summary shows no count whose embargo begins while it runs.
-- That a rescan misses nothing. Generated nights of unreported changes, mended elections and restored ledgers compare the watcher with `tally once`.
+- That a whole night ends with the same results once its embargoes are lifted as it would have without them, which the model checks too. That a summary shows no count whose embargo begins while it runs, and that the watcher picks up a lifted embargo.
+- That a rescan misses nothing. Generated nights of unreported changes, mended elections and restored ledgers compare the watcher with `tally once`. The two can differ if a newer version arrives between a mend and the next rescan (see REVIEWS.md).
 - That a ledger from before there were disputes or embargoes still opens, and that no command waits at a named pipe.
 - The log, the exit codes, and what `tally held` and `tally summary` print.
 - Watching, lost events, locking and signals, against the real kernel too. test/night.py plays a night of 6,200 districts and 12 candidates, with two states embargoed at first, at which size reading every file and publishing takes about 0.15 s. test/crowded.py leaves 50 versions of each in the inbox, and expects a new file to be published within 2 s, in under 400 MB. test/rewrite.py races the watcher against a feed that rewrites a file in place.
