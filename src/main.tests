@@ -8,7 +8,10 @@ import server/scenarios {
 import ./call { Call }
 import ./election { Election, People, Place }
 import ./lead { Lead }
-import ./nights { ledger_file, published, published_votes, results_file, send, set_up_night }
+import ./nights {
+  ledger_file, published, published_votes, results_file, send, send_version, set_up_night,
+  write_election,
+}
 import ./samples { report }
 import ./version { Report }
 
@@ -267,29 +270,6 @@ test "a decision that comes too late, or names no district, changes nothing" wit
       == CommandResult { exit_code: 1, stderr: "tally: the election has no district z\n" }
     expect published().districts[0].sequence == 3
   })
-}
-
-// Ana and Bruno run in districts with these numbers of voters.
-fn write_election(districts: [(Str, u16)]) {
-  places =
-    districts.map(((id, registered)) => Place { id, state: "PE", city: "Recife", registered })
-  election = Election { candidates: ["Ana", "Bruno"], districts: places }
-  write_file("night/election.json", json.encode(election))
-}
-
-fn send_version(district: Str, sequence: Int, registered: u16, ana: u16, bruno: u16) {
-  votes: Map<Text, People> = Map.of_pairs([("Ana", ana), ("Bruno", bruno)])
-  version = Report {
-    district,
-    sequence,
-    registered,
-    votes,
-    blank: 0,
-    null: 0,
-    total: Int(ana) + bruno,
-  }
-
-  write_file("night/inbox/{district}.{sequence}.json", json.encode(version))
 }
 
 test "the loser isn't called safe if the election understates or omits a district" with scenarios {
