@@ -73,6 +73,9 @@ fn read_finished(folder: io.Folder, name: Str) -> List<u8>? {
 
 // Reads the files that are new. Those that have been seen are left to `recheck`.
 pub fn Inbox.scan(edit self) {
+  // Names say nothing of order, so part of a scan could have a version and not the one before it.
+  claim if fails { @unsaved == old @unsaved }
+
   folder = io.Folder.open_to_read(@desk.inbox())
   names = Set.of(folder.list_names().filter(name => is_district_file(name)))
   @seen.retain((name, _) => names.has(name))

@@ -1,7 +1,8 @@
 // If a district's versions come in order, each under its own name, and stay in the inbox, none that
 // fits the election is skipped for a later one. test/order.py tries that against the real kernel.
 import json
-import server/scenarios { run_command, start_command, wait, write_file }
+import sim
+import server/scenarios { HostProcess, main_host, run_command, start_command, wait, write_file }
 import ./main
 import ./nights { published, set_up_night, two_way, write_election }
 
@@ -40,4 +41,102 @@ test "a drop is held, though the watcher was stopped while it caught up" with sc
     expect_versions(9, [10, 11, 12])
     expect published().call.outcome == :open
   })
+}
+
+table Command  | arguments: Str {
+  watch        | "watch night"
+  rescan_often | "watch night --rescan 1s"
+  poll         | "watch night"  // with no watches left
+  once         | "once night"
+}
+
+type Votes = Int where 0 <= it <= 2
+
+// The next version of district a. Its name begins with the prefix, so names come in any order.
+data Sent { prefix: u8, votes: Votes }
+
+type Event = arrive(Sent) | stop
+type Events = List<Event> where it.size <= 4
+
+// These happen together, once the command has made so many more file operations.
+data Strike { after: Operation, events: Events }
+type Operation = Int where 1 <= it <= 60
+type Strikes = List<Strike> where it.size <= 3
+
+data Run { waiting: Backlog, command: Command, strikes: Strikes }
+type Backlog = List<Sent> where it.size <= 6
+type Runs = List<Run> where it.size <= 3
+
+type Feed { sent: Int = 0, log: Text = "" }
+
+fn Feed.send(edit self, version: Sent) {
+  @sent += 1
+  report = two_way("a", @sent, 1000, u16(@sent + version.votes), 0)
+  write_file("night/inbox/{version.prefix}.{@sent}.json", json.encode(report))
+}
+
+fn Feed.after(take self, events: [Event], command: Command, process: HostProcess) -> Feed {
+  for event in events {
+    match event {
+      :arrive(version) => @send(version)
+      // A signal would end `once` before it had logged what it had saved.
+      :stop => if command != :once { process.signal(:term) }
+    }
+  }
+
+  self
+}
+
+fn Feed.play(edit self, run: Run) {
+  for version in run.waiting { @send(version) }
+  main_host().edit_disk(disk => disk.max_watches = if run.command == :poll { 0 } else { none })
+  process = start_command(run.command.arguments)
+  for strike in run.strikes + [Strike { after: 60, events: [:stop] }] {
+    (_, struck) = sim.pause_at_file_operation(
+      strike.after,
+      1m,
+      () => wait(1s),
+      _ => @after(strike.events, run.command, process),
+    )
+    self = struck else @after(strike.events, run.command, process)
+  }
+
+  expect process.wait_for_exit(10s) is some(0 | 143)
+  @log.add(process.stderr())
+}
+
+// The log tells of every version, and of none after a later one has been accepted.
+fn Feed.check_log(self) {
+  var judged = Set<Int>()
+  for line in @log.lines() {
+    [_, verdict, "version", digits, ..] = line.words().list() else continue
+    number = digits.to_int() else panic("it's a version's number")
+    if verdict is "accepted" | "held" { judged.add(number) }
+    if verdict == "accepted" {
+      for earlier in 1..number { expect judged.has(earlier) }
+    }
+  }
+
+  expect judged.size == @sent
+}
+
+fn expect_none_skipped(runs: [Run]) {
+  on_the_night(() => {
+    var feed = Feed {}
+    for run in runs + [Run { waiting: [], command: :once, strikes: [] }] { feed.play(run) }
+    feed.check_log()
+  })
+}
+
+test "no version is skipped for a later one, whatever comes between" (runs: Runs) with scenarios {
+  expect_none_skipped(runs)
+}
+
+// The later a version is, the earlier its name comes.
+const backwards: List<Sent> = [3, 2, 1].map(prefix => Sent { prefix: u8(prefix), votes: 0 })
+
+test "no version is skipped, wherever a watcher is stopped" with scenarios {
+  stop = Strike { after: each(1..=60), events: [:stop] }
+  command = each(Command.watch, Command.poll)
+  expect_none_skipped([Run { waiting: backwards, command, strikes: [stop] }])
 }
