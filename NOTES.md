@@ -40,6 +40,7 @@ These assume that nobody but tally changes state/.
 - Names in the inbox that begin with a dot or don't end in .json are ignored, and so are subfolders' contents. A link, a pipe or a file over 1 MiB is refused. A file that's known to be open for writing waits until it's closed, and `once` leaves it out without calling it refused. One that can't be read is refused, and tried again at the next scan.
 - A watcher doesn't call a file older if it accepted that file itself, and the file hasn't changed. Another watcher, or `once`, does.
 - A scan judges an unchanged file again only if it's newer than its district's accepted version, as it may be if it was refused or the ledger has been restored. Nothing more is logged of the others.
+- A watcher that's stopped saves what it has read, except for the files of a scan that it hadn't finished. Those are left to the next run.
 - A scan reads new names first, and then goes through the other files between batches. So in a crowded inbox, a change that Linux doesn't report can be overtaken by a newer version, and is then ignored as late.
 - The inbox may be a link, but not to a place outside the night's folder.
 - An election has at least two candidates, and a district has at most a billion voters. A city is known by its state and its name.

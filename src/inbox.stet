@@ -29,7 +29,7 @@ type Seen {
 
 // A report that has been read, and isn't saved yet. A whole night's can be waiting at once, so it's
 // kept as bytes, which take a tenth of the room.
-type Arrival { name: Text, digest: Digest, sequence: Int, packed: List<u8> }
+type Arrival { name: Text, digest: Digest, district: Text, sequence: Int, packed: List<u8> }
 
 fn Arrival.report(self) -> Report {
   bytes.try_decode<Report>(@packed) else panic("it was packed from a report")
@@ -80,14 +80,17 @@ pub fn Inbox.scan(edit self) {
   names = Set.of(folder.list_names().filter(name => is_district_file(name)))
   @seen.retain((name, _) => names.has(name))
   @complaints.retain((name, _) => names.has(name))
+  var found = List<Arrival>()
   for name in names {
     if edit @seen.get(name) is some(seen) {
       if not seen.is_queued { @to_recheck.push_back(name) }
       seen.is_queued = true
-    } else {
-      @read_listed(folder, name)
+    } else if @read_listed(folder, name) is some(arrival) {
+      found.push(arrival)
     }
   }
+
+  for arrival in take found { @keep(arrival) }
 }
 
 // An unchanged file can come to count if the election is mended or the ledger restored, but only if
@@ -110,7 +113,7 @@ pub fn Inbox.recheck(edit self, time: Duration) -> Bool {
   deadline = Clock.monotonic() + time
   while not (@to_rejudge.is_empty() and @to_recheck.is_empty()) {
     if Clock.monotonic() >= deadline { return true }
-    if @to_rejudge.pop() is some(name) { @read_listed(folder, name) }
+    if @to_rejudge.pop() is some(name) { @read_again(folder, name) }
     if @to_recheck.pop_front() is some(name) { @read_if_changed(folder, name) }
   }
 
@@ -123,13 +126,21 @@ fn Inbox.read_if_changed(edit self, folder: io.Folder, name: Str) {
 
   // If it can't be read, the second try says why.
   is_same = (sha256(folder.read(name, max_file_bytes)) == seen.digest) catch _ { false }
-  if not is_same { @read_listed(folder, name) }
+  if not is_same { @read_again(folder, name) }
 }
 
-fn Inbox.read_listed(edit self, folder: io.Folder, name: Str) {
-  if @read(folder, name) is :unfinished {
-    @complain(name, "not read yet: it's still open for writing")
+fn Inbox.read_again(edit self, folder: io.Folder, name: Str) {
+  if @read_listed(folder, name) is some(arrival) { @keep(arrival) }
+}
+
+fn Inbox.read_listed(edit self, folder: io.Folder, name: Str) -> Arrival? {
+  match @read(folder, name) {
+    :report(arrival) => return arrival
+    :unfinished => @complain(name, "not read yet: it's still open for writing")
+    :nothing => {}
   }
+
+  none
 }
 
 // Reads files that their writers have just finished. Returns those that have to wait, since they're
@@ -138,40 +149,47 @@ pub fn Inbox.read_named(edit self, names: [Text]) -> List<Text> {
   folder = io.Folder.open_to_read(@desk.inbox())
   var still_open = List<Text>()
   for name in names.filter(name => is_district_file(name)) {
-    if @read(folder, name) is :unfinished { _ = still_open.push_unique(name) }
+    match @read(folder, name) {
+      :report(arrival) => @keep(arrival)
+      :unfinished => _ = still_open.push_unique(name)
+      :nothing => {}
+    }
   }
 
   still_open
 }
 
-type Reading = done | unfinished
+type Reading = report(Arrival) | unfinished | nothing
 
 fn Inbox.read(edit self, folder: io.Folder, name: Str) -> Reading {
   finished = read_finished(folder, name) catch e {
     if e.reason is :canceled { fail e }
     if e.reason is :changed { return :unfinished }
     if e.reason is not :missing { @refuse(name, "{e.reason}") }
-    return :done
+    return :nothing
   }
 
   source = finished else return :unfinished
   report = parse_report(source) catch e {
     _ = @seen.swap_remove(name)
     @refuse(name, "{e}")
-    return :done
+    return :nothing
   }
 
-  digest = sha256(source)
+  Report { district, sequence, .. } = report
+  packed = bytes.encode(report)
+  :report(Arrival { name, digest: sha256(source), district, sequence, packed })
+}
+
+// Puts a report in the next batch, unless it's there already.
+fn Inbox.keep(edit self, take arrival: Arrival) {
+  Arrival { name, digest, district, sequence, .. } = arrival
   if @seen.get(name)?.digest != digest {
     is_queued = @seen.get(name)?.is_queued == true
-    @seen[name] = Seen { digest, district: report.district, sequence: report.sequence, is_queued }
+    @seen[name] = Seen { digest, district, sequence, is_queued }
   }
 
-  if not replace(edit @seen[name].is_unsaved, true) {
-    @unsaved.push(Arrival { name, digest, sequence: report.sequence, packed: bytes.encode(report) })
-  }
-
-  :done
+  if not replace(edit @seen[name].is_unsaved, true) { @unsaved.push(arrival) }
 }
 
 type Verdict = taken(Outcome) | refused(LogLine)
