@@ -1,0 +1,82 @@
+// What a mend to a district's electorate does to its disputes and its rejected versions.
+import json
+import server/scenarios { CommandResult, remove_file, run_command, start_command, wait, write_file }
+import ./main
+import ./nights { published, send, send_version, set_up_night, two_way, write_election }
+import ./version { Report }
+
+fn mend(voters: u16) { write_election([("a", voters), ("b", 100)]) }
+
+fn held() -> Text { run_command("held night").stdout }
+
+// Ana has won, unless version 2 of a is right. It gives a 1100 voters, and not 1000.
+fn with_a_dispute(scene: fn()) {
+  scenarios.run(main.main, autostart: false, () => {
+    set_up_night()
+    mend(1000)
+    first = Report { ..two_way("a", 1, 1000, 700, 200), absent: 100 }
+    write_file("night/inbox/a.1.json", json.encode(first))
+    send(Report { ..two_way("a", 2, 1100, 200, 700), absent: 200 })
+    expect run_command("once night").exit_code == 3
+    scene()
+  })
+}
+
+test "a mend leaves the call open until the disputed version is held, and after that"
+    with scenarios {
+  with_a_dispute(() => {
+    mend(1101)
+    expect held() == "a: version 2 has 1100 registered voters, but the election has 1101\n"
+
+    mend(1100)
+    expect run_command("summary night") == CommandResult {
+      stdout: """
+        Counted: 83.33% of 1200 voters
+        Ana: 700 (77.78%)
+        Bruno: 200 (22.22%)
+        Lead: Ana by 500, not safe
+        Waiting: 0 held, 1 disputed
+        Call: open
+        Top two: Ana, Bruno
+
+        """,
+    }
+
+    expect held() == """
+      a: version 2 has 1100 registered voters, as the election now does, but hasn't been counted
+
+      """
+
+    result = run_command("once night")
+    expect result.exit_code == 3 and result.stderr.contains("held version 2 of a")
+    expect run_command("summary night").stdout.contains("Waiting: 1 held, 0 disputed\nCall: open")
+  })
+}
+
+test "the site doesn't elect the loser between a mend and the next rescan" with scenarios {
+  with_a_dispute(() => {
+    _ = start_command("watch night")
+    wait(1s)
+    mend(1100)
+    send_version("b", 1, 100, 50, 50)
+    for _ in 0..12 {
+      wait(1s)
+      expect published().call.outcome == :open
+    }
+
+    expect published().districts[0].held == [2]
+  })
+}
+
+test "a dispute whose version can't be counted after a mend waits for an editor" with scenarios {
+  with_a_dispute(() => {
+    (voters, has_gone) = each((1100, true), (1101, false))
+    if has_gone { remove_file("night/inbox/a.json") }
+    mend(u16(voters))
+    expect run_command("once night").exit_code == 3
+    expect published().call.outcome == :open and published().lead?.worst_margin == -voters - 100
+
+    expect run_command("reject night a 2") == CommandResult { stdout: "Rejected version 2 of a.\n" }
+    expect published().call.winner == "Ana" and held() == "Nothing is held.\n"
+  })
+}
