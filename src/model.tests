@@ -76,6 +76,11 @@ fn Model.arrive(edit self, count: Count, figure: Voters) {
   if figure != @registered or @registered == 0 or @versions.has(count.sequence) { return }
   fate: Fate = if count.is_at_least(@columns()) { :counted } else { :waiting }
   @versions[count.sequence] = (count, fate)
+
+  figures = @disputed.filter(((number, _)) => number == count.sequence).map(((_, given)) => given)
+  if fate == :waiting and figures.all(given => given <= @registered) {
+    @disputed.retain(((number, _)) => number != count.sequence)
+  }
 }
 
 fn Model.approve(edit self, number: Int) {
@@ -99,18 +104,17 @@ fn Model.has_room(self, voters: Voters) -> Bool {
   })
 }
 
-fn Model.mend(edit self, voters: Voters) {
-  @registered = voters
-  @disputed.retain(((_, figure)) => figure > voters)
-}
+fn Model.mend(edit self, voters: Voters) { @registered = voters }
 
 // Every set of votes that the district could finish with.
 fn Model.endings(self) -> List<List<Int>> {
   counts = [@columns()] + @held().map(number => @versions[number].0.columns())
   var starts = counts.map(start => (start, @registered - start.sum()))
 
-  // If a disputed file is right, nothing is known but how many voters there are.
-  for (_, figure) in @disputes() { starts.push(([0, 0, 0, 0], figure)) }
+  // In a dispute, nothing is known but that one of the two figures is right.
+  for (_, figure) in @disputes() {
+    for voters in [figure, @registered] { starts.push(([0, 0, 0, 0], voters)) }
+  }
 
   // An embargoed district's voters are all uncounted.
   if @embargoed_at is not none { starts.push(([0, 0, 0, 0], @registered)) }

@@ -207,6 +207,18 @@ pub proof fn mending_keeps_counts(count: Tally, mended: Election) {
   }
 }
 
+// However the election is mended, every dispute stays as it was. Their numbers begin at 1.
+pub proof fn mending_ends_no_dispute(count: Tally, mended: Election) {
+  require has_distinct_ids(mended.districts)
+  claim if Tally.restore(mended, count.ledger()) returns restored {
+    every id: Text, number: Int {
+      if number >= 1 {
+        restored.disputes.figure(id, number) == count.disputes.figure(id, number)
+      }
+    }
+  }
+}
+
 // However the election is mended, what's shown of a district stays as it was, unless the district
 // now has no embargo. Then its accepted version is shown.
 pub proof fn only_lifting_shows_more(count: Tally, mended: Election) {
