@@ -20,6 +20,7 @@ These assume that nobody but tally changes state/.
 11. For the same saved count, the summary and the results agree.
 12. No count that arrives for a state while it's embargoed is published before the embargo is lifted.
 13. Once every embargo is lifted, the results are just what they'd have been without any.
+14. A mend by itself never ends a dispute.
 
 ## Other rules
 - Blank, null and absent are counts too, so a version that lowers one of them is held.
@@ -29,6 +30,7 @@ These assume that nobody but tally changes state/.
 - A refused file doesn't use up its sequence number, and has no effect on the lead unless it's disputed.
 - The first version with a sequence number stands. Another with that number and other counts is refused, and doesn't go to an editor.
 - A dispute's rejection can't be undone.
+- A version that's already held when a mend gives its number's disputed figure doesn't end that dispute.
 - Rejecting a number that's only held doesn't stop it from being disputed later. That dispute needs a `tally reject` of its own.
 - Approving a number that's both held and disputed accepts the held version, which ends the dispute.
 - `tally held` shows a control character in a disputed district's id as U+FFFD.

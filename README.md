@@ -55,17 +55,17 @@ They can all run at the same time, and a decision is published at once, even if 
 
 **A district file** has the fields shown above. `sequence` starts at 1 and rises with each version. `total` has to equal the candidates' votes plus `blank` and `null`. `absent` is optional, and counts those who didn't vote at the polling stations counted so far. `registered` has to match election.json, and be at least `total` plus `absent`. A file that fails a check is refused, and its district keeps its last count. A version in which any count is lower than in the accepted one is held.
 
-**A dispute** is a refused file that gives more registered voters than election.json does, would pass every check if its figure were right, and is newer than its district's accepted version. A district that election.json omits has 0 voters for this. The file enters no total, but the dispute is saved, and outlasts it. There's one for each district and number, with the highest figure seen. It ends when election.json gives at least that figure, when a version with its number or a higher one is accepted, or by `tally reject`, after which that number isn't disputed again. It can't be approved.
+**A dispute** is a refused file that gives more registered voters than election.json does, would pass every check if its figure were right, and is newer than its district's accepted version. A district that election.json omits has 0 voters for this. The file enters no total, but the dispute is saved, and outlasts it. There's one for each district and number, with the highest figure seen. It ends when a version with its number or a higher one is accepted, when one with its number becomes held while election.json gives at least that figure, or by `tally reject`, after which that number isn't disputed again. It can't be approved, and a mend to election.json doesn't end it. After a mend to the file's figure, the file is counted or held at the next scan. If it has gone, or the mend gives another figure, the dispute waits for a later version or an editor.
 
 A version that's overwritten before tally can read it is never seen, as can happen while the watcher is stopped or saving. To rule that out, have the feed give each version its own name, such as pe-1.7.json. Old files can stay. With 310,000 of them, a watcher takes about 10 s to catch up when it starts and under 300 MB, and from then on publishes a new file in about half a second, even during a rescan. The feed should also rename each finished file into place. tally leaves a file alone while it's open for writing, but Linux can't always tell it so, as for another user's file. One that's then read halfway is counted if it passes the checks.
 
 **The results** have `candidates`, `lead`, `call`, `national`, `states`, `cities` and `districts`. Each set of totals has `votes` (in the order of `candidates`), `blank`, `null`, `absent`, `uncounted` and `registered`. A district's row also has the `sequence` that's counted, which is 0 before its first, and those that are `held`.
 
-`lead` is null while first place is tied. Otherwise it has the leader's `name` and `position` in `candidates`, their `margin` over the runner-up, and their `worst_margin`. That's their least margin over any rival, if every uncounted voter chose that rival and every hold were decided in that rival's favor. A district with disputes is wholly open, so it adds minus their highest figure, whatever has been counted there. `safe` is true if `worst_margin` is above zero. It means that the leader will finish first, and not that they'll avoid a second round. A later revision that lowers a count, or a later dispute, can make a safe lead unsafe again.
+`lead` is null while first place is tied. Otherwise it has the leader's `name` and `position` in `candidates`, their `margin` over the runner-up, and their `worst_margin`. That's their least margin over any rival, if every uncounted voter chose that rival and every hold were decided in that rival's favor. A district with disputes is wholly open, so it adds minus the highest of their figures and election.json's, whatever has been counted there. `safe` is true if `worst_margin` is above zero. It means that the leader will finish first, and not that they'll avoid a second round. A later revision that lowers a count, or a later dispute, can make a safe lead unsafe again.
 
 Each state's and city's row has a `lead` too, over its own districts. A disputed district that election.json omits could be anywhere, so it counts against all of them.
 
-**The call** looks at every *ending*, or way that the count could finish. Each district goes on from its accepted version or from a held one, and its uncounted voters do anything. A district with disputes can end in any way with at most its highest figure of voters. *Valid votes* are the candidates' votes, without blank or null.
+**The call** looks at every *ending*, or way that the count could finish. Each district goes on from its accepted version or from a held one, and its uncounted voters do anything. A district with disputes can end in any way with at most that highest figure of voters. *Valid votes* are the candidates' votes, without blank or null.
 - `outcome` is `"elected"` if the same candidate has more than half of the valid votes in every ending. It's `"second_round"` if nobody has more than half in any, and there are at least three candidates. Otherwise it's `"open"`.
 - `winner` is the elected candidate's name, or null.
 - `top_two` names, in the order of `candidates`, those who have more votes in every ending than each of their rivals but at most one. That one has to be the same rival in all of them.
@@ -113,7 +113,6 @@ A safe lead or a call can still be overturned by what the endings leave out:
 - a later revision that lowers a count, or a later dispute
 - a rejected version or dispute, or a refused file that isn't disputed
 - a mend to election.json, such as one that adds voters
-- a disputed file, once a mend has ended its dispute. Its lower counts aren't held until the file is judged again, so a winner can be called in between (see REVIEWS.md).
 
 **The summary**
 - It has the totals, the lead and the call that the results would have for that place if they were published now. So just after election.json is edited, it can be ahead of the site.
@@ -129,11 +128,11 @@ A safe lead or a call can still be overturned by what the endings leave out:
 **A file or a decision**
 - Once it has been parsed, a district file passes its checks exactly when it names a district, has a sequence number from 1 up and a count for just the candidates, its total adds up, and its registered voters match and suffice. Its version has the file's own numbers. No version that's kept has more voters than are registered.
 - A file that passes, with a newer, unused number, is accepted if no count goes down, and held if one does. Any other file changes no version, and none changes another district.
-- A file is disputed exactly as described above. It's then refused and changes no version, and its dispute has the highest figure seen, unless that number's dispute was rejected. A dispute ends in the three ways described above, and in no other.
+- A file is disputed exactly as described above. It's then refused and changes no version, and its dispute has the highest figure seen, unless that number's dispute was rejected. A dispute ends in the three ways described above, and in no other, so never by a mend alone.
 - A decision takes effect exactly when its version or dispute is waiting for it, and changes no other district. An approval accepts that version, or a later held one in which no count is lower. A version stays held until it's rejected, or it or a newer one is accepted.
 
 **From one batch or command to the next**
-- The ledger's JSON has every accepted, held and rejected version, every stand-in and every dispute. Restoring it gives each district the same ones, even in a mended election, but for the disputes that the mend ends, and the embargoes that it begins or lifts. It fails only if they don't fit that election.
+- The ledger's JSON has every accepted, held and rejected version, every stand-in and every dispute. Restoring it gives each district the same ones, even in a mended election, but for the embargoes that the mend begins or lifts. It fails only if they don't fit that election.
 - A command's election is the one in election.json, and its count comes from the ledger that it read. It starts from nothing only if it found neither a ledger nor results.
 - Between what a command loads and what it saves, no district is lost, an accepted version is only replaced by one with a higher number, and no count goes down unless an approval took effect. So a vanished file keeps its count, as long as the ledger that's read is the last one saved.
 - A change takes one exclusive lock on state/ before it loads the ledger, and still has it when it saves and publishes.

@@ -1,7 +1,8 @@
 // A dispute is a refused file that gave its district more registered voters than the election does,
-// and would have passed otherwise. Either figure could be the wrong one.
+// and would have passed otherwise. Either figure could be the wrong one. It outlasts a mend, which
+// says nothing of that file's votes.
 import ./district { District }
-import ./election { People }
+import ./election { People, Place }
 
 pub data Disputes {
   // By district and then sequence number, the highest figure that a file has given.
@@ -10,7 +11,7 @@ pub data Disputes {
   rejected: Map<Text, List<Int>> = Map(),
 }
 
-// A disputed figure is above the election's, so 0 can mean that there's no such dispute.
+// A disputed figure was once above the election's, so 0 can mean that there's no such dispute.
 pub spec fn Disputes.figure(self, id: Str, sequence: Int) -> Int {
   figures = @open.get(id) else return 0
   figures.get(sequence) else 0
@@ -72,27 +73,21 @@ pub fn Disputes.reject(edit self, id: Str, sequence: Int) -> Bool {
   figure > 0
 }
 
-// The district's disputes end if they're no newer than its accepted version, or if it has been
-// given their voters. Nothing else changes.
+// The district's disputes end if they're no newer than its accepted version. Nothing else changes.
 pub spec fn is_settled(was: Disputes, district: District, now: Disputes) -> Bool {
   identical(now.rejected, was.rejected) and every id: Text, number: Int {
     now.figure(id, number)
-      == if id == district.place.id and ends(district, number, was.figure(id, number)) {
-        0
-      } else {
-        was.figure(id, number)
-      }
+      == if id == district.place.id and ends(district, number) { 0 } else { was.figure(id, number) }
   }
 }
 
-pub spec fn ends(district: District, sequence: Int, figure: Int) -> Bool {
-  sequence <= district.accepted.sequence or figure <= district.place.registered
+pub spec fn ends(district: District, sequence: Int) -> Bool {
+  sequence <= district.accepted.sequence
 }
 
 pub spec fn has_no_ended_dispute(district: District, disputes: Disputes) -> Bool {
   every number: Int {
-    disputes.figure(district.place.id, number) == 0
-      or not ends(district, number, disputes.figure(district.place.id, number))
+    disputes.figure(district.place.id, number) == 0 or not ends(district, number)
   }
 }
 
@@ -100,8 +95,25 @@ pub fn Disputes.settle(edit self, district: District) {
   claim is_settled(old self, district, self)
 
   edit figures = @open.get(district.place.id) else return
-  figures.retain(
-    (sequence, figure) => sequence > district.accepted.sequence
-      and figure > district.place.registered
-  )
+  figures.retain((sequence, _) => sequence > district.accepted.sequence)
+}
+
+// That dispute ends if the place has at least its figure of voters. Nothing else changes.
+pub spec fn has_given_way(was: Disputes, place: Place, sequence: Int, now: Disputes) -> Bool {
+  identical(now.rejected, was.rejected) and every id: Text, number: Int {
+    now.figure(id, number)
+      == if id == place.id and number == sequence and was.figure(id, number) <= place.registered {
+        0
+      } else {
+        was.figure(id, number)
+      }
+  }
+}
+
+// A version with this number has just been held, and can count against a lead in a dispute's stead.
+pub fn Disputes.give_way(edit self, place: Place, sequence: Int) {
+  claim has_given_way(old self, place, sequence, self)
+
+  edit figures = @open.get(place.id) else return
+  figures.retain((number, figure) => number != sequence or figure > place.registered)
 }

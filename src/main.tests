@@ -311,7 +311,7 @@ test "a dispute outlasts its file, and is listed until an editor rejects it" wit
   })
 }
 
-test "an omitted district's disputes can't be approved, and end when it's added" with scenarios {
+test "an omitted district's disputes can't be approved, and end when it's counted" with scenarios {
   on_the_night(() => {
     write_election([("a", 1000)])
     send_version("a", 1, 1000, 600, 400)

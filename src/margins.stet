@@ -1,5 +1,5 @@
 // The ways that the count could end, and how low they could take a margin.
-import ./disputes { Disputes, has_no_ended_dispute }
+import ./disputes { Disputes }
 import ./district { District, grows_into }
 import ./election { People }
 import ./tally { Tally }
@@ -51,15 +51,15 @@ pub fn omitted(tally: Tally) -> List<Text> {
   tally.disputes.open.keys().filter(id => not tally.has_district(id))
 }
 
-// A district with disputes is wholly open. So is an embargoed one, whose stand-in may since have
-// been revised. In any other, an editor could approve any of the held versions, or none of them.
+// A district with disputes is wholly open, with the most voters that anyone gives it. So is an
+// embargoed one, whose stand-in may since have been revised. In any other, an editor could approve
+// any of the held versions, or none of them.
 fn worst_in(district: District, disputes: Disputes, contest: Contest) -> Int {
   claim result == floor(district, disputes, contest)
 
   disputed = disputes.highest(district.place.id)
-  if disputed > 0 { return -disputed }
-
   registered = district.place.registered
+  if disputed > 0 { return -max(disputed, registered) }
   if district.is_embargoed() { return -registered }
 
   var worst = worst_from(district.accepted, registered, contest)
@@ -101,11 +101,12 @@ pub spec fn is_ending(ending: Ending, tally: Tally, districts: [District]) -> Bo
 
 // The count could end this way in the district: by growing from its accepted version or from a held
 // one, with no more voters than are registered, or in any way at all that a disputed figure allows.
-// An embargoed district needn't grow from anything.
+// A district that's disputed or embargoed needn't grow from anything.
 pub spec fn could_end_as(district: District, disputes: Disputes, ending: Version) -> Bool {
   fits_a_dispute(district.place.id, disputes, ending)
     or (is_possible(ending, district.accepted.votes.size, district.place.registered)
-      and (district.is_embargoed()
+      and (disputes.highest(district.place.id) > 0
+        or district.is_embargoed()
         or grows_into(district.accepted, ending)
         or any held in district.held { grows_into(held, ending) }))
 }
@@ -138,7 +139,8 @@ pub spec fn total_floor(tally: Tally, districts: [District], contest: Contest) -
 
 // The lowest that the margin can end in this district.
 spec fn floor(district: District, disputes: Disputes, contest: Contest) -> Int {
-  if disputes.highest(district.place.id) > 0 { return -disputes.highest(district.place.id) }
+  disputed = disputes.highest(district.place.id)
+  if disputed > 0 { return -max(disputed, district.place.registered) }
   if district.is_embargoed() { return -district.place.registered }
   floor_among(district.accepted, district.held, district.place.registered, contest)
 }
@@ -220,7 +222,6 @@ proof fn floors_add_up(
   endings: [Version],
   contest: Contest,
 ) {
-  require every each in districts { has_no_ended_dispute(each, disputes) }
   require endings.size == districts.size
   require every at, ending in endings { could_end_as(districts[at], disputes, ending) }
   claim endings.sum(ending => margin_in(ending, contest))
@@ -245,7 +246,7 @@ proof fn figures_add_up(ids: [Text], disputes: Disputes, endings: [Version], con
 }
 
 proof fn floor_holds(district: District, disputes: Disputes, ending: Version, contest: Contest) {
-  require has_no_ended_dispute(district, disputes), could_end_as(district, disputes, ending)
+  require could_end_as(district, disputes, ending)
   claim margin_in(ending, contest) >= floor(district, disputes, contest)
 
   prove every start in [district.accepted] + district.held {

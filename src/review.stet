@@ -17,11 +17,16 @@ pub fn describe_held(count: Tally) -> Text {
     for sequence in figures.keys().sorted() {
       // The feed chose this id, if the election omits it.
       text.add("{printf.replace_control_chars(id)}: version {sequence} has {figures[sequence]} ")
-      text.add("registered voters, but the election has {count.registered(id)}\n")
+      text.add("registered voters, {contrast(figures[sequence], count.registered(id))}\n")
     }
   }
 
   if text.is_empty() { "Nothing is held.\n" } else { text }
+}
+
+fn contrast(figure: Int, registered: Int) -> Text {
+  if figure == registered { return "as the election now does, but hasn't been counted" }
+  "but the election has {registered}"
 }
 
 fn describe(district: District, held: Version, candidates: [Text]) -> Text {

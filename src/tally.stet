@@ -1,5 +1,7 @@
 // The count as a whole: every district of the election, and the way in for reports and decisions.
-import ./disputes { Disputes, ends, has_no_ended_dispute, is_raised, is_set_aside, is_settled }
+import ./disputes {
+  Disputes, ends, has_given_way, has_no_ended_dispute, is_raised, is_set_aside, is_settled,
+}
 import ./district { District, Outcome, could_have, grows_into, is_approval, is_offer, is_rejection }
 import ./election { Election, People, has_distinct_ids }
 import ./ledger { History, Ledger, Mismatch }
@@ -91,13 +93,11 @@ spec fn is_entry(entry: History?, district: District) -> Bool {
   }
 }
 
-// These are the saved disputes, but for those that the election or an accepted version has ended.
+// These are the saved disputes, but for any that an accepted version has ended.
 pub spec fn Tally.keeps_disputes(self, saved: Disputes) -> Bool {
   identical(@disputes.rejected, saved.rejected) and every id: Text, number: Int {
     @disputes.figure(id, number)
-      == if any each in @districts {
-        each.place.id == id and ends(each, number, saved.figure(id, number))
-      } {
+      == if any each in @districts { each.place.id == id and ends(each, number) } {
         0
       } else {
         saved.figure(id, number)
@@ -266,13 +266,19 @@ pub fn Tally.receive(edit self, report: Report) -> Outcome {
   }
 
   // A disputed report is refused and remembered. Any other can only end disputes, by being
-  // accepted.
+  // accepted or held.
   claim if (old self).disputes_with(report) {
     fails
       and is_raised(old @disputes, report.district, report.sequence, report.registered, @disputes)
   } else if succeeds {
     every each in @districts {
-      if each.place.id == report.district { is_settled(old @disputes, each, @disputes) }
+      if each.place.id == report.district {
+        if result == :held {
+          has_given_way(old @disputes, each.place, report.sequence, @disputes)
+        } else {
+          is_settled(old @disputes, each, @disputes)
+        }
+      }
     }
   } else {
     identical(@disputes, old @disputes)
@@ -285,7 +291,12 @@ pub fn Tally.receive(edit self, report: Report) -> Outcome {
   at = @position(report.district)
   version = report.check(@candidates, @districts[at].place.registered)
   outcome = @districts[at].offer(version)
-  @disputes.settle(@districts[at])
+  if outcome == :held {
+    @disputes.give_way(@districts[at].place, version.sequence)
+  } else {
+    @disputes.settle(@districts[at])
+  }
+
   outcome
 }
 

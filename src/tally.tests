@@ -91,7 +91,7 @@ test "a file isn't disputed if it has fewer voters, isn't newer, or has any othe
   expect count.disputes.open.is_empty()
 }
 
-test "accepting a version ends the disputes up to its number, and holding one ends none" {
+test "accepting a version ends the disputes up to its number, and a hold with fewer voters ends none" {
   var count = tally_of([report("a", 1, 9, 9)])
   for (sequence, figure) in [(2, 400), (3, 300), (4, 200)] {
     count.refuse(with_voters("a", sequence, figure))
@@ -103,13 +103,29 @@ test "accepting a version ends the disputes up to its number, and holding one en
   expect not count.decide(:approve, "a", 4) and count.disputes.highest("a") == 200
 }
 
-test "a dispute ends when the election gives at least its figure" {
-  var count = tally_of([])
-  count.refuse(with_voters("a", 1, 200))
+fn Tally.mend(edit self, voters: u8) {
   var mended = sample_election()
+  mended.districts[0].registered = voters
+  self = Tally.restore(mended, @ledger())
+}
+
+test "a dispute outlasts a mend, and ends when its number is held with at least its figure" {
+  var count = tally_of([report("a", 1, 9, 9)])
+  count.refuse(with_voters("a", 2, 200))
   (registered, left) = each((199, 200), (200, 0), (201, 0))
-  mended.districts[0].registered = registered
-  expect Tally.restore(mended, count.ledger()).disputes.highest("a") == left
+  count.mend(u8(registered))
+  expect count.receive(with_voters("a", 3, registered)) == :held
+  expect count.disputes.highest("a") == 200
+  expect count.receive(with_voters("a", 2, registered)) == :held
+  expect count.disputes.highest("a") == left
+}
+
+test "a version that was held before a mend doesn't end its number's dispute after it" {
+  var count = tally_of([report("a", 1, 9, 9), with_voters("a", 2, 100)])
+  count.refuse(with_voters("a", 2, 200))
+  count.mend(200)
+  expect count.receive(with_voters("a", 2, 200)) == :known
+  expect count.disputes.highest("a") == 200
 }
 
 test "a rejection sets aside both a hold and a dispute, and that number isn't disputed again" {
