@@ -4,7 +4,8 @@ import json
 import sim
 import server/scenarios { HostProcess, main_host, run_command, start_command, wait, write_file }
 import ./main
-import ./nights { published, set_up_night, two_way, write_election }
+import ./nights { published, send_version, set_up_night, two_way, write_election }
+import ./version { Report }
 
 fn on_the_night(scene: fn()) {
   scenarios.run(main.main, autostart: false, () => {
@@ -39,6 +40,21 @@ test "a drop is held, though the watcher was stopped while it caught up" with sc
     expect watcher.wait_for_exit(10s) == 143
     expect run_command("once night").exit_code == 0
     expect_versions(9, [10, 11, 12])
+    expect published().call.outcome == :open
+  })
+}
+
+test "a disputed version comes before one that follows the mend" with scenarios {
+  on_the_night(() => {
+    _ = start_command("watch night")
+    send_version("a", 1, 1000, 100, 100)
+    send_version("a", 2, 1100, 200, 700)
+    wait(1s)
+    write_election([("a", 1100), ("b", 100)])
+    third = Report { ..two_way("a", 3, 1100, 800, 100), absent: 200 }
+    write_file("night/inbox/a.3.json", json.encode(third))
+    wait(1s)
+    expect_versions(2, [3])
     expect published().call.outcome == :open
   })
 }
