@@ -66,35 +66,53 @@ table Command  | arguments: Str {
   once         | "once night"
 }
 
+table Electorate | voters: u16 {
+  usual          | 1000
+  larger         | 1100
+  smaller        | 900
+}
+
 type Votes = Int where 0 <= it <= 2
 
 // The next version of district a. Its name begins with the prefix, so names come in any order.
-data Sent { prefix: u8, votes: Votes }
+data Sent { prefix: u8, votes: Votes, electorate: Electorate = :usual }
 
-type Event = arrive(Sent) | stop
+type Event = arrive(Sent) | mend(Electorate) | stop
 type Events = List<Event> where it.size <= 4
+
+// More than it takes a watcher to start, count a few files and publish them.
+const max_operations = 130
 
 // These happen together, once the command has made so many more file operations.
 data Strike { after: Operation, events: Events }
-type Operation = Int where 1 <= it <= 60
+type Operation = Int where 1 <= it <= max_operations
 type Strikes = List<Strike> where it.size <= 3
 
 data Run { waiting: Backlog, command: Command, strikes: Strikes }
 type Backlog = List<Sent> where it.size <= 6
 type Runs = List<Run> where it.size <= 3
 
-type Feed { sent: Int = 0, log: Text = "" }
+type Feed {
+  sent: List<Electorate> = [],      // what each version gave, from version 1 on
+  electorate: Electorate = :usual,  // what the election gives
+  log: Text = "",
+}
 
 fn Feed.send(edit self, version: Sent) {
-  @sent += 1
-  report = two_way("a", @sent, 1000, u16(@sent + version.votes), 0)
-  write_file("night/inbox/{version.prefix}.{@sent}.json", json.encode(report))
+  @sent.push(version.electorate)
+  number = @sent.size
+  report = two_way("a", number, version.electorate.voters, u16(number + version.votes), 0)
+  write_file("night/inbox/{version.prefix}.{number}.json", json.encode(report))
 }
 
 fn Feed.after(take self, events: [Event], command: Command, process: HostProcess) -> Feed {
   for event in events {
     match event {
       :arrive(version) => @send(version)
+      :mend(electorate) => {
+        @electorate = electorate
+        write_election([("a", electorate.voters), ("b", 100)])
+      }
       // A signal would end `once` before it had logged what it had saved.
       :stop => if command != :once { process.signal(:term) }
     }
@@ -107,7 +125,7 @@ fn Feed.play(edit self, run: Run) {
   for version in run.waiting { @send(version) }
   main_host().edit_disk(disk => disk.max_watches = if run.command == :poll { 0 } else { none })
   process = start_command(run.command.arguments)
-  for strike in run.strikes + [Strike { after: 60, events: [:stop] }] {
+  for strike in run.strikes + [Strike { after: max_operations, events: [:stop] }] {
     (_, struck) = sim.pause_at_file_operation(
       strike.after,
       1m,
@@ -117,23 +135,28 @@ fn Feed.play(edit self, run: Run) {
     self = struck else @after(strike.events, run.command, process)
   }
 
-  expect process.wait_for_exit(10s) is some(0 | 143)
+  expect process.wait_for_exit(10s) is some(0 | 3 | 143)
   @log.add(process.stderr())
 }
 
-// The log tells of every version, and of none after a later one has been accepted.
+// When a version is accepted, the election has its electorate. So each one that it passes has to
+// have been held, or to have another electorate. The same goes for all that are left at the end.
 fn Feed.check_log(self) {
-  var judged = Set<Int>()
+  var accepted = 0, held = Set<Int>()
   for line in @log.lines() {
     [_, verdict, "version", digits, ..] = line.words().list() else continue
     number = digits.to_int() else panic("it's a version's number")
-    if verdict is "accepted" | "held" { judged.add(number) }
+    if verdict == "held" { held.add(number) }
     if verdict == "accepted" {
-      for earlier in 1..number { expect judged.has(earlier) }
+      for passed in accepted + 1..number {
+        expect held.has(passed) or @sent[passed - 1] != @sent[number - 1]
+      }
+
+      accepted = number
     }
   }
 
-  expect judged.size == @sent
+  for left in accepted + 1..=@sent.size { expect held.has(left) or @sent[left - 1] != @electorate }
 }
 
 fn expect_none_skipped(runs: [Run]) {
@@ -151,8 +174,30 @@ test "no version is skipped for a later one, whatever comes between" (runs: Runs
 // The later a version is, the earlier its name comes.
 const backwards: List<Sent> = [3, 2, 1].map(prefix => Sent { prefix: u8(prefix), votes: 0 })
 
+test "the tests below leave out no file operation" with scenarios {
+  on_the_night(() => {
+    var feed = Feed {}
+    for version in backwards { feed.send(version) }
+    _ = start_command("watch night")
+    expect sim.pause_at_file_operation(max_operations, 1m, () => wait(1s), _ => true).1 is none
+  })
+}
+
 test "no version is skipped, wherever a watcher is stopped" with scenarios {
-  stop = Strike { after: each(1..=60), events: [:stop] }
+  stop = Strike { after: each(1..=max_operations), events: [:stop] }
   command = each(Command.watch, Command.poll)
   expect_none_skipped([Run { waiting: backwards, command, strikes: [stop] }])
+}
+
+test "no version is skipped, wherever a mend lets it fit" with scenarios {
+  set_time_limit(120s)
+  electorate = each(Electorate.larger, Electorate.smaller)
+  events: Events = [:mend(electorate), :arrive(Sent { prefix: 0, votes: 0, electorate })]
+  run = Run {
+    waiting: backwards.map(version => Sent { ..version, electorate }),
+    command: each(Command.watch, Command.once),
+    strikes: [Strike { after: each(1..=max_operations), events }],
+  }
+
+  expect_none_skipped([run])
 }
