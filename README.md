@@ -55,7 +55,7 @@ They can all run at the same time, and a decision is published at once, even if 
 
 **A district file** has the fields shown above. `sequence` starts at 1 and rises with each version. `total` has to equal the candidates' votes plus `blank` and `null`. `absent` is optional, and counts those who didn't vote at the polling stations counted so far. `registered` has to match election.json, and be at least `total` plus `absent`. A file that fails a check is refused, and its district keeps its last count. A version in which any count is lower than in the accepted one is held.
 
-**A dispute** is a refused file that gives more registered voters than election.json does, would pass every check if its figure were right, and is newer than its district's accepted version. A district that election.json omits has 0 voters for this. The file enters no total, but the dispute is saved, and outlasts it. There's one for each district and number, with the highest figure seen. It ends when a version with its number or a higher one is accepted, when one with its number becomes held while election.json gives at least that figure, or by `tally reject`, after which that number isn't disputed again. It can't be approved, and a mend to election.json doesn't end it. After a mend to the file's figure, the file is counted or held at the next scan. If it has gone, or the mend gives another figure, the dispute waits for a later version or an editor.
+**A dispute** is a refused file that gives more registered voters than election.json does, would pass every check if its figure were right, and is newer than its district's accepted version. A district that election.json omits has 0 voters for this. The file enters no total, but the dispute is saved, and outlasts it. There's one for each district and number, with the highest figure seen. It ends when a version with its number or a higher one is accepted, when one with its number becomes held while election.json gives at least that figure, or by `tally reject`, after which that number isn't disputed again. It can't be approved, and a mend to election.json doesn't end it. After a mend to the file's figure, the file is counted or held at the next scan, or as soon as a later version comes. If it has gone, or the mend gives another figure, the dispute waits for a later version or an editor.
 
 A version that's overwritten before tally can read it is never seen, as can happen while the watcher is stopped or saving. To rule that out, have the feed give each version its own name, such as pe-1.7.json. Old files can stay. With 310,000 of them, a watcher takes about 10 s to catch up when it starts and under 300 MB, and from then on publishes a new file in about half a second, even during a rescan. The feed should also rename each finished file into place. tally leaves a file alone while it's open for writing, but Linux can't always tell it so, as for another user's file. One that's then read halfway is counted if it passes the checks.
 
@@ -146,7 +146,7 @@ The proofs are about calls that return, and don't rule out a panic. Indexes, ove
 - That each file in the inbox is found, parsed and handed to the tally in order, that unfinished ones are left alone, and that a command line becomes the right decision or place.
 - That a lead is called safe, and the call is made, as soon as every ending allows it, and which of several later held versions an approval ends on. These are compared with a model that tries every ending of a tiny election.
 - That a whole night ends with the same results once its embargoes are lifted as it would have without them, which the model checks too. That a summary shows no count whose embargo begins while it runs, and that the watcher picks up a lifted embargo.
-- That a rescan misses nothing. Generated nights of unreported changes, mended elections and restored ledgers compare the watcher with `tally once`. The two can differ if a newer version arrives between a mend and the next rescan (see REVIEWS.md).
+- That a rescan misses nothing. Generated nights of unreported changes, mended elections and restored ledgers compare the watcher with `tally once`.
 - That a ledger from before there were disputes or embargoes still opens, and that no command waits at a named pipe.
 - The log, the exit codes, and what `tally held` and `tally summary` print.
 - Watching, lost events, locking and signals, against the real kernel too. test/night.py plays a night of 6,200 districts and 12 candidates, with two states embargoed at first, at which size reading every file and publishing takes about 0.15 s. test/crowded.py leaves 50 versions of each in the inbox, and expects a new file to be published within 2 s, in under 400 MB. test/rewrite.py races the watcher against a feed that rewrites a file in place.

@@ -149,7 +149,7 @@ pub spec fn grows_into(earlier: Version, later: Version) -> Bool {
 // A newer version with an unused number is always accepted, or else held. No other changes
 // anything.
 pub spec fn is_offer(was: District, version: Version, outcome: Outcome, now: District) -> Bool {
-  if not was.is_news(version) {
+  if not was.is_news(version.sequence) {
     now == was and outcome is :known | :stale | :conflict
   } else if grows_into(was.accepted, version) {
     outcome == :accepted and now.accepted == version and keeps_newer(was, now)
@@ -192,10 +192,19 @@ pub fn District.offer(edit self, version: Version) -> Outcome {
   :accepted
 }
 
-spec fn District.is_news(self, version: Version) -> Bool {
-  version.sequence > @accepted.sequence
-    and (every each in @held { each.sequence != version.sequence })
-    and (every each in @rejected { each.sequence != version.sequence })
+spec fn District.is_news(self, sequence: Int) -> Bool {
+  sequence > @accepted.sequence
+    and (every each in @held { each.sequence != sequence })
+    and (every each in @rejected { each.sequence != sequence })
+}
+
+// Whether an offer with this number would be accepted or held.
+pub fn District.awaits(self, sequence: Int) -> Bool {
+  claim result == @is_news(sequence)
+
+  sequence > @accepted.sequence
+    and not @held.any(each => each.sequence == sequence)
+    and not @rejected.any(each => each.sequence == sequence)
 }
 
 // What's accepted is the approved version, or a later held one in which no count is lower. Nothing

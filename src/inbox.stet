@@ -29,10 +29,29 @@ type Seen {
 
 // A report that has been read, and isn't saved yet. A whole night's can be waiting at once, so it's
 // kept as bytes, which take a tenth of the room.
-type Arrival { name: Text, digest: Digest, district: Text, sequence: Int, packed: List<u8> }
+type Arrival {
+  name: Text,
+  digest: Digest,
+  district: Text,
+  sequence: Int,
+  registered: Int,
+  packed: List<u8>,
+}
 
 fn Arrival.report(self) -> Report {
   bytes.try_decode<Report>(@packed) else panic("it was packed from a report")
+}
+
+// The highest number of each district, among some reports.
+type Newest { numbers: Map<Text, Int> = Map() }
+
+fn Newest.add(edit self, arrival: Arrival) {
+  edit highest = @numbers.get_or_insert(arrival.district, arrival.sequence)
+  highest = max(highest, arrival.sequence)
+}
+
+fn Newest.comes_after(self, district: Str, sequence: Int) -> Bool {
+  @numbers.get(district) is some(highest) and highest > sequence
 }
 
 pub type Inbox {
@@ -102,7 +121,7 @@ pub fn Inbox.reconsider(edit self, saved: Tally) {
     if is_newer and not seen.is_unsaved { (seen.district, seen.sequence, name) } else { none }
   })
 
-  // They may take several batches, so each district's have to go in order.
+  // They may take several batches. In order, none has to be read again for a later one's sake.
   @to_rejudge = newer.sorted().map(((_, _, name)) => name)
   @to_rejudge.reverse()
 }
@@ -176,9 +195,9 @@ fn Inbox.read(edit self, folder: io.Folder, name: Str) -> Reading {
     return :nothing
   }
 
-  Report { district, sequence, .. } = report
+  Report { district, sequence, registered, .. } = report
   packed = bytes.encode(report)
-  :report(Arrival { name, digest: sha256(source), district, sequence, packed })
+  :report(Arrival { name, digest: sha256(source), district, sequence, registered, packed })
 }
 
 // Puts a report in the next batch, unless it's there already.
@@ -215,14 +234,37 @@ fn judge_all(edit count: Tally, arrivals: [Arrival]) -> List<Verdict> {
   verdicts
 }
 
+// Adds the files that the batch could overtake. They've been judged before, but the election may
+// have been mended since, or the ledger restored, and `reconsider` only runs at a scan.
+fn Inbox.read_earlier(edit self, count: Tally) {
+  var newest = Newest {}
+  for arrival in @unsaved {
+    if arrival.registered == count.registered(arrival.district) { newest.add(arrival) }
+  }
+
+  names = @seen.filter_map((name, seen) => {
+    is_earlier = not seen.is_unsaved and newest.comes_after(seen.district, seen.sequence)
+    if is_earlier and count.awaits(seen.district, seen.sequence) { Text(name) } else { none }
+  })
+
+  if names.is_empty() { return }
+  folder = io.Folder.open_to_read(@desk.inbox()) catch io.Error { reason: :missing, .. } { return }
+  for name in names { @read_again(folder, name) }
+}
+
 // Counts and publishes the reports that have been read. If they may not have been saved, they're
 // kept for another try.
 pub fn Inbox.deliver(edit self) {
-  // In the feed's own order, a count that goes down is compared with the one that it revises.
-  @unsaved.sort_by(arrival => arrival.sequence)
-
   var verdicts = List<Verdict>(), unpublished: Unpublished? = none
-  @desk.change((edit count) => verdicts = judge_all(edit count, @unsaved)) catch Unpublished(e) {
+  desk = copy @desk
+  desk.change((edit count) => {
+    // This has to go by the very election that judges the batch, since a mend can come at any time.
+    @read_earlier(count)
+
+    // In the feed's own order, a count that goes down is compared with the one that it revises.
+    @unsaved.sort_by(arrival => arrival.sequence)
+    verdicts = judge_all(edit count, @unsaved)
+  }) catch Unpublished(e) {
     unpublished = e
   }
 

@@ -1,10 +1,13 @@
 // If a district's versions come in order, each under its own name, and stay in the inbox, none that
 // fits the election is skipped for a later one. test/order.py tries that against the real kernel.
+import io
 import json
 import sim
-import server/scenarios { HostProcess, main_host, run_command, start_command, wait, write_file }
+import server/scenarios {
+  HostProcess, main_host, read_file, remove_file, run_command, start_command, wait, write_file,
+}
 import ./main
-import ./nights { published, send_version, set_up_night, two_way, write_election }
+import ./nights { ledger_file, published, send_version, set_up_night, two_way, write_election }
 import ./version { Report }
 
 fn on_the_night(scene: fn()) {
@@ -56,6 +59,40 @@ test "a disputed version comes before one that follows the mend" with scenarios 
     wait(1s)
     expect_versions(2, [3])
     expect published().call.outcome == :open
+  })
+}
+
+test "the versions that a restored ledger lacks come before a new one" with scenarios {
+  on_the_night(() => {
+    _ = start_command("watch night")
+    send_version("a", 1, 1000, 100, 100)
+    wait(1s)
+    backup = read_file(ledger_file) else panic("it was saved")
+    send_version("a", 2, 1000, 200, 700)
+    wait(1s)
+    write_file(ledger_file, backup)
+    send_version("a", 3, 1000, 800, 100)
+    wait(1s)
+    expect_versions(2, [3])
+  })
+}
+
+test "a version doesn't wait for an earlier one that has gone" with scenarios {
+  on_the_night(() => {
+    _ = start_command("watch night")
+    send_version("a", 1, 1100, 200, 700)
+    wait(1s)
+    write_file("night/election.json", "half saved")
+    send_version("a", 2, 1100, 800, 100)
+    wait(1s)
+    remove_file("night/inbox/a.1.json")
+    if each(true, false) {
+      main_host().run_function(() => io.remove_tree("night/inbox"))
+    }
+
+    write_election([("a", 1100), ("b", 100)])
+    wait(2s)
+    expect_versions(2, [])
   })
 }
 

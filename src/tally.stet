@@ -333,6 +333,10 @@ pub fn Tally.accepted_sequence(self, id: Str) -> Sequence {
   if @positions.get(id) is some(at) { @districts[at].accepted.sequence } else { 0 }
 }
 
+pub fn Tally.awaits(self, id: Str, sequence: Int) -> Bool {
+  @positions.get(id) is some(at) and @districts[at].awaits(sequence)
+}
+
 pub type Decision = approve | reject
 
 // Returns false if that version isn't waiting for this decision.
