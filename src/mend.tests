@@ -80,3 +80,41 @@ test "a dispute whose version can't be counted after a mend waits for an editor"
     expect published().call.winner == "Ana" and held() == "Nothing is held.\n"
   })
 }
+
+test "a rejected version doesn't stop the election from being mended back" with scenarios {
+  with_a_dispute(() => {
+    mend(1100)
+    expect run_command("once night").stderr.contains("held version 2 of a")
+    expect run_command("reject night a 2") == CommandResult { stdout: "Rejected version 2 of a.\n" }
+
+    mend(1000)
+    number = each(3, 2)  // The rejected version's number is free again.
+    send(Report { ..two_way("a", number, 1000, 200, 700), absent: 100 })
+    expect run_command("approve night a 2").stderr == "tally: version 2 of a isn't held\n"
+    expect run_command("once night").exit_code == 0
+    expect published().call.outcome == :open
+    expect held() == """
+      a (Recife, PE): version {number} would replace version 1
+        Ana: 700 -> 200 (down 500)
+        Bruno: 200 -> 700
+
+      """
+  })
+}
+
+test "a held version blocks a mend that it doesn't fit, until it's rejected" with scenarios {
+  with_a_dispute(() => {
+    mend(1100)
+    expect run_command("once night").stderr.contains("held version 2 of a")
+    remove_file("night/inbox/a.json")
+    mend(1000)
+    blocked = run_command("once night")
+    expect blocked.exit_code == 1 and blocked.stderr.contains("doesn't fit the election")
+
+    mend(1100)
+    expect run_command("reject night a 2").exit_code == 0
+    mend(1000)
+    expect run_command("once night") == CommandResult {}
+    expect published().national.registered == 1100 and published().call.winner == "Ana"
+  })
+}
