@@ -29,8 +29,8 @@ fn Count.is_at_least(self, columns: [Int]) -> Bool {
 
 type Step = arrive(Which, Count) | approve(Which, Number) | reject(Which, Number) | restart
 
-// The model forgets nothing. It keeps the first valid version of each number, and what became of
-// it.
+// The model keeps the first valid version of each number, and what became of it. It forgets only a
+// rejected one that a mend leaves no room for.
 type Fate = counted | waiting | set_aside
 
 type Model {
@@ -96,15 +96,18 @@ fn Model.reject(edit self, number: Int) {
   if @disputes().any(((disputed, _)) => disputed == number) { @rejected_disputes.push(number) }
 }
 
-// Whether the election could give the district this many voters, and lose none of its versions.
+// Whether the election could give the district this many voters, and lose no version that matters.
 fn Model.has_room(self, voters: Voters) -> Bool {
-  @versions.all((number, (count, _)) => {
-    is_kept = number >= @sequence() or number == @embargoed_at
+  @versions.all((number, (count, fate)) => {
+    is_kept = (number >= @sequence() and fate != :set_aside) or number == @embargoed_at
     not is_kept or (voters > 0 and count.columns().sum() <= voters)
   })
 }
 
-fn Model.mend(edit self, voters: Voters) { @registered = voters }
+fn Model.mend(edit self, voters: Voters) {
+  @registered = voters
+  @versions.retain((_, (count, fate)) => fate != :set_aside or count.columns().sum() <= voters)
+}
 
 // Every set of votes that the district could finish with.
 fn Model.endings(self) -> List<List<Int>> {

@@ -5,7 +5,7 @@ import ./disputes {
 import ./district { District, Outcome, could_have, grows_into, is_approval, is_offer, is_rejection }
 import ./election { Election, People, has_distinct_ids }
 import ./ledger { History, Ledger, Mismatch }
-import ./version { Report, Sequence }
+import ./version { Report, Sequence, is_possible }
 
 pub type Tally {
   pub readonly candidates: List<Text>,
@@ -205,6 +205,21 @@ pub proof fn mending_keeps_counts(count: Tally, mended: Election) {
       }
     }
   }
+}
+
+// A mend only needs room for what's counted, held or shown, so no rejected version can stop it.
+pub proof fn rejections_block_no_mend(count: Tally, mended: Election) {
+  require has_distinct_ids(mended.districts), mended.candidates == count.candidates
+  require every was in count.districts {
+    was.accepted.sequence == 0 or any place in mended.districts {
+      place.id == was.place.id
+        and every version in [was.accepted, was.stand_in else was.accepted] + was.held {
+          is_possible(version, count.candidates.size, place.registered)
+        }
+    }
+  }
+
+  claim Tally.restore(mended, count.ledger()) returns _
 }
 
 // However the election is mended, every dispute stays as it was. Their numbers begin at 1.
