@@ -21,12 +21,14 @@ These assume that nobody but tally changes state/.
 12. No count that arrives for a state while it's embargoed is published before the embargo is lifted.
 13. Once every embargo is lifted, the results are just what they'd have been without any.
 14. A mend by itself never ends a dispute.
+15. A rejected version never stops publishing.
 
 ## Other rules
 - Blank, null and absent are counts too, so a version that lowers one of them is held.
 - A district can have several held versions. Accepting a version ends the holds on older ones, with no editor needed, and leaves newer ones held.
 - Approving a version also accepts, in order, each later held one in which nothing goes down from the one before.
-- A rejected version no longer counts against the lead, and isn't held again. It can be approved until a newer one is accepted.
+- A rejected version no longer counts against the lead, and isn't held again. It can be approved until a newer one is accepted, or a mend forgets it.
+- A mend only forgets a rejected version for good once a command has saved under it, which `held` and `summary` don't. If that number's dispute was rejected too, it still isn't disputed again.
 - A refused file doesn't use up its sequence number, and has no effect on the lead unless it's disputed.
 - The first version with a sequence number stands. Another with that number and other counts is refused, and doesn't go to an editor.
 - A dispute's rejection can't be undone.
@@ -46,7 +48,7 @@ These assume that nobody but tally changes state/.
 - A scan reads new names first, and then goes through the other files between batches. So in a crowded inbox, a change that Linux doesn't report can be overtaken by a newer version, and is then ignored as late.
 - The inbox may be a link, but not to a place outside the night's folder.
 - An election has at least two candidates, and a district has at most a billion voters. A city is known by its state and its name.
-- election.json may be mended during the count. Nothing is published while it changes the candidates or their order, drops a district that has reported, or has too few voters for a saved version. The candidates are fixed by the first run, even if no district has reported.
+- election.json may be mended during the count. Nothing is published while it changes the candidates or their order, drops a district that has reported, or has too few voters for an accepted, held or shown version. The candidates are fixed by the first run, even if no district has reported.
 - An embargoed state's files are judged, saved, logged and decided on like any others. In the results and the summary its districts haven't reported, but their disputes count.
 - A version that was saved while its district had no embargo counts as published, even if the results file couldn't be written then. It stays up under a later embargo, even if an editor approves a lower one meanwhile.
 - The worst margins and the call take all of an embargoed district's voters as uncounted, even if it still shows an earlier version.

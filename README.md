@@ -57,6 +57,8 @@ They can all run at the same time, and a decision is published at once, even if 
 
 **A dispute** is a refused file that gives more registered voters than election.json does, would pass every check if its figure were right, and is newer than its district's accepted version. A district that election.json omits has 0 voters for this. The file enters no total, but the dispute is saved, and outlasts it. There's one for each district and number, with the highest figure seen. It ends when a version with its number or a higher one is accepted, when one with its number becomes held while election.json gives at least that figure, or by `tally reject`, after which that number isn't disputed again. It can't be approved, and a mend to election.json doesn't end it. After a mend to the file's figure, the file is counted or held at the next scan, or as soon as a later version comes. If it has gone, or the mend gives another figure, the dispute waits for a later version or an editor.
 
+**A mend** is a change to election.json during the count. If it leaves a district fewer voters than a rejected version's `total` plus `absent`, that version is forgotten: it can't be approved, and its number is free again. An accepted or held version that doesn't fit blocks the mend, and so does one that's still shown under an embargo. Commands then fail with "doesn't fit the election", and nothing is published. To get past a held one, put the old figure back, `tally reject` that version, and mend again.
+
 A version that's overwritten before tally can read it is never seen, as can happen while the watcher is stopped or saving. To rule that out, have the feed give each version its own name, such as pe-1.7.json. Old files can stay. With 310,000 of them, a watcher takes about 10 s to catch up when it starts and under 300 MB, and from then on publishes a new file in about half a second, even during a rescan. The feed should also rename each finished file into place. tally leaves a file alone while it's open for writing, but Linux can't always tell it so, as for another user's file. One that's then read halfway is counted if it passes the checks.
 
 **The results** have `candidates`, `lead`, `call`, `national`, `states`, `cities` and `districts`. Each set of totals has `votes` (in the order of `candidates`), `blank`, `null`, `absent`, `uncounted` and `registered`. A district's row also has the `sequence` that's counted, which is 0 before its first, and those that are `held`.
@@ -132,7 +134,7 @@ A safe lead or a call can still be overturned by what the endings leave out:
 - A decision takes effect exactly when its version or dispute is waiting for it, and changes no other district. An approval accepts that version, or a later held one in which no count is lower. A version stays held until it's rejected, or it or a newer one is accepted.
 
 **From one batch or command to the next**
-- The ledger's JSON has every accepted, held and rejected version, every stand-in and every dispute. Restoring it gives each district the same ones, even in a mended election, but for the embargoes that the mend begins or lifts. It fails only if they don't fit that election.
+- The ledger's JSON has every accepted, held and rejected version, every stand-in and every dispute. Restoring it gives each district the same ones, even in a mended election, but for the rejected versions that the mend leaves no room for, and the embargoes that it begins or lifts. It fails only if the rest don't fit that election, so never because of a rejected version.
 - A command's election is the one in election.json, and its count comes from the ledger that it read. It starts from nothing only if it found neither a ledger nor results.
 - Between what a command loads and what it saves, no district is lost, an accepted version is only replaced by one with a higher number, and no count goes down unless an approval took effect. So a vanished file keeps its count, as long as the ledger that's read is the last one saved.
 - A change takes one exclusive lock on state/ before it loads the ledger, and still has it when it saves and publishes.

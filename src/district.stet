@@ -59,6 +59,11 @@ pub fn District.as_shown(self) -> District {
   District { place: @place, accepted: stand_in, stand_in }
 }
 
+// The rejected versions that an electorate has room for. A mend forgets the others.
+pub spec fn remembered(rejected: [Version], registered: Int) -> [Version] {
+  rejected.filter(each => each.votes.sum() + each.blank + each.null + each.absent <= registered)
+}
+
 // A district with this electorate could have reported these versions.
 pub spec fn could_have(
   history: History,
@@ -69,14 +74,16 @@ pub spec fn could_have(
   history.accepted.sequence > 0
     and is_possible(history.accepted, candidate_count, registered)
     and (every version in history.held { may_follow(history.accepted, version, registered) })
-    and (every version in history.rejected { may_follow(history.accepted, version, registered) })
+    and (every version in remembered(history.rejected, registered) {
+      may_follow(history.accepted, version, registered)
+    })
     and (not is_embargoed or may_stand_in(history.shown(), history.accepted, registered))
 }
 
 pub spec fn District.has_history(self, history: History) -> Bool {
   @accepted == history.accepted
     and @held == history.held
-    and @rejected == history.rejected
+    and @rejected == remembered(history.rejected, @place.registered)
     and (@stand_in is none or @stand_in == history.shown())
 }
 
@@ -95,7 +102,8 @@ pub fn District.restore(
       and district.accepted.votes.size == candidate_count
   }
 
-  History { accepted, held, rejected, .. } = history
+  History { accepted, held, .. } = history
+  rejected = history.rejected.filter(each => each.uncounted(place.registered) >= 0)
   if accepted.sequence == 0 or not accepted.fits(candidate_count, place.registered) { return none }
   if not (held + rejected).all(
     each => each.sequence > accepted.sequence and each.fits(candidate_count, place.registered)

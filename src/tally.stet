@@ -2,7 +2,9 @@
 import ./disputes {
   Disputes, ends, has_given_way, has_no_ended_dispute, is_raised, is_set_aside, is_settled,
 }
-import ./district { District, Outcome, could_have, grows_into, is_approval, is_offer, is_rejection }
+import ./district {
+  District, Outcome, could_have, grows_into, is_approval, is_offer, is_rejection, remembered,
+}
 import ./election { Election, People, has_distinct_ids }
 import ./ledger { History, Ledger, Mismatch }
 import ./version { Report, Sequence, is_possible }
@@ -78,7 +80,8 @@ pub fn Tally.as_shown(self) -> Tally {
   Tally { ..self, districts: @districts.map(each => each.as_shown()) }
 }
 
-// The ledger has all the versions of each district that has reported, and nothing else.
+// The ledger has all the versions of each district that has reported, and no others but rejected
+// ones that a mend has left no room for.
 pub spec fn Tally.is_recorded_in(self, saved: Ledger) -> Bool {
   saved.candidates == @candidates
     and (every each in @districts { is_entry(saved.districts.get(each.place.id), each) })
@@ -167,7 +170,7 @@ pub fn Tally.restore(election: Election, saved: Ledger) -> Tally {
 pub fn Tally.ledger(self) -> Ledger {
   claim @is_recorded_in(result) and identical(result.disputes, @disputes)
   claim every each in @districts {
-    if result.districts.get(each.place.id) is some(history) { history.stand_in == each.stand_in }
+    if result.districts.get(each.place.id) is some(history) { history == each.history() }
   }
 
   var districts = Map<Text, History>()
@@ -177,9 +180,7 @@ pub fn Tally.ledger(self) -> Ledger {
     }
 
     invariant every id, history in districts {
-      @positions.get(id) is some(done)
-        and done < at
-        and history.stand_in == @districts[done].stand_in
+      @positions.get(id) is some(done) and done < at and history == @districts[done].history()
     }
 
     if each.accepted.sequence > 0 { districts[each.place.id] = each.history() }
@@ -194,14 +195,16 @@ pub proof fn restoring_undoes_saving(count: Tally, election: Election) {
   claim Tally.restore(election, count.ledger()).districts == count.districts
 }
 
-// However the election is mended, no district that has reported loses a version, or gains one.
+// However the election is mended, no district that has reported gains a version, or loses any but
+// the rejected ones that it no longer has room for.
 pub proof fn mending_keeps_counts(count: Tally, mended: Election) {
   require has_distinct_ids(mended.districts)
   claim if Tally.restore(mended, count.ledger()) returns restored {
     every was in count.districts {
       was.accepted.sequence == 0 or any now in restored.districts {
         now.place.id == was.place.id
-          and (now.accepted, now.held, now.rejected) == (was.accepted, was.held, was.rejected)
+          and (now.accepted, now.held) == (was.accepted, was.held)
+          and now.rejected == remembered(was.rejected, now.place.registered)
       }
     }
   }
@@ -219,7 +222,27 @@ pub proof fn rejections_block_no_mend(count: Tally, mended: Election) {
     }
   }
 
-  claim Tally.restore(mended, count.ledger()) returns _
+  claim suits(count.ledger(), mended)  // `restore` succeeds exactly then.
+
+  saved = count.ledger()
+  prove every id, history in saved.districts {
+    any was in count.districts {
+      was.place.id == id and was.accepted.sequence > 0 and history == was.history()
+    }
+  }
+
+  prove every was in count.districts {
+    every place in mended.districts {
+      if was.accepted.sequence > 0 and place.id == was.place.id {
+        could_have(
+          was.history(),
+          count.candidates.size,
+          place.registered,
+          mended.embargoed.has(place.state),
+        )
+      }
+    }
+  }
 }
 
 // However the election is mended, every dispute stays as it was. Their numbers begin at 1.

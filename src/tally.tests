@@ -120,6 +120,15 @@ test "a dispute outlasts a mend, and ends when its number is held with at least 
   expect count.disputes.highest("a") == left
 }
 
+test "a mend forgets a rejected version only if its total and absent exceed the new figure" {
+  var count = tally_of([report("a", 1, 9, 9), report("a", 2, 8, 30, absent: 12)])
+  expect count.decide(:reject, "a", 2)
+  (voters, is_kept) = each((50, true), (49, false))
+  count.mend(u8(voters))
+  count.mend(100)
+  expect count.decide(:approve, "a", 2) == is_kept
+}
+
 test "a version that was held before a mend doesn't end its number's dispute after it" {
   var count = tally_of([report("a", 1, 9, 9), with_voters("a", 2, 100)])
   count.refuse(with_voters("a", 2, 200))
