@@ -96,6 +96,19 @@ test "a version doesn't wait for an earlier one that has gone" with scenarios {
   })
 }
 
+// A listing takes time, and needn't have a file that arrives meanwhile, even if it has the next.
+test "a version that a listing missed comes before one that it found" with scenarios {
+  on_the_night(() => {
+    send_version("a", 50, 1000, 50, 50)
+    send_version("a", 51, 1000, 200, 700)
+    send_version("a", 52, 1000, 800, 100)
+    Fs.list.answer_next(:ok(["a.50.json", "a.52.json"]))
+    _ = start_command(each("watch night", "once night"))
+    wait(1s)
+    expect_versions(51, [52])
+  })
+}
+
 table Command  | arguments: Str {
   watch        | "watch night"
   rescan_often | "watch night --rescan 1s"

@@ -1,8 +1,8 @@
 #!/usr/bin/env python3
 """Checks that no version is skipped for a later one, in an election of 6,200 districts.
 
-Each version has its own name. Bruno's count drops at version 10, so a district that skips version 9
-accepts the drop, where it should hold it.
+Each version has its own name. Bruno's count drops at versions 10 and 14, so a district that skips
+the version before accepts the drop, where it should hold it.
 """
 import json
 import os
@@ -34,9 +34,10 @@ def once():
 
 def expect_versions(districts, accepted, held):
     with open("night/public/results.json") as file:
-        rows = json.load(file)["districts"][:districts]
+        published = json.load(file)["districts"]
+    rows = [published[district] for district in districts]
     wrong = [row for row in rows if (row["sequence"], row["held"]) != (accepted, held)]
-    assert not wrong, f"{len(wrong)} of {districts} districts are wrong, such as {wrong[0]}"
+    assert not wrong, f"{len(wrong)} of {len(districts)} districts are wrong, such as {wrong[0]}"
 
 
 def stop_while_catching_up(delay, stop):
@@ -47,7 +48,26 @@ def stop_while_catching_up(delay, stop):
     watcher.send_signal(stop)
     watcher.wait()
     once()
-    expect_versions(DISTRICTS, 9, [10, 11, 12])
+    expect_versions(range(DISTRICTS), 9, [10, 11, 12])
+
+
+def send_while_scanning(districts, *command):
+    """Listing this inbox takes long enough for many pairs of versions to arrive meanwhile."""
+    process = start(*command)
+    try:
+        for district in districts:
+            if process.poll() is not None:
+                assert process.returncode == 0
+                process = start(*command)
+            send(district, 13, 100, 800)
+            time.sleep(0.001)
+            send(district, 14, 300, 650)
+            time.sleep(0.001)
+    finally:
+        process.terminate()
+        process.wait()
+    once()
+    expect_versions(districts, 13, [14])
 
 
 os.makedirs("night/inbox")
@@ -65,3 +85,6 @@ for sequence in range(1, 13):
 
 for delay, stop in [(0.4, signal.SIGTERM), (0.8, signal.SIGINT), (1.2, signal.SIGHUP)]:
     stop_while_catching_up(delay, stop)
+
+send_while_scanning(range(0, DISTRICTS, 2), "watch", "night", "--rescan", "1s")
+send_while_scanning(range(1, DISTRICTS, 2), "once", "night")
