@@ -7,7 +7,9 @@ import server/scenarios {
   HostProcess, main_host, read_file, remove_file, run_command, start_command, wait, write_file,
 }
 import ./main
-import ./nights { ledger_file, published, send_version, set_up_night, two_way, write_election }
+import ./nights {
+  ledger_file, published, send, send_version, set_up_night, two_way, write_election,
+}
 import ./version { Report }
 
 fn on_the_night(scene: fn()) {
@@ -148,17 +150,20 @@ type Feed {
   log: Text = "",
 }
 
-fn Feed.send(edit self, version: Sent) {
+// Returns the file's name.
+fn Feed.send(edit self, version: Sent) -> Text {
   @sent.push(version.electorate)
   number = @sent.size
   report = two_way("a", number, version.electorate.voters, u16(number + version.votes), 0)
-  write_file("night/inbox/{version.prefix}.{number}.json", json.encode(report))
+  name = "{version.prefix}.{number}.json"
+  write_file("night/inbox/{name}", json.encode(report))
+  name
 }
 
 fn Feed.after(take self, events: [Event], command: Command, process: HostProcess) -> Feed {
   for event in events {
     match event {
-      :arrive(version) => @send(version)
+      :arrive(version) => _ = @send(version)
       :mend(electorate) => {
         @electorate = electorate
         write_election([("a", electorate.voters), ("b", 100)])
@@ -172,7 +177,7 @@ fn Feed.after(take self, events: [Event], command: Command, process: HostProcess
 }
 
 fn Feed.play(edit self, run: Run) {
-  for version in run.waiting { @send(version) }
+  for version in run.waiting { _ = @send(version) }
   main_host().edit_disk(disk => disk.max_watches = if run.command == :poll { 0 } else { none })
   process = start_command(run.command.arguments)
   for strike in run.strikes + [Strike { after: max_operations, events: [:stop] }] {
@@ -227,7 +232,7 @@ const backwards: List<Sent> = [3, 2, 1].map(prefix => Sent { prefix: u8(prefix),
 test "the tests below leave out no file operation" with scenarios {
   on_the_night(() => {
     var feed = Feed {}
-    for version in backwards { feed.send(version) }
+    for version in backwards { _ = feed.send(version) }
     _ = start_command("watch night")
     expect sim.pause_at_file_operation(max_operations, 1m, () => wait(1s), _ => true).1 is none
   })
@@ -250,4 +255,39 @@ test "no version is skipped, wherever a mend lets it fit" with scenarios {
   }
 
   expect_none_skipped([run])
+}
+
+// The versions that arrive during one listing. It may have any of them, and the next has them all.
+type Wave = List<Newcomer> where it.size <= 4
+data Newcomer { version: Sent, is_listed: Bool }
+type Waves = List<Wave> where it.size <= 4
+
+test "no version is skipped, whichever new files each listing has" (
+  waves: Waves,
+  command: Command,
+  has_stray: Bool,
+) with scenarios {
+  on_the_night(() => {
+    var feed = Feed {}, names = List<Text>()
+    if has_stray {
+      // It's refused, so its number says nothing of which versions have come.
+      send(Report { ..two_way("a", 1000, 1000, 1, 1), total: 0 })
+      names.push("a.json")
+    }
+
+    for wave in waves {
+      var listing = copy names
+      for newcomer in wave {
+        name = feed.send(newcomer.version)
+        if newcomer.is_listed { listing.push(name) }
+        names.push(name)
+      }
+
+      Fs.list.answer_next(:ok(listing.sorted()))
+    }
+
+    feed.play(Run { waiting: [], command, strikes: [] })
+    for _ in waves { feed.play(Run { waiting: [], command: :once, strikes: [] }) }
+    feed.check_log()
+  })
 }
