@@ -22,6 +22,7 @@ These assume that nobody but tally changes state/.
 13. Once every embargo is lifted, the results are just what they'd have been without any.
 14. A mend by itself never ends a dispute.
 15. A rejected version never stops publishing.
+16. If a district's versions are renamed into place in order, each under its own name, and stay there, none that fits election.json is skipped for a later one, whatever stop, scan or mend comes between.
 
 ## Other rules
 - Blank, null and absent are counts too, so a version that lowers one of them is held.
@@ -45,7 +46,7 @@ These assume that nobody but tally changes state/.
 - A watcher doesn't call a file older if it accepted that file itself, and the file hasn't changed. Another watcher, or `once`, does.
 - A scan judges an unchanged file again only if it's newer than its district's accepted version, as it may be if it was refused or the ledger has been restored. Nothing more is logged of the others.
 - A watcher that's stopped saves what it has read, except for the files of a scan that it hadn't finished. Those are left to the next run.
-- A scan reads new names first, and then goes through the other files between batches. So in a crowded inbox, a change that Linux doesn't report can be overtaken by a newer version, and is then ignored as late.
+- A scan reads new names first, and then goes through the other files between batches. A file that arrives during a scan may be left to its event or the next run, unless the scan has found a later version of its district.
 - The inbox may be a link, but not to a place outside the night's folder.
 - An election has at least two candidates, and a district has at most a billion voters. A city is known by its state and its name.
 - election.json may be mended during the count. Nothing is published while it changes the candidates or their order, drops a district that has reported, or has too few voters for an accepted, held or shown version. The candidates are fixed by the first run, even if no district has reported.

@@ -59,7 +59,7 @@ They can all run at the same time, and a decision is published at once, even if 
 
 **A mend** is a change to election.json during the count. If it leaves a district fewer voters than a rejected version's `total` plus `absent`, that version is forgotten: it can't be approved, and its number is free again. An accepted or held version that doesn't fit blocks the mend, and so does one that's still shown under an embargo. Commands then fail with "doesn't fit the election", and nothing is published. To get past a held one, put the old figure back, `tally reject` that version, and mend again.
 
-A version that's overwritten before tally can read it is never seen, as can happen while the watcher is stopped or saving. To rule that out, have the feed give each version its own name, such as pe-1.7.json. Old files can stay. With 310,000 of them, a watcher takes about 10 s to catch up when it starts and under 300 MB, and from then on publishes a new file in about half a second, even during a rescan. The feed should also rename each finished file into place. tally leaves a file alone while it's open for writing, but Linux can't always tell it so, as for another user's file. One that's then read halfway is counted if it passes the checks.
+**The feed** should give each version a new name, such as pe-1.7.json, rename each finished file into place in order, and leave it there. Then no version that fits election.json is skipped for a later one, whatever stop, scan or mend comes between. "Limits" says what can still be missed. With 310,000 old files, a watcher takes about 10 s to catch up when it starts and under 300 MB, and from then on publishes a new file in about half a second, even during a rescan. tally leaves a file alone while it's open for writing, but Linux can't always tell it so, as for another user's file. One that's then read halfway is counted if it passes the checks.
 
 **The results** have `candidates`, `lead`, `call`, `national`, `states`, `cities` and `districts`. Each set of totals has `votes` (in the order of `candidates`), `blank`, `null`, `absent`, `uncounted` and `registered`. A district's row also has the `sequence` that's counted, which is 0 before its first, and those that are `held`.
 
@@ -95,6 +95,7 @@ Top two: Ana, Bruno
 
 ## Limits
 
+- In an inbox of any size, a version may be missed if it's overwritten before tally reads it, or if Linux doesn't report its arrival, as for a hard link or a write over NFS. So may one whose file can't be read, or is still open for writing, when the next version is counted. The next is then compared with the last one that was accepted, so a drop from the missed one isn't held.
 - A far too high sequence number stands until the feed passes it.
 - A late, older version is ignored, whatever its counts.
 - A ledger that's restored from a backup is trusted, and takes the results back.
@@ -148,6 +149,7 @@ The proofs are about calls that return, and don't rule out a panic. Indexes, ove
 - That each file in the inbox is found, parsed and handed to the tally in order, that unfinished ones are left alone, and that a command line becomes the right decision or place.
 - That a lead is called safe, and the call is made, as soon as every ending allows it, and which of several later held versions an approval ends on. These are compared with a model that tries every ending of a tiny election.
 - That a whole night ends with the same results once its embargoes are lifted as it would have without them, which the model checks too. That a summary shows no count whose embargo begins while it runs, and that the watcher picks up a lifted embargo.
+- That no version is skipped for a later one. Generated nights have stops, mends and listings that miss new files. test/order.py stops a watcher that's catching up with 6,200 districts, and races the feed against its scans and against `tally once`.
 - That a rescan misses nothing. Generated nights of unreported changes, mended elections and restored ledgers compare the watcher with `tally once`.
 - That a ledger from before there were disputes or embargoes still opens, and that no command waits at a named pipe.
 - The log, the exit codes, and what `tally held` and `tally summary` print.

@@ -90,26 +90,72 @@ fn read_finished(folder: io.Folder, name: Str) -> List<u8>? {
   none
 }
 
+fn list_district_files(folder: io.Folder) -> List<Text> {
+  var names = folder.list_names()
+  names.retain(name => is_district_file(name))
+  names
+}
+
 // Reads the files that are new. Those that have been seen are left to `recheck`.
 pub fn Inbox.scan(edit self) {
   // Names say nothing of order, so part of a scan could have a version and not the one before it.
   claim if fails { @unsaved == old @unsaved }
 
-  folder = io.Folder.open_to_read(@desk.inbox())
-  names = Set.of(folder.list_names().filter(name => is_district_file(name)))
+  @read_new(@survey())
+}
+
+// The first half of a scan. Returns the names that are new.
+pub fn Inbox.survey(edit self) -> List<Text> {
+  names = Set.of(list_district_files(io.Folder.open_to_read(@desk.inbox())))
   @seen.retain((name, _) => names.has(name))
   @complaints.retain((name, _) => names.has(name))
-  var found = List<Arrival>()
+  var unseen = List<Text>()
   for name in names {
     if edit @seen.get(name) is some(seen) {
       if not seen.is_queued { @to_recheck.push_back(name) }
       seen.is_queued = true
-    } else if @read_listed(folder, name) is some(arrival) {
-      found.push(arrival)
+    } else {
+      unseen.push(name)
     }
   }
 
+  unseen
+}
+
+// The second half. A listing can miss a file that arrives meanwhile, and still have the next
+// version. The next listing has both, so this goes back for the versions that come before those it
+// has found. It leaves any others to their events or the next scan, or it might never finish.
+pub fn Inbox.read_new(edit self, take names: List<Text>) {
+  claim if fails { @unsaved == old @unsaved }
+
+  folder = io.Folder.open_to_read(@desk.inbox())
+  var tried = Set<Text>(), found = List<Arrival>()
+  var latest = @read_untried(folder, names, edit tried)
+  while not latest.is_empty() {
+    var newest = Newest {}
+    for arrival in latest { newest.add(arrival) }
+    found.append(latest)
+    latest = @read_untried(folder, list_district_files(folder), edit tried)
+    latest.retain(arrival => newest.comes_after(arrival.district, arrival.sequence))
+  }
+
   for arrival in take found { @keep(arrival) }
+}
+
+fn Inbox.read_untried(
+  edit self,
+  folder: io.Folder,
+  take names: List<Text>,
+  edit tried: Set<Text>,
+) -> List<Arrival> {
+  var arrivals = List<Arrival>()
+  for name in take names {
+    if @seen.has(name) or tried.has(name) { continue }
+    if @read_listed(folder, name) is some(arrival) { arrivals.push(arrival) }
+    tried.add(name)
+  }
+
+  arrivals
 }
 
 // An unchanged file can come to count if the election is mended or the ledger restored, but only if

@@ -111,6 +111,30 @@ test "a version that a listing missed comes before one that it found" with scena
   })
 }
 
+test "a new name and one that's used again keep their order, at any point of a rescan"
+    with scenarios {
+  on_the_night(() => {
+    send(two_way("a", 1, 1000, 100, 100))
+    _ = start_command("watch night")
+    wait(1s)
+    (second, third) = each(("a.2.json", "a.json"), ("a.json", "a.3.json"))
+    operation = each(1..=70)
+    (_, arrival) = sim.pause_at_file_operation(
+      operation,
+      1m,
+      () => wait(10s),
+      _ => {
+        write_file("night/inbox/{second}", json.encode(two_way("a", 2, 1000, 200, 700)))
+        write_file("night/inbox/{third}", json.encode(two_way("a", 3, 1000, 800, 100)))
+      },
+    )
+
+    if operation == 70 { expect arrival is none }  // So no operation was left out.
+    wait(1s)
+    if arrival is not none { expect_versions(2, [3]) }
+  })
+}
+
 table Command  | arguments: Str {
   watch        | "watch night"
   rescan_often | "watch night --rescan 1s"

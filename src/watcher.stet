@@ -14,7 +14,7 @@ const open_file_delay = 20ms
 
 // The watcher takes turns between checking old files and waiting for events.
 const recheck_slice = 100ms
-const recheck_gap = 10ms
+const min_wait = 10ms  // long enough to get those that have already come
 
 type Watcher {
   desk: Desk,
@@ -54,11 +54,13 @@ pub fn run(desk: Desk, rescan_interval: Duration) {
 fn Watcher.take_turn(edit self) {
   if Clock.monotonic() >= @next_scan { @scan() }
   if @is_rechecking { @recheck() }
-  if @is_delivery_due and Clock.monotonic() >= @earliest_delivery { @deliver() }
 
   wake = if @is_delivery_due { min(@next_scan, @earliest_delivery) } else { @next_scan }
-  rest = if @is_rechecking { recheck_gap } else { max(wake - Clock.monotonic(), 1ms) }
+  rest = if @is_rechecking { min_wait } else { max(wake - Clock.monotonic(), min_wait) }
   @await_changes(rest) catch e { @lose_watch("{e}") }
+
+  // This comes last, as a recheck may have found a version whose forerunner's event was waiting.
+  if @is_delivery_due and Clock.monotonic() >= @earliest_delivery { @deliver() }
 }
 
 // Events miss some changes, such as a write over NFS, a new hard link or a link that now leads to
@@ -69,24 +71,40 @@ fn Watcher.scan(edit self) {
 
   // The watch begins first, so that no file can arrive unseen between the two.
   var trouble: LogLine? = none
-  @watch() catch e { trouble = "{e}" }
+  was_watching = @watch() catch e {
+    trouble = "{e}"
+    false
+  }
 
-  @files.scan() catch e { trouble = "{e}" }
+  @read_new_files(was_watching) catch e { trouble = "{e}" }
   @files.reconsider(@desk.load()) catch _ {}  // The delivery will say what's wrong.
   @is_rechecking = true
 
   if trouble is some(reason) { return @lose_watch(reason) }
   @reading.succeed()
-  @next_scan = Clock.monotonic() + @rescan_interval
+
+  // If events were lost meanwhile, another scan is due at once.
+  if @events is not none { @next_scan = Clock.monotonic() + @rescan_interval }
+}
+
+fn Watcher.read_new_files(edit self, was_watching: Bool) {
+  names = @files.survey()
+
+  // Events bring files in order, which spares a second listing. But those of a new watch could
+  // overtake what was there before it.
+  if was_watching { @await_changes(min_wait) }
+  @files.read_new(names)
 }
 
 // A watch is kept while the inbox is the same folder, since its unread events would go with it.
-fn Watcher.watch(edit self) {
+// Returns true if it was kept.
+fn Watcher.watch(edit self) -> Bool {
   found = io.stat(@desk.inbox())
   is_same = found is some(now) and @watched is some(was) and now.is_same_file(was)
-  if is_same and @events is not none { return }
+  if is_same and @events is not none { return true }
   @events = file_watch.watch_tree(@desk.inbox(), [])
   @watched = found
+  false
 }
 
 fn Watcher.recheck(edit self) {
