@@ -8,7 +8,7 @@ import ./ledger { Ledger }
 import ./results
 import ./tally { Tally }
 
-// A change takes a fraction of a second, so this only runs out if its process is stopped or stuck.
+// A change takes some seconds at most, so this only runs out if its process is stopped or stuck.
 const lock_wait = 30s
 
 pub type Desk { top: Path }

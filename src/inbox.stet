@@ -97,12 +97,7 @@ fn list_district_files(folder: io.Folder) -> List<Text> {
 }
 
 // Reads the files that are new. Those that have been seen are left to `recheck`.
-pub fn Inbox.scan(edit self) {
-  // Names say nothing of order, so part of a scan could have a version and not the one before it.
-  claim if fails { @unsaved == old @unsaved }
-
-  @read_new(@survey())
-}
+pub fn Inbox.scan(edit self) { @read_new(@survey()) }
 
 // The first half of a scan. Returns the names that are new.
 pub fn Inbox.survey(edit self) -> List<Text> {
@@ -126,6 +121,7 @@ pub fn Inbox.survey(edit self) -> List<Text> {
 // version. The next listing has both, so this goes back for the versions that come before those it
 // has found. It leaves any others to their events or the next scan, or it might never finish.
 pub fn Inbox.read_new(edit self, take names: List<Text>) {
+  // Names say nothing of order, so part of a scan could have a version and not the one before it.
   claim if fails { @unsaved == old @unsaved }
 
   folder = io.Folder.open_to_read(@desk.inbox())
