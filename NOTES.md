@@ -1,8 +1,7 @@
 # Notes
 
 ## Open questions
-1. **Should an embargo take down votes that are already on the site?** The ticket has an embargoed district look as if it hadn't reported, but rule 4 says that no published count goes down without an approval, and the ticket doesn't lift that rule. So a district that had been published before its embargo keeps showing that version, and only what comes later is withheld. If a late embargo should take those votes down, rule 4 needs that exception.
-2. **Does an embargo follow a district that a mend moves to another state?** It doesn't. The mend is taken to say where the district always was, so moving one out of an embargoed state publishes its count.
+1. **Should a district's later versions wait for a file that can't be read, or is still open for writing?** They don't, so rule 16 only covers files that are finished and readable. tally can't be sure whose file it is, and a writer that never closed it would freeze a district, or the whole site. README.md lists this under "Limits".
 
 ## Rules that always hold
 These assume that nobody but tally changes state/.
@@ -52,6 +51,7 @@ These assume that nobody but tally changes state/.
 - election.json may be mended during the count. Nothing is published while it changes the candidates or their order, drops a district that has reported, or has too few voters for an accepted, held or shown version. The candidates are fixed by the first run, even if no district has reported.
 - An embargoed state's files are judged, saved, logged and decided on like any others. In the results and the summary its districts haven't reported, but their disputes count.
 - A version that was saved while its district had no embargo counts as published, even if the results file couldn't be written then. It stays up under a later embargo, even if an editor approves a lower one meanwhile.
+- An embargo takes no published votes down, and doesn't follow a district that a mend moves to another state.
 - The worst margins and the call take all of an embargoed district's voters as uncounted, even if it still shows an earlier version.
 - Nothing is published while `embargoed` has a name that isn't exactly one of the election's states, or is anything but a list.
 - Nothing is published if the ledger is damaged, or is missing while there are results. To start again, as after a rehearsal, stop the watcher, remove state/ and public/, and empty the inbox.

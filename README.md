@@ -59,7 +59,7 @@ They can all run at the same time, and a decision is published at once, even if 
 
 **A mend** is a change to election.json during the count. If it leaves a district fewer voters than a rejected version's `total` plus `absent`, that version is forgotten: it can't be approved, and its number is free again. An accepted or held version that doesn't fit blocks the mend, and so does one that's still shown under an embargo. Commands then fail with "doesn't fit the election", and nothing is published. To get past a held one, put the old figure back, `tally reject` that version, and mend again.
 
-**The feed** should give each version a new name, such as pe-1.7.json, rename each finished file into place in order, and leave it there. Then no version that fits election.json is skipped for a later one, whatever stop, scan or mend comes between. "Limits" says what can still be missed. With 310,000 old files, a watcher takes about 10 s to catch up when it starts and under 300 MB, and from then on publishes a new file in about half a second, even during a rescan. tally leaves a file alone while it's open for writing, but Linux can't always tell it so, as for another user's file. One that's then read halfway is counted if it passes the checks.
+**The feed** should give each version a new name, such as pe-1.7.json, rename each finished file into place in order, and leave it there. Then no version that fits election.json is skipped for a later one, whatever stop, scan or mend comes between. "Limits" says what can still be missed. With 310,000 old files, a watcher takes about 10 s to catch up when it starts and under 300 MB, and from then on publishes a new file in about half a second, even during a rescan. After a mend, a new version waits for its district's earlier files to be judged again, which takes about 10 s if that's all 310,000. tally leaves a file alone while it's open for writing, but Linux can't always tell it so, as for another user's file. One that's then read halfway is counted if it passes the checks.
 
 **The results** have `candidates`, `lead`, `call`, `national`, `states`, `cities` and `districts`. Each set of totals has `votes` (in the order of `candidates`), `blank`, `null`, `absent`, `uncounted` and `registered`. A district's row also has the `sequence` that's counted, which is 0 before its first, and those that are `held`.
 

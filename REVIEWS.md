@@ -1,5 +1,7 @@
 # Reviews
 
+These describe the code as it was. Of their bugs, only the first review's third, a district id with a NUL, is still open. Its question 4 and the second review's questions 1 and 2 have led to new rules, and the owner has left the rest as built.
+
 ## 2027-01-07, second review, at 9844da6
 
 The code is as it was at 4bb0fe3, so the first review's bugs, below, are still open. Its conventions hold here too: votes are Ana/Bruno, and blank, null and absent are 0 unless they're given.
