@@ -267,11 +267,7 @@ fn judge_all(edit count: Tally, arrivals: [Arrival]) -> List<Verdict> {
   claim lowers_nothing((old count).districts, count.districts)
 
   var verdicts = List<Verdict>()
-  for arrival in arrivals {
-    invariant lowers_nothing((old count).districts, count.districts)
-
-    verdicts.push(judge(edit count, arrival.report()))
-  }
+  for arrival in arrivals { verdicts.push(judge(edit count, arrival.report())) }
 
   verdicts
 }

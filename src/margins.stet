@@ -267,6 +267,7 @@ proof fn growth_is_limited(start: Version, ending: Version, contest: Contest) {
   }
 
   if grows_into(start, ending) {
+    // No candidate loses votes, or gains more than all of them do together.
     prove every at: Int {
       0 <= votes_in(ending, at) - votes_in(start, at) <= ending.votes.sum() - start.votes.sum()
     }

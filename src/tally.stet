@@ -224,13 +224,6 @@ pub proof fn rejections_block_no_mend(count: Tally, mended: Election) {
 
   claim suits(count.ledger(), mended)  // `restore` succeeds exactly then.
 
-  saved = count.ledger()
-  prove every id, history in saved.districts {
-    any was in count.districts {
-      was.place.id == id and was.accepted.sequence > 0 and history == was.history()
-    }
-  }
-
   prove every was in count.districts {
     every place in mended.districts {
       if was.accepted.sequence > 0 and place.id == was.place.id {
