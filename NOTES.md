@@ -1,8 +1,5 @@
 # Notes
 
-## Open questions
-1. **Should a district's later versions wait for a file that can't be read, or is still open for writing?** They don't, so rule 16 only covers files that are finished and readable. tally can't be sure whose file it is, and a writer that never closed it would freeze a district, or the whole site. README.md lists this under "Limits".
-
 ## Rules that always hold
 These assume that nobody but tally changes state/.
 
@@ -21,7 +18,7 @@ These assume that nobody but tally changes state/.
 13. Once every embargo is lifted, the results are just what they'd have been without any.
 14. A mend by itself never ends a dispute.
 15. A rejected version never stops publishing.
-16. If a district's versions are renamed into place in order, each under its own name, and stay there, none that fits election.json is skipped for a later one, whatever stop, scan or mend comes between.
+16. If a district's versions are renamed into place in order, each under its own name, and stay there, none that fits election.json is skipped for a later one, whatever stop, scan or mend comes between. But a later version doesn't wait for a file that can't be read or is still open for writing.
 
 ## Other rules
 - Blank, null and absent are counts too, so a version that lowers one of them is held.
