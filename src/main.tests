@@ -9,7 +9,7 @@ import ./call { Call }
 import ./election { Election, People, Place }
 import ./lead { Lead }
 import ./nights {
-  ledger_file, published, published_votes, results_file, send, send_version, set_up_night,
+  ledger_file, published, published_votes, results_file, send, send_version, set_up_night, two_way,
   write_election,
 }
 import ./samples { report }
@@ -598,5 +598,99 @@ test "whatever fails, an approval that was confirmed is kept, and one can be rep
     if not was_confirmed { _ = run_command("approve night a 2") }
     expect published_votes() == [195, 205, 0]
     expect run_command("held night").stdout == "Nothing is held.\n"
+  })
+}
+
+test "a night goes on through a rejection that's undone, bad files and reordered candidates"
+    with scenarios {
+  on_the_night(() => {
+    var election = Election {
+      candidates: ["Ana", "Bruno"],
+      districts: [
+        Place { id: "a", state: "PE", city: "Recife", registered: 1000 },
+        Place { id: "b", state: "SP", city: "Santos", registered: 200 },
+      ],
+    }
+
+    write_file("night/election.json", json.encode(election))
+    for (sequence, ana, bruno, blank, absent) in [
+      (9, 500, 300, 10, 50),
+      (10, 400, 300, 10, 50),
+      (11, 450, 350, 10, 100),
+      (12, 450, 350, 5, 100),
+    ] {
+      version = Report {
+        ..two_way("a", sequence, 1000, u16(ana), u16(bruno)),
+        blank: People(blank),
+        null: 10,
+        total: People(ana + bruno + blank + 10),
+        absent: People(absent),
+      }
+
+      write_file("night/inbox/a.{sequence}.json", json.encode(version))
+    }
+
+    send_version("b", 1, 200, 60, 100)
+    expect once() == CommandResult {
+      stderr: """
+        "b.1.json": accepted version 1 of b
+        "a.9.json": accepted version 9 of a
+        "a.10.json": held version 10 of a for an editor, as a count goes down
+        "a.11.json": held version 11 of a for an editor, as a count goes down
+        "a.12.json": held version 12 of a for an editor, as a count goes down
+
+        """,
+    }
+
+    // Version 11 only adds to version 10, so it follows it.
+    expect run_command("reject night a 10")
+      == CommandResult { stdout: "Rejected version 10 of a.\n" }
+    expect run_command("approve night a 10")
+      == CommandResult { stdout: "Approved version 10 of a.\n" }
+    expect run_command("held night") == CommandResult {
+      stdout: "a (Recife, PE): version 12 would replace version 11\n  blank: 10 -> 5 (down 5)\n",
+    }
+
+    write_file("night/inbox/b.2.json", json.encode(Report {
+      ..two_way("b", 2, 200, 70, 110),
+      total: 181,
+    }))
+
+    write_file("night/inbox/b.again.json", json.encode(two_way("b", 1, 200, 100, 60)))
+    write_file("night/inbox/b.3.json.part", json.encode(two_way("b", 3, 200, 80, 120)))
+    expect once() == CommandResult {
+      exit_code: 3,
+      stderr: """
+        "b.again.json": refused: version 1 of b has already come with other counts
+        "b.2.json": refused: its total is 181, but its votes add up to 180
+        "a.9.json": ignored: version 9 of a is older than the accepted one
+        "a.10.json": ignored: version 10 of a is older than the accepted one
+
+        """,
+    }
+
+    expect run_command("summary night") == CommandResult {
+      stdout: """
+        Counted: 90.00% of 1200 voters
+        Ana: 510 (53.13%)
+        Bruno: 450 (46.88%)
+        Lead: Ana by 60, not safe
+        Waiting: 1 held, 0 disputed
+        Call: open
+        Top two: Ana, Bruno
+
+        """,
+    }
+
+    too_often = run_command("watch night --rescan 500ms")
+    expect too_often.exit_code == 2 and too_often.stdout == ""
+    expect too_often.stderr.contains("must be at least 1s")
+
+    election.candidates.reverse()
+    write_file("night/election.json", json.encode(election))
+    expect once() == CommandResult {
+      exit_code: 1,
+      stderr: "tally: \"night/election.json\": the count began with other candidates, or in another order\n",
+    }
   })
 }
