@@ -1,21 +1,11 @@
 // Reads the feed's files, keeps their reports until they've been saved, and logs what became of
 // them.
-import bytes
 import io
-import sha256 { sha256 }
 import ./desk { Desk, Unpublished }
 import ./district { Outcome }
+import ./district_file { Arrival, Digest, Reading }
 import ./tally { Tally, lowers_nothing, moves_on }
-import ./version { Report, parse_report }
-
-// A real district file has a few hundred bytes. This keeps a stray one from filling the memory.
-const max_file_bytes = 1 << 20
-
-// A file that never stops changing mustn't hold up the others.
-const max_rereads = 3
-
-// Tells whether a file has changed, as its size and times can't always.
-type Digest = [u8; 32]
+import ./version { Report }
 
 // What a file held when it was last read.
 type Seen {
@@ -25,21 +15,6 @@ type Seen {
   was_accepted: Bool = false,
   is_unsaved: Bool = false,
   is_queued: Bool = false,  // in `to_recheck`
-}
-
-// A report that has been read, and isn't saved yet. A whole night's can be waiting at once, so it's
-// kept as bytes, which take a tenth of the room.
-type Arrival {
-  name: Text,
-  digest: Digest,
-  district: Text,
-  sequence: Int,
-  registered: Int,
-  packed: List<u8>,
-}
-
-fn Arrival.report(self) -> Report {
-  bytes.try_decode<Report>(@packed) else panic("it was packed from a report")
 }
 
 // The highest number of each district, among some reports.
@@ -70,38 +45,12 @@ pub fn Inbox.new(desk: Desk) -> Inbox { Inbox { desk } }
 
 pub fn Inbox.has_unsaved(self) -> Bool { not @unsaved.is_empty() }
 
-// A feed gives a file some other name, or keeps it in a subfolder, until it's complete.
-fn is_district_file(name: Str) -> Bool {
-  name.ends_with(".json") and not name.starts_with(".") and not name.contains("/")
-}
-
-// A file that's being rewritten in place could have a new sequence number and the old counts, and
-// its writer can come or go between any two calls. So its bytes only count if they're the same
-// before and after a moment when it had no writer. Returns none if the file has to wait.
-fn read_finished(folder: io.Folder, name: Str) -> List<u8>? {
-  var before = folder.read(name, max_file_bytes)
-  for _ in 0..max_rereads {
-    if folder.is_open_for_writing(name) == true { return none }
-    after = folder.read(name, max_file_bytes)
-    if after == before { return after }
-    before = after
-  }
-
-  none
-}
-
-fn list_district_files(folder: io.Folder) -> List<Text> {
-  var names = folder.list_names()
-  names.retain(name => is_district_file(name))
-  names
-}
-
 // Reads the files that are new. Those that have been seen are left to `recheck`.
 pub fn Inbox.scan(edit self) { @read_new(@survey()) }
 
 // The first half of a scan. Returns the names that are new.
 pub fn Inbox.survey(edit self) -> List<Text> {
-  names = Set.of(list_district_files(io.Folder.open_to_read(@desk.inbox())))
+  names = Set.of(district_file.list_names(io.Folder.open_to_read(@desk.inbox())))
   @seen.retain((name, _) => names.has(name))
   @complaints.retain((name, _) => names.has(name))
   var unseen = List<Text>()
@@ -131,7 +80,7 @@ pub fn Inbox.read_new(edit self, take names: List<Text>) {
     var newest = Newest {}
     for arrival in latest { newest.add(arrival) }
     found.append(latest)
-    latest = @read_untried(folder, list_district_files(folder), edit tried)
+    latest = @read_untried(folder, district_file.list_names(folder), edit tried)
     latest.retain(arrival => newest.comes_after(arrival.district, arrival.sequence))
   }
 
@@ -147,7 +96,8 @@ fn Inbox.read_untried(
   var arrivals = List<Arrival>()
   for name in take names {
     if @seen.has(name) or tried.has(name) { continue }
-    if @read_listed(folder, name) is some(arrival) { arrivals.push(arrival) }
+    reading = district_file.read(folder, name)
+    if @admit(name, reading) is some(arrival) { arrivals.push(arrival) }
     tried.add(name)
   }
 
@@ -184,24 +134,11 @@ pub fn Inbox.recheck(edit self, time: Duration) -> Bool {
 fn Inbox.read_if_changed(edit self, folder: io.Folder, name: Str) {
   edit seen = @seen.get(name) else return
   seen.is_queued = false
-
-  // If it can't be read, the second try says why.
-  is_same = (sha256(folder.read(name, max_file_bytes)) == seen.digest) catch _ { false }
-  if not is_same { @read_again(folder, name) }
+  if not district_file.is_unchanged(folder, name, seen.digest) { @read_again(folder, name) }
 }
 
 fn Inbox.read_again(edit self, folder: io.Folder, name: Str) {
-  if @read_listed(folder, name) is some(arrival) { @keep(arrival) }
-}
-
-fn Inbox.read_listed(edit self, folder: io.Folder, name: Str) -> Arrival? {
-  match @read(folder, name) {
-    :report(arrival) => return arrival
-    :unfinished => @complain(name, "not read yet: it's still open for writing")
-    :nothing => {}
-  }
-
-  none
+  if @admit(name, district_file.read(folder, name)) is some(arrival) { @keep(arrival) }
 }
 
 // Reads files that their writers have just finished. Returns those that have to wait, since they're
@@ -209,37 +146,32 @@ fn Inbox.read_listed(edit self, folder: io.Folder, name: Str) -> Arrival? {
 pub fn Inbox.read_named(edit self, names: [Text]) -> List<Text> {
   folder = io.Folder.open_to_read(@desk.inbox())
   var still_open = List<Text>()
-  for name in names.filter(name => is_district_file(name)) {
-    match @read(folder, name) {
-      :report(arrival) => @keep(arrival)
-      :unfinished => _ = still_open.push_unique(name)
-      :nothing => {}
+  for name in names.filter(name => district_file.is_final_name(name)) {
+    reading = district_file.read(folder, name)
+    if reading is :unfinished {
+      _ = still_open.push_unique(name)
+    } else if @admit(name, reading) is some(arrival) {
+      @keep(arrival)
     }
   }
 
   still_open
 }
 
-type Reading = report(Arrival) | unfinished | nothing
-
-fn Inbox.read(edit self, folder: io.Folder, name: Str) -> Reading {
-  finished = read_finished(folder, name) catch e {
-    if e.reason is :canceled { fail e }
-    if e.reason is :changed { return :unfinished }
-    if e.reason is not :missing { @refuse(name, "{e.reason}") }
-    return :nothing
+// Returns the file's report, or else logs why it has none.
+fn Inbox.admit(edit self, name: Str, take reading: Reading) -> Arrival? {
+  match take reading {
+    :arrived(arrival) => return arrival
+    :unfinished => @complain(name, "not read yet: it's still open for writing")
+    :gone => {}
+    :unreadable(reason) => @refuse(name, reason)
+    :malformed(reason) => {
+      _ = @seen.swap_remove(name)
+      @refuse(name, reason)
+    }
   }
 
-  source = finished else return :unfinished
-  report = parse_report(source) catch e {
-    _ = @seen.swap_remove(name)
-    @refuse(name, "{e}")
-    return :nothing
-  }
-
-  Report { district, sequence, registered, .. } = report
-  packed = bytes.encode(report)
-  :report(Arrival { name, digest: sha256(source), district, sequence, registered, packed })
+  none
 }
 
 // Puts a report in the next batch, unless it's there already.
