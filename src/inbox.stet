@@ -1,11 +1,11 @@
 // Reads the feed's files, keeps their reports until they've been saved, and logs what became of
 // them.
 import io
+import ./batch { Newest, Verdict }
 import ./desk { Desk, Unpublished }
-import ./district { Outcome }
 import ./district_file { Arrival, Digest, Reading }
-import ./tally { Tally, lowers_nothing, moves_on }
-import ./version { Report }
+import ./file_log { FileLog }
+import ./tally { Tally }
 
 // What a file held when it was last read.
 type Seen {
@@ -17,18 +17,6 @@ type Seen {
   is_queued: Bool = false,  // in `to_recheck`
 }
 
-// The highest number of each district, among some reports.
-type Newest { numbers: Map<Text, Int> = Map() }
-
-fn Newest.add(edit self, arrival: Arrival) {
-  edit highest = @numbers.get_or_insert(arrival.district, arrival.sequence)
-  highest = max(highest, arrival.sequence)
-}
-
-fn Newest.comes_after(self, district: Str, sequence: Int) -> Bool {
-  @numbers.get(district) is some(highest) and highest > sequence
-}
-
 pub type Inbox {
   desk: Desk,
   seen: Map<Text, Seen> = Map(),      // by file name
@@ -36,14 +24,14 @@ pub type Inbox {
   to_rejudge: List<Text> = [],        // files to read even if they're unchanged, last one first
   // A file can be replaced several times between two saves.
   unsaved: List<Arrival> = [],
-  // What was last wrong with each file, so that reading it again doesn't repeat that in the log.
-  complaints: Map<Text, LogLine> = Map(),
-  pub readonly has_refused: Bool = false,
+  log: FileLog = FileLog.new(),
 }
 
 pub fn Inbox.new(desk: Desk) -> Inbox { Inbox { desk } }
 
 pub fn Inbox.has_unsaved(self) -> Bool { not @unsaved.is_empty() }
+
+pub fn Inbox.has_refused(self) -> Bool { @log.has_refused }
 
 // Reads the files that are new. Those that have been seen are left to `recheck`.
 pub fn Inbox.scan(edit self) { @read_new(@survey()) }
@@ -52,7 +40,7 @@ pub fn Inbox.scan(edit self) { @read_new(@survey()) }
 pub fn Inbox.survey(edit self) -> List<Text> {
   names = Set.of(district_file.list_names(io.Folder.open_to_read(@desk.inbox())))
   @seen.retain((name, _) => names.has(name))
-  @complaints.retain((name, _) => names.has(name))
+  @log.keep_only(names)
   var unseen = List<Text>()
   for name in names {
     if edit @seen.get(name) is some(seen) {
@@ -77,7 +65,7 @@ pub fn Inbox.read_new(edit self, take names: List<Text>) {
   var tried = Set<Text>(), found = List<Arrival>()
   var latest = @read_untried(folder, names, edit tried)
   while not latest.is_empty() {
-    var newest = Newest {}
+    var newest = Newest.new()
     for arrival in latest { newest.add(arrival) }
     found.append(latest)
     latest = @read_untried(folder, district_file.list_names(folder), edit tried)
@@ -162,12 +150,12 @@ pub fn Inbox.read_named(edit self, names: [Text]) -> List<Text> {
 fn Inbox.admit(edit self, name: Str, take reading: Reading) -> Arrival? {
   match take reading {
     :arrived(arrival) => return arrival
-    :unfinished => @complain(name, "not read yet: it's still open for writing")
+    :unfinished => @log.complain(name, "not read yet: it's still open for writing")
     :gone => {}
-    :unreadable(reason) => @refuse(name, reason)
+    :unreadable(reason) => @log.refuse(name, reason)
     :malformed(reason) => {
       _ = @seen.swap_remove(name)
-      @refuse(name, reason)
+      @log.refuse(name, reason)
     }
   }
 
@@ -185,29 +173,10 @@ fn Inbox.keep(edit self, take arrival: Arrival) {
   if not replace(edit @seen[name].is_unsaved, true) { @unsaved.push(arrival) }
 }
 
-type Verdict = taken(Outcome) | refused(LogLine)
-
-fn judge(edit count: Tally, report: Report) -> Verdict {
-  :taken(count.receive(report) catch e { return :refused("{e}") })
-}
-
-fn judge_all(edit count: Tally, arrivals: [Arrival]) -> List<Verdict> {
-  claim count.candidates == (old count).candidates
-  claim moves_on((old count).districts, count.districts)
-
-  // No approval is made here, so the feed has to lower nothing over the whole batch.
-  claim lowers_nothing((old count).districts, count.districts)
-
-  var verdicts = List<Verdict>()
-  for arrival in arrivals { verdicts.push(judge(edit count, arrival.report())) }
-
-  verdicts
-}
-
 // Adds the files that the batch could overtake. They've been judged before, but the election may
 // have been mended since, or the ledger restored, and `reconsider` only runs at a scan.
 fn Inbox.read_earlier(edit self, count: Tally) {
-  var newest = Newest {}
+  var newest = Newest.new()
   for arrival in @unsaved {
     if arrival.registered == count.registered(arrival.district) { newest.add(arrival) }
   }
@@ -230,10 +199,7 @@ pub fn Inbox.deliver(edit self) {
   desk.change((edit count) => {
     // This has to go by the very election that judges the batch, since a mend can come at any time.
     @read_earlier(count)
-
-    // In the feed's own order, a count that goes down is compared with the one that it revises.
-    @unsaved.sort_by(arrival => arrival.sequence)
-    verdicts = judge_all(edit count, @unsaved)
+    verdicts = batch.judge(edit count, edit @unsaved)
   }) catch Unpublished(e) {
     unpublished = e
   }
@@ -251,30 +217,5 @@ fn Inbox.conclude(edit self, arrival: Arrival, verdict: Verdict) {
     was_accepted = seen.was_accepted
   }
 
-  @log(arrival.name, arrival.report(), verdict, was_accepted)
-}
-
-fn Inbox.log(edit self, name: Str, report: Report, verdict: Verdict, was_accepted: Bool) {
-  subject: LogLine = "version {report.sequence} of {report.district}"
-  match verdict {
-    :refused(reason) => return @refuse(name, reason)
-    :taken(:conflict) => return @refuse(name, "{subject} has already come with other counts")
-    :taken(:stale) if was_accepted => {}  // It came in its turn.
-    :taken(:stale) => return @complain(name, "ignored: {subject} is older than the accepted one")
-    :taken(:accepted) => Log.line("{name}: accepted {subject}")
-    :taken(:held) => Log.line("{name}: held {subject} for an editor, as a count goes down")
-    :taken(:known) => {}
-  }
-
-  _ = @complaints.swap_remove(name)
-}
-
-fn Inbox.refuse(edit self, name: Str, reason: LogLine) {
-  @has_refused = true
-  @complain(name, "refused: {reason}")
-}
-
-fn Inbox.complain(edit self, name: Str, complaint: LogLine) {
-  if @complaints.get(name) != complaint { Log.line("{name}: {complaint}") }
-  @complaints[name] = complaint
+  @log.record(arrival, verdict, was_accepted)
 }

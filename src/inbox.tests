@@ -6,6 +6,7 @@ import server/scenarios {
 import ./main
 import ./nights { ledger_file, published, published_votes, results_file, send, set_up_night }
 import ./samples { report, sample_election }
+import ./version { Report }
 
 // Changes a file with no event, as a write over NFS does.
 fn write_unreported(path: Str, contents: Str) {

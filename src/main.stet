@@ -64,7 +64,7 @@ fn count_once(desk: Desk) -> u8 {
   var files = Inbox.new(desk)
   files.scan()
   files.deliver()
-  if files.has_refused { exit_refused_files } else { 0 }
+  if files.has_refused() { exit_refused_files } else { 0 }
 }
 
 fn summarize(desk: Desk, state: Text?, city: Text?) -> u8 {
