@@ -3,25 +3,14 @@
 import io
 import ./batch { Newest, Verdict }
 import ./desk { Desk, Unpublished }
-import ./district_file { Arrival, Digest, Reading }
+import ./district_file { Arrival, Reading }
 import ./file_log { FileLog }
+import ./seen { Seen }
 import ./tally { Tally }
-
-// What a file held when it was last read.
-type Seen {
-  digest: Digest,
-  district: Text,
-  sequence: Int,
-  was_accepted: Bool = false,
-  is_unsaved: Bool = false,
-  is_queued: Bool = false,  // in `to_recheck`
-}
 
 pub type Inbox {
   desk: Desk,
-  seen: Map<Text, Seen> = Map(),      // by file name
-  to_recheck: Deque<Text> = Deque(),  // files to compare with their digests
-  to_rejudge: List<Text> = [],        // files to read even if they're unchanged, last one first
+  seen: Seen = Seen.new(),
   // A file can be replaced several times between two saves.
   unsaved: List<Arrival> = [],
   log: FileLog = FileLog.new(),
@@ -39,19 +28,8 @@ pub fn Inbox.scan(edit self) { @read_new(@survey()) }
 // The first half of a scan. Returns the names that are new.
 pub fn Inbox.survey(edit self) -> List<Text> {
   names = Set.of(district_file.list_names(io.Folder.open_to_read(@desk.inbox())))
-  @seen.retain((name, _) => names.has(name))
   @log.keep_only(names)
-  var unseen = List<Text>()
-  for name in names {
-    if edit @seen.get(name) is some(seen) {
-      if not seen.is_queued { @to_recheck.push_back(name) }
-      seen.is_queued = true
-    } else {
-      unseen.push(name)
-    }
-  }
-
-  unseen
+  @seen.note_listing(names)
 }
 
 // The second half. A listing can miss a file that arrives meanwhile, and still have the next
@@ -92,37 +70,21 @@ fn Inbox.read_untried(
   arrivals
 }
 
-// An unchanged file can come to count if the election is mended or the ledger restored, but only if
-// it's newer than its district's accepted version. This leaves each such file to `recheck`.
-pub fn Inbox.reconsider(edit self, saved: Tally) {
-  if not @to_rejudge.is_empty() { return }  // Starting again could mean never finishing.
-  newer = @seen.filter_map((name, seen) => {
-    is_newer = seen.sequence > saved.accepted_sequence(seen.district)
-    if is_newer and not seen.is_unsaved { (seen.district, seen.sequence, name) } else { none }
-  })
-
-  // They may take several batches. In order, none has to be read again for a later one's sake.
-  @to_rejudge = newer.sorted().map(((_, _, name)) => name)
-  @to_rejudge.reverse()
-}
+pub fn Inbox.reconsider(edit self, saved: Tally) { @seen.queue_retries(saved) }
 
 // Spends about this long on the files that have been left to it. Returns true if there are more.
 pub fn Inbox.recheck(edit self, time: Duration) -> Bool {
   folder = io.Folder.open_to_read(@desk.inbox())
   deadline = Clock.monotonic() + time
-  while not (@to_rejudge.is_empty() and @to_recheck.is_empty()) {
+  while @seen.has_queued() {
     if Clock.monotonic() >= deadline { return true }
-    if @to_rejudge.pop() is some(name) { @read_again(folder, name) }
-    if @to_recheck.pop_front() is some(name) { @read_if_changed(folder, name) }
+    if @seen.next_to_retry() is some(name) { @read_again(folder, name) }
+    if @seen.next_to_compare() is some((name, digest)) {
+      if not district_file.is_unchanged(folder, name, digest) { @read_again(folder, name) }
+    }
   }
 
   false
-}
-
-fn Inbox.read_if_changed(edit self, folder: io.Folder, name: Str) {
-  edit seen = @seen.get(name) else return
-  seen.is_queued = false
-  if not district_file.is_unchanged(folder, name, seen.digest) { @read_again(folder, name) }
 }
 
 fn Inbox.read_again(edit self, folder: io.Folder, name: Str) {
@@ -154,7 +116,7 @@ fn Inbox.admit(edit self, name: Str, take reading: Reading) -> Arrival? {
     :gone => {}
     :unreadable(reason) => @log.refuse(name, reason)
     :malformed(reason) => {
-      _ = @seen.swap_remove(name)
+      @seen.forget(name)
       @log.refuse(name, reason)
     }
   }
@@ -164,28 +126,13 @@ fn Inbox.admit(edit self, name: Str, take reading: Reading) -> Arrival? {
 
 // Puts a report in the next batch, unless it's there already.
 fn Inbox.keep(edit self, take arrival: Arrival) {
-  Arrival { name, digest, district, sequence, .. } = arrival
-  if @seen.get(name)?.digest != digest {
-    is_queued = @seen.get(name)?.is_queued == true
-    @seen[name] = Seen { digest, district, sequence, is_queued }
-  }
-
-  if not replace(edit @seen[name].is_unsaved, true) { @unsaved.push(arrival) }
+  if @seen.note_unsaved(arrival) { @unsaved.push(arrival) }
 }
 
 // Adds the files that the batch could overtake. They've been judged before, but the election may
 // have been mended since, or the ledger restored, and `reconsider` only runs at a scan.
 fn Inbox.read_earlier(edit self, count: Tally) {
-  var newest = Newest.new()
-  for arrival in @unsaved {
-    if arrival.registered == count.registered(arrival.district) { newest.add(arrival) }
-  }
-
-  names = @seen.filter_map((name, seen) => {
-    is_earlier = not seen.is_unsaved and newest.comes_after(seen.district, seen.sequence)
-    if is_earlier and count.awaits(seen.district, seen.sequence) { Text(name) } else { none }
-  })
-
+  names = @seen.overtaken_by(@unsaved, count)
   if names.is_empty() { return }
   folder = io.Folder.open_to_read(@desk.inbox()) catch io.Error { reason: :missing, .. } { return }
   for name in names { @read_again(folder, name) }
@@ -205,17 +152,10 @@ pub fn Inbox.deliver(edit self) {
   }
 
   // Once they're saved, another try couldn't tell what had become of them.
-  for at, arrival in replace(edit @unsaved, []) { @conclude(arrival, verdicts[at]) }
-  if unpublished is some(e) { fail e }
-}
-
-fn Inbox.conclude(edit self, arrival: Arrival, verdict: Verdict) {
-  var was_accepted = false
-  if edit @seen.get(arrival.name) is some(seen) and seen.digest == arrival.digest {
-    seen.is_unsaved = false
-    if verdict is :taken(:accepted) { seen.was_accepted = true }
-    was_accepted = seen.was_accepted
+  for at, arrival in replace(edit @unsaved, []) {
+    was_accepted = @seen.note_saved(arrival, is_accepted: verdicts[at] is :taken(:accepted))
+    @log.record(arrival, verdicts[at], was_accepted)
   }
 
-  @log.record(arrival, verdict, was_accepted)
+  if unpublished is some(e) { fail e }
 }

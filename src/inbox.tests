@@ -89,7 +89,7 @@ test "work that's waiting doesn't pile up, however often a file is read" with sc
         files.scan()
       }
 
-      expect files.unsaved.size == 3 and files.to_recheck.size == 1
+      expect files.unsaved.size == 3 and files.seen.to_compare.size == 1
     })
   })
 }
