@@ -85,7 +85,7 @@ test "work that's waiting doesn't pile up, however often a file is read" with sc
       var files = Inbox.new(Desk.new("night"))
       for sequence in [1, 1, 2, 2, 3] {
         send(report("a", sequence, 10, 0))
-        _ = files.read_named(["a.json"])
+        _ = files.add_from_events(["a.json"])
         files.scan()
       }
 

@@ -49,6 +49,20 @@ test "a drop is held, though the watcher was stopped while it caught up" with sc
   })
 }
 
+test "a version that arrives as a watcher starts waits for those that were there" with scenarios {
+  on_the_night(() => {
+    for number in 1..=50 { send_version("a", number, 1000, 200, 700) }
+    watcher = start_command("watch night")
+    wait(2ms * each(1..=25))
+    send_version("a", 51, 1000, 800, 100)
+    wait(30ms)  // That's long enough to read one file, but not all of them.
+    watcher.signal(:term)
+    expect watcher.wait_for_exit(10s) == 143
+    expect run_command("once night").exit_code == 0
+    expect_versions(50, [51])
+  })
+}
+
 test "a disputed version comes before one that follows the mend" with scenarios {
   on_the_night(() => {
     _ = start_command("watch night")

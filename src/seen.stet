@@ -87,8 +87,7 @@ pub fn Seen.next_to_compare(edit self) -> (Text, Digest)? {
   (name, file.digest)
 }
 
-// The files that aren't in the batch, whose numbers the tally could still take until it accepts a
-// later one that is.
+// The files that aren't in this batch, have an unused number, and come before one that is in it.
 pub fn Seen.overtaken_by(self, arrivals: [Arrival], count: Tally) -> List<Text> {
   var newest = Newest.new()
   for arrival in arrivals {

@@ -1,5 +1,7 @@
 // The loop that runs all night. It reads each file as soon as the kernel reports it, since the next
 // version may replace it at any moment, and it publishes what it has read in batches.
+//
+// The order of its steps keeps a version from being skipped, as the top of inbox.stet explains.
 import file_watch { TreeWatch }
 import io
 import system
@@ -12,8 +14,8 @@ const batch_gap = 250ms
 const retry_delay = 1s
 const open_file_delay = 20ms
 
-// The watcher takes turns between checking old files and waiting for events.
-const recheck_slice = 100ms
+// The watcher takes turns between revisiting old files and waiting for events.
+const revisit_slice = 100ms
 const min_wait = 10ms  // long enough to get those that have already come
 
 type Watcher {
@@ -24,7 +26,7 @@ type Watcher {
   watched: io.Stat? = none,     // the folder that the inbox was when the watch began
   still_open: List<Text> = [],  // reported as finished, but then found open for writing
   next_scan: MonotonicTime,
-  is_rechecking: Bool = false,
+  is_revisiting: Bool = false,
   earliest_delivery: MonotonicTime,
   is_delivery_due: Bool = false,
   reading: Health = Health { job: "watch the inbox" },
@@ -52,33 +54,38 @@ pub fn run(desk: Desk, rescan_interval: Duration) {
 }
 
 fn Watcher.take_turn(edit self) {
+  // A revisit may find a version whose forerunner's event is waiting, so events come in between.
+  claim before Watcher.deliver(_) {
+    after Watcher.revisit(_) returned _ { Watcher.await_changes called }
+  }
+
   if Clock.monotonic() >= @next_scan { @scan() }
-  if @is_rechecking { @recheck() }
+  if @is_revisiting { @revisit() }
 
   wake = if @is_delivery_due { min(@next_scan, @earliest_delivery) } else { @next_scan }
-  rest = if @is_rechecking { min_wait } else { max(wake - Clock.monotonic(), min_wait) }
+  rest = if @is_revisiting { min_wait } else { max(wake - Clock.monotonic(), min_wait) }
   @await_changes(rest) catch e { @lose_watch("{e}") }
-
-  // This comes last, as a recheck may have found a version whose forerunner's event was waiting.
   if @is_delivery_due and Clock.monotonic() >= @earliest_delivery { @deliver() }
 }
 
 // Events miss some changes, such as a write over NFS, a new hard link or a link that now leads to
 // another inbox. So every file is read again from time to time.
 fn Watcher.scan(edit self) {
+  // The watch begins first, so that no file can arrive unseen between the two.
+  claim before Inbox.begin_scan(_) { Watcher.watch called }
+
   // Even if the inbox can't be read, this brings the results file up to date.
   @is_delivery_due = true
 
-  // The watch begins first, so that no file can arrive unseen between the two.
   var trouble: LogLine? = none
   was_watching = @watch() catch e {
     trouble = "{e}"
     false
   }
 
-  @read_new_files(was_watching) catch e { trouble = "{e}" }
-  @files.reconsider(@desk.load()) catch _ {}  // The delivery will say what's wrong.
-  @is_rechecking = true
+  @add_new_files(was_watching) catch e { trouble = "{e}" }
+  @files.queue_retries(@desk.load()) catch _ {}  // The delivery will say what's wrong.
+  @is_revisiting = true
 
   if trouble is some(reason) { return @lose_watch(reason) }
   @reading.succeed()
@@ -87,13 +94,15 @@ fn Watcher.scan(edit self) {
   if @events is not none { @next_scan = Clock.monotonic() + @rescan_interval }
 }
 
-fn Watcher.read_new_files(edit self, was_watching: Bool) {
-  names = @files.survey()
+fn Watcher.add_new_files(edit self, was_watching: Bool) {
+  // The events of a new watch could overtake the files that were there before it.
+  claim before Watcher.await_changes(_, _) { was_watching }
 
-  // Events bring files in order, which spares a second listing. But those of a new watch could
-  // overtake what was there before it.
+  names = @files.begin_scan()
+
+  // Events bring files in order, which spares a second listing.
   if was_watching { @await_changes(min_wait) }
-  @files.read_new(names)
+  @files.finish_scan(names)
 }
 
 // A watch is kept while the inbox is the same folder, since its unread events would go with it.
@@ -107,8 +116,8 @@ fn Watcher.watch(edit self) -> Bool {
   false
 }
 
-fn Watcher.recheck(edit self) {
-  @is_rechecking = @files.recheck(recheck_slice) catch e {
+fn Watcher.revisit(edit self) {
+  @is_revisiting = @files.revisit(revisit_slice) catch e {
     @lose_watch("{e}")
     false
   }
@@ -141,7 +150,7 @@ fn Watcher.await_changes(edit self, time: Duration) {
   finished = changes.filter(change => change.kind is :closed_after_write | :moved_here)
   names = @still_open + finished.map(change => system.decode_file_name(change.name))
   if names.is_empty() { return }
-  @still_open = @files.read_named(names)
+  @still_open = @files.add_from_events(names)
   if @files.has_unsaved() { @is_delivery_due = true }
 }
 
