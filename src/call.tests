@@ -7,14 +7,14 @@ import ./version { Report }
 fn finished(ana: u8, bruno: u8, caio: u8) -> Tally {
   tally_of(
     ["a", "b", "c", "d"].map(
-      id => report(id, 1, ana, bruno, caio, absent: 100 - ana - bruno - caio)
+      id => report(id, 1, [ana, bruno, caio], absent: 100 - ana - bruno - caio)
     )
   )
 }
 
 // The other three districts have finished with these votes each.
 fn with_last_district(ana: u8, bruno: u8, caio: u8, last: [Report]) -> Tally {
-  tally_of(["a", "b", "c"].map(id => report(id, 1, ana, bruno, caio)) + last)
+  tally_of(["a", "b", "c"].map(id => report(id, 1, [ana, bruno, caio])) + last)
 }
 
 test "nothing is called before the first votes" {
@@ -29,30 +29,25 @@ test "more than half elects, and exactly half goes to a second round" {
 }
 
 test "blank and null votes aren't valid" {
-  count = tally_of(["a", "b", "c", "d"].map(id => Report {
-    ..report(id, 1, 21, 10, 10),
-    blank: 30,
-    null: 29,
-    total: 100,
-  }))
-
+  count = tally_of(["a", "b", "c", "d"].map(id => report(id, 1, [21, 10, 10], blank: 30, null: 29)))
   expect make(count) == Call { outcome: :elected, winner: "Ana", top_two: ["Ana"] }
 }
 
 test "nobody is elected while the uncounted voters could bring them down to half" {
-  expect make(with_last_district(60, 30, 10, [report("d", 1, 20, 0)])).outcome == :open
-  expect make(with_last_district(60, 30, 10, [report("d", 1, 20, 0, absent: 1)])).winner == "Ana"
+  expect make(with_last_district(60, 30, 10, [report("d", 1, [20, 0, 0])])).outcome == :open
+  expect make(with_last_district(60, 30, 10, [report("d", 1, [20, 0, 0], absent: 1)])).winner
+    == "Ana"
 }
 
 test "no second round is called while the uncounted voters could take anyone over half" {
-  expect make(with_last_district(30, 40, 30, [report("d", 1, 19, 0)])).outcome == :open
-  expect make(with_last_district(30, 40, 30, [report("d", 1, 20, 0)])).outcome == :second_round
+  expect make(with_last_district(30, 40, 30, [report("d", 1, [19, 0, 0])])).outcome == :open
+  expect make(with_last_district(30, 40, 30, [report("d", 1, [20, 0, 0])])).outcome == :second_round
 }
 
 test "a hold takes the call back until it's decided" {
-  var count = with_last_district(51, 30, 19, [report("d", 1, 51, 30, 19)])
+  var count = with_last_district(51, 30, 19, [report("d", 1, [51, 30, 19])])
   expect make(count).winner == "Ana"
-  expect count.receive(report("d", 2, 47, 34, 19)) == :held
+  expect count.receive(report("d", 2, [47, 34, 19])) == :held
   expect make(count) == Call { outcome: :open, winner: none, top_two: ["Ana", "Bruno"] }
   expect count.decide(:reject, "d", 2) and make(count).winner == "Ana"
   expect count.decide(:approve, "d", 2) and make(count).outcome == :second_round
@@ -61,7 +56,7 @@ test "a hold takes the call back until it's decided" {
 test "a held version could give a majority to someone in last place" {
   var count = finished(35, 35, 30)
   expect make(count) == Call { outcome: :second_round, winner: none, top_two: ["Ana", "Bruno"] }
-  for id in ["a", "b"] { expect count.receive(report(id, 2, 0, 0, 71)) == :held }
+  for id in ["a", "b"] { expect count.receive(report(id, 2, [0, 0, 71])) == :held }
   expect make(count) == Call { outcome: :open, winner: none, top_two: [] }
 }
 
@@ -83,8 +78,9 @@ test "a tie for second place lists neither, and a tie for first lists both" {
 }
 
 test "a candidate whom either of two rivals could catch isn't listed" {
-  expect make(with_last_district(40, 30, 30, [report("d", 1, 0, 0, absent: 70)])).top_two == []
-  expect make(with_last_district(40, 30, 30, [report("d", 1, 0, 0, absent: 71)])).top_two == ["Ana"]
+  expect make(with_last_district(40, 30, 30, [report("d", 1, [0, 0, 0], absent: 70)])).top_two == []
+  expect make(with_last_district(40, 30, 30, [report("d", 1, [0, 0, 0], absent: 71)])).top_two
+    == ["Ana"]
 }
 
 test "a count with no valid votes needs a second round, but two candidates never do" {

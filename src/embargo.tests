@@ -4,9 +4,10 @@ import sim
 import server/scenarios {
   CommandResult, power_loss, read_file, remove_file, run_command, start_command, wait, write_file,
 }
-import ./election { Election, People, Place }
+import ./election { Election, Place }
 import ./main
 import ./nights { ledger_file, published, published_votes, results_file, send }
+import ./samples { report }
 import ./version { Report }
 
 fn embargo(states: List<Text>) {
@@ -22,36 +23,15 @@ fn embargo(states: List<Text>) {
   write_file("night/election.json", json.encode(election))
 }
 
-fn report(
-  district: Str,
-  sequence: Int,
-  registered: u16,
-  ana: u16,
-  bruno: u16,
-  absent: u16,
-) -> Report {
-  votes: Map<Text, People> = Map.of_pairs([("Ana", ana), ("Bruno", bruno)])
-  Report {
-    district,
-    sequence,
-    registered,
-    votes,
-    blank: 0,
-    null: 0,
-    total: Int(ana) + bruno,
-    absent,
-  }
-}
-
-fn from_lisbon(sequence: Int, ana: u16, bruno: u16) -> Report {
-  report("zz-1", sequence, 400, ana, bruno, 50)
+fn from_lisbon(sequence: Int, ana: Int, bruno: Int) -> Report {
+  report("zz-1", sequence, [ana, bruno], registered: 400, absent: 50)
 }
 
 // Recife has finished, and its file is in the inbox.
 fn on_the_night(embargoed: List<Text>, scene: fn()) {
   scenarios.run(main.main, autostart: false, () => {
     embargo(embargoed)
-    send(report("pe-1", 1, 1000, 600, 300, 100))
+    send(report("pe-1", 1, [600, 300], registered: 1000, absent: 100))
     scene()
   })
 }
@@ -142,7 +122,7 @@ test "no file or decision of an embargoed state changes a byte of the results" w
 test "an embargoed district's dispute counts, until a version that isn't shown ends it"
     with scenarios {
   on_the_night(["ZZ"], () => {
-    send(report("zz-1", 1, 900, 250, 100, 50))
+    send(report("zz-1", 1, [250, 100], registered: 900, absent: 50))
     expect once().exit_code == 3 and published().lead?.worst_margin == -600
     expect run_command("summary night ZZ").stdout.ends_with("Waiting: 0 held, 1 disputed\n")
     count(from_lisbon(1, 250, 100))
@@ -193,7 +173,7 @@ test "a late embargo lowers no published count, and withholds all that comes aft
     if each(true, false) { expect once() == CommandResult {} }
     count(from_lisbon(2, 250, 100))
     count(from_lisbon(3, 0, 350))
-    count(report("pe-1", 2, 1000, 600, 300, 100))
+    count(report("pe-1", 2, [600, 300], registered: 1000, absent: 100))
     expect published().districts.map(row => "{row.sequence} {row.held}") == ["2 []", "1 []"]
     expect published_votes() == [800, 400]
 

@@ -4,9 +4,10 @@ import server/scenarios {
   main_host, read_file, remove_file, run_command, start_command, wait, write_file,
 }
 import ./main
-import ./nights { ledger_file, published, published_votes, results_file, send, set_up_night }
+import ./nights {
+  ledger_file, published, published_votes, results_file, send, send_as, send_version, set_up_night,
+}
 import ./samples { report, sample_election }
-import ./version { Report }
 
 // Changes a file with no event, as a write over NFS does.
 fn write_unreported(path: Str, contents: Str) {
@@ -26,9 +27,7 @@ const crowd = 500
 fn with_crowded_inbox(scene: fn()) {
   scenarios.run(main.main, autostart: false, () => {
     set_up_night()
-    for sequence in 1..=crowd {
-      write_file("night/inbox/a.{sequence}.json", json.encode(report("a", sequence, 10, 0)))
-    }
+    for sequence in 1..=crowd { send_version(report("a", sequence, [10, 0, 0])) }
 
     scene()
   })
@@ -43,8 +42,7 @@ test "no rescan keeps a new file waiting, whether the old ones were accepted or 
     wait(10s)
     name = each("b.json", "b.NUMBER.json")
     for votes in 1..=10 {
-      path = "night/inbox/{name.replace("NUMBER", "{votes}")}"
-      write_file(path, json.encode(report("b", votes, 0, u8(votes))))
+      send_as(name.replace("NUMBER", "{votes}"), report("b", votes, [0, votes, 0]))
       wait(1s)
       expect published_votes() == [if is_disputed { 0 } else { 10 }, votes, 0]
     }
@@ -57,7 +55,7 @@ test "an unreported change to any old file is found, even if scans overlap" with
     _ = start_command("watch night --rescan 1s")
     wait(10s)
     for at, name in ["a.1", "a.99", "a.300"] {  // the first name, the last and one between
-      write_unreported("night/inbox/{name}.json", json.encode(report("b", at + 1, 0, 0)))
+      write_unreported("night/inbox/{name}.json", json.encode(report("b", at + 1, [0, 0, 0])))
       wait(4s)
       expect published().districts[1].sequence == at + 1
     }
@@ -67,7 +65,7 @@ test "an unreported change to any old file is found, even if scans overlap" with
 test "a crowd of refused files is counted in order once the election is mended" with scenarios {
   with_crowded_inbox(() => {
     set_voters(99)
-    write_file("night/inbox/a.490.json", json.encode(report("a", 490, 11, 0)))
+    send_version(report("a", 490, [11, 0, 0]))
     watcher = start_command("watch night")
     wait(5s)
     set_voters(100)
@@ -84,7 +82,7 @@ test "work that's waiting doesn't pile up, however often a file is read" with sc
     main_host().run_function(() => {
       var files = Inbox.new(Desk.new("night"))
       for sequence in [1, 1, 2, 2, 3] {
-        send(report("a", sequence, 10, 0))
+        send(report("a", sequence, [10, 0, 0]))
         _ = files.add_from_events(["a.json"])
         files.scan()
       }
@@ -126,8 +124,7 @@ fn Feed.play(edit self, step: Step) {
   match step {
     :deliver(file) => {
       path = "night/inbox/{file.slot}.json"
-      version = report("a", file.sequence, u8(file.votes), 0)
-      contents = json.encode(Report { ..version, registered: voters(file.is_larger) })
+      contents = json.encode(report("a", file.sequence, [file.votes, 0, 0], voters(file.is_larger)))
       if read_file(path) != contents { _ = @accepted.swap_remove("\"{file.slot}.json\"") }
       if file.is_reported { write_file(path, contents) } else { write_unreported(path, contents) }
     }

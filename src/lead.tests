@@ -4,12 +4,15 @@ import ./version { Report }
 
 // Three of the four districts have finished, and Ana leads Bruno by 60 in them.
 fn with_last_district(reports: [Report]) -> Tally {
-  tally_of([report("a", 1, 60, 40), report("b", 1, 60, 40), report("c", 1, 60, 40)] + reports)
+  tally_of(
+    [report("a", 1, [60, 40, 0]), report("b", 1, [60, 40, 0]), report("c", 1, [60, 40, 0])]
+      + reports
+  )
 }
 
 test "nobody leads before the first votes, or in a tie" {
   expect find(tally_of([])) is none
-  expect find(with_last_district([report("d", 1, 20, 80)])) is none
+  expect find(with_last_district([report("d", 1, [20, 80, 0])])) is none
 }
 
 test "a district that hasn't reported could give all its votes to a rival" {
@@ -18,24 +21,24 @@ test "a district that hasn't reported could give all its votes to a rival" {
 }
 
 test "a lead that could still end in a tie isn't safe, and one more vote makes it so" {
-  expect find(with_last_district([report("d", 1, 20, 0)]))
+  expect find(with_last_district([report("d", 1, [20, 0, 0])]))
     is some(Lead { worst_margin: 0, safe: false, .. })
-  expect find(with_last_district([report("d", 1, 20, 0, absent: 1)]))?.safe == true
+  expect find(with_last_district([report("d", 1, [20, 0, 0], absent: 1)]))?.safe == true
 }
 
 test "a held version counts against the lead until it's rejected" {
-  var count = with_last_district([report("d", 1, 50, 50), report("d", 2, 10, 50)])
+  var count = with_last_district([report("d", 1, [50, 50, 0]), report("d", 2, [10, 50, 0])])
   expect find(count) is some(Lead { margin: 60, worst_margin: -20, safe: false, .. })
   expect count.decide(:reject, "d", 2) and find(count)?.safe == true
 }
 
 test "a held version never helps the leader" {
-  count = with_last_district([report("d", 1, 5, 5), report("d", 2, 96, 4)])
+  count = with_last_district([report("d", 1, [5, 5, 0]), report("d", 2, [96, 4, 0])])
   expect find(count) is some(Lead { worst_margin: -30, safe: false, .. })
 }
 
 test "held versions can threaten the lead from third place" {
-  first = ["a", "b", "c", "d"].map(id => report(id, 1, 100, 0))
-  count = tally_of(first + [report("a", 2, 0, 0, 100), report("b", 2, 0, 0, 100)])
+  first = ["a", "b", "c", "d"].map(id => report(id, 1, [100, 0, 0]))
+  count = tally_of(first + [report("a", 2, [0, 0, 100]), report("b", 2, [0, 0, 100])])
   expect find(count) is some(Lead { margin: 400, worst_margin: 0, safe: false, .. })
 }

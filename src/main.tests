@@ -6,10 +6,10 @@ import server/scenarios {
   remove_file, run_command, write_file,
 }
 import ./call { Call }
-import ./election { Election, People, Place }
+import ./election { Election, Place }
 import ./lead { Lead }
 import ./nights {
-  ledger_file, published, published_votes, results_file, send, send_version, set_up_night, two_way,
+  ledger_file, published, published_votes, results_file, send, send_as, send_version, set_up_night,
   write_election,
 }
 import ./samples { report }
@@ -36,8 +36,8 @@ fn count(reports: [Report]) {
 
 test "the inbox is counted and published, and counting it again adds nothing" with scenarios {
   on_the_night(() => {
-    send(report("a", 1, 10, 20))
-    send(report("b", 4, 30, 5))
+    send(report("a", 1, [10, 20, 0]))
+    send(report("b", 4, [30, 5, 0]))
     expect once() == CommandResult {
       stderr: "\"a.json\": accepted version 1 of a\n\"b.json\": accepted version 4 of b\n",
     }
@@ -50,9 +50,9 @@ test "the inbox is counted and published, and counting it again adds nothing" wi
 test "a file that's replaced by an older one, is damaged or vanishes keeps its count"
     with scenarios {
   on_the_night(() => {
-    count([report("a", 2, 10, 20)])
+    count([report("a", 2, [10, 20, 0])])
     before = read_file(results_file)
-    send(report("a", 1, 50, 50))
+    send(report("a", 1, [50, 50, 0]))
     expect once().stderr == "\"a.json\": ignored: version 1 of a is older than the accepted one\n"
     write_file("night/inbox/a.json", `{"district": "a", "seq`)
     expect once().exit_code == 3
@@ -64,7 +64,7 @@ test "a file that's replaced by an older one, is damaged or vanishes keeps its c
 
 test "a file that vanishes at any point of a count isn't refused" with scenarios {
   on_the_night(() => {
-    count([report("a", 1, 10, 20)])
+    count([report("a", 1, [10, 20, 0])])
     operation = each(1..=max_operations)
     (result, removal) = sim.pause_at_file_operation(
       operation,
@@ -81,7 +81,7 @@ test "a file that vanishes at any point of a count isn't refused" with scenarios
 test "a file that's opened and half rewritten at any point of a count isn't counted"
     with scenarios {
   on_the_night(() => {
-    count([report("a", 1, 10, 10)])
+    count([report("a", 1, [10, 10, 0])])
     operation = each(1..=max_operations)
     main_host().run_function(() => {
       _ = sim.pause_at_file_operation(
@@ -92,13 +92,13 @@ test "a file that's opened and half rewritten at any point of a count isn't coun
           file = io.open_to_write("night/inbox/a.json") catch e { panic("{e}") }
 
           // The new number, and the old counts.
-          file.write_at(0, json.encode(report("a", 2, 10, 10))) catch e { panic("{e}") }
+          file.write_at(0, json.encode(report("a", 2, [10, 10, 0]))) catch e { panic("{e}") }
           file
         },
       )
     })
 
-    count([report("a", 2, 20, 10)])
+    count([report("a", 2, [20, 10, 0])])
     expect published_votes() == [20, 10, 0]
   })
 }
@@ -106,34 +106,34 @@ test "a file that's opened and half rewritten at any point of a count isn't coun
 test "a half-written file that gives way to the finished one at any point isn't counted"
     with scenarios {
   on_the_night(() => {
-    count([report("a", 1, 10, 10)])
+    count([report("a", 1, [10, 10, 0])])
     main_host().run_function(() => {
       file = io.open_to_write("night/inbox/a.json")
-      file.write_at(0, json.encode(report("a", 2, 10, 10)))
+      file.write_at(0, json.encode(report("a", 2, [10, 10, 0])))
       _ = sim.pause_at_file_operation(
         each(1..=max_operations),
         1m,
         () => once(),
         _ => {
           remove_file("night/inbox/a.json")
-          send(report("a", 2, 20, 10))
+          send(report("a", 2, [20, 10, 0]))
         },
       )
     })
 
-    count([report("a", 2, 20, 10)])
+    count([report("a", 2, [20, 10, 0])])
     expect published_votes() == [20, 10, 0]
   })
 }
 
 test "a file that's replaced whole at any point of a count isn't left out" with scenarios {
   on_the_night(() => {
-    send(report("a", 1, 10, 10))
+    send(report("a", 1, [10, 10, 0]))
     (result, _) = sim.pause_at_file_operation(
       each(1..=max_operations),
       1m,
       () => once(),
-      _ => send(report("a", 2, 20, 10)),
+      _ => send(report("a", 2, [20, 10, 0])),
     )
     sequence = published().districts[0].sequence
     expect result == CommandResult { stderr: "\"a.json\": accepted version {sequence} of a\n" }
@@ -143,12 +143,12 @@ test "a file that's replaced whole at any point of a count isn't left out" with 
 
 test "a refused file doesn't hold up the others" with scenarios {
   on_the_night(() => {
-    count([report("c", 1, 1, 1)])
+    count([report("c", 1, [1, 1, 0])])
     for each_report in [
-      report("a", 1, 60, 41),
-      report("b", 1, 7, 8),
-      report("c", 1, 2, 2),
-      report("z", 1, 1, 1),
+      report("a", 1, [60, 41, 0]),
+      report("b", 1, [7, 8, 0]),
+      report("c", 1, [2, 2, 0]),
+      report("z", 1, [1, 1, 0]),
     ] {
       send(each_report)
     }
@@ -171,11 +171,9 @@ test "a refused file doesn't hold up the others" with scenarios {
 test "versions in separate files are taken in order, and temporary files aren't read"
     with scenarios {
   on_the_night(() => {
-    write_file("night/inbox/a.10.json", json.encode(report("a", 10, 5, 9)))
-    write_file("night/inbox/a.9.json", json.encode(report("a", 9, 9, 9)))
-    for name in [".b.json", "b.json.part"] {
-      write_file("night/inbox/{name}", json.encode(report("b", 1, 1, 1)))
-    }
+    send_version(report("a", 10, [5, 9, 0]))
+    send_version(report("a", 9, [9, 9, 0]))
+    for name in [".b.json", "b.json.part"] { send_as("{name}", report("b", 1, [1, 1, 0])) }
 
     expect once().exit_code == 0
     expect published_votes() == [9, 9, 0] and published().districts[0].held == [10]
@@ -184,7 +182,7 @@ test "versions in separate files are taken in order, and temporary files aren't 
 
 test "a results file that's removed or edited is put back" with scenarios {
   on_the_night(() => {
-    count([report("a", 1, 10, 20)])
+    count([report("a", 1, [10, 20, 0])])
     if each(true, false) { remove_file(results_file) } else { write_file(results_file, "[]") }
     expect once() == CommandResult {}
     expect published_votes() == [10, 20, 0]
@@ -193,8 +191,8 @@ test "a results file that's removed or edited is put back" with scenarios {
 
 test "a lost or damaged ledger never starts the count again from nothing" with scenarios {
   on_the_night(() => {
-    count([report("a", 2, 10, 20)])
-    send(report("a", 1, 1, 1))
+    count([report("a", 2, [10, 20, 0])])
+    send(report("a", 1, [1, 1, 0]))
     if each(true, false) { remove_file(ledger_file) } else { write_file(ledger_file, "") }
     result = once()
     expect result.exit_code == 1 and result.stderr.contains(ledger_file)
@@ -205,7 +203,7 @@ test "a lost or damaged ledger never starts the count again from nothing" with s
 // Such a count used to be published once, and then left out of the next ledger.
 test "a ledger with votes in a version 0 is damaged" with scenarios {
   on_the_night(() => {
-    count([report("a", 2, 10, 20)])
+    count([report("a", 2, [10, 20, 0])])
     saved = read_file(ledger_file) else panic("it was saved")
     write_file(ledger_file, saved.replace(`"sequence":2`, `"sequence":0`))
     remove_file("night/inbox/a.json")
@@ -229,13 +227,13 @@ test "nothing is published without a usable election" with scenarios {
 // Ana has won, unless version 2 of district a is right.
 fn hold_a_revision() {
   count([
-    report("b", 1, 55, 45),
-    report("c", 1, 50, 50),
-    report("d", 1, 50, 50),
-    report("a", 1, 60, 40),
+    report("b", 1, [55, 45, 0]),
+    report("c", 1, [50, 50, 0]),
+    report("d", 1, [50, 50, 0]),
+    report("a", 1, [60, 40, 0]),
   ])
   expect published().lead?.safe == true
-  count([report("a", 2, 40, 60)])
+  count([report("a", 2, [40, 60, 0])])
   expect published_votes() == [215, 185, 0] and published().lead?.safe == false
 }
 
@@ -262,7 +260,7 @@ test "a rejected revision stays rejected, though its file is still there" with s
 test "a decision that comes too late, or names no district, changes nothing" with scenarios {
   on_the_night(() => {
     hold_a_revision()
-    count([report("a", 3, 60, 40)])
+    count([report("a", 3, [60, 40, 0])])
     decision = each("approve", "reject")
     expect run_command("{decision} night a 2")
       == CommandResult { exit_code: 1, stderr: "tally: version 2 of a isn't held\n" }
@@ -280,8 +278,8 @@ test "the loser isn't called safe if the election understates or omits a distric
       write_election([("a", 1000)])
     }
 
-    send_version("a", 1, 1000, 600, 400)
-    send_version("b", 1, 1000, 100, 900)
+    send_version(report("a", 1, [600, 400], registered: 1000))
+    send_version(report("b", 1, [100, 900], registered: 1000))
     result = once()
     expect result.exit_code == 3 and result.stderr.contains(`"b.1.json": refused`)
     expect published_votes() == [600, 400]
@@ -292,8 +290,8 @@ test "the loser isn't called safe if the election understates or omits a distric
 test "a dispute outlasts its file, and is listed until an editor rejects it" with scenarios {
   on_the_night(() => {
     write_election([("a", 1000), ("b", 100)])
-    send_version("a", 1, 1000, 600, 400)
-    send_version("b", 1, 1000, 100, 900)
+    send_version(report("a", 1, [600, 400], registered: 1000))
+    send_version(report("b", 1, [100, 900], registered: 1000))
     expect once().exit_code == 3
     remove_file("night/inbox/b.1.json")
     expect once() == CommandResult {} and published().lead?.worst_margin == -800
@@ -305,7 +303,7 @@ test "a dispute outlasts its file, and is listed until an editor rejects it" wit
     expect run_command("reject night b 1") == CommandResult { stdout: "Rejected version 1 of b.\n" }
     expect published().lead?.worst_margin == 100
 
-    send_version("b", 1, 1000, 100, 900)
+    send_version(report("b", 1, [100, 900], registered: 1000))
     expect once().exit_code == 3 and published().lead?.worst_margin == 100
     expect run_command("held night") == CommandResult { stdout: "Nothing is held.\n" }
   })
@@ -314,9 +312,9 @@ test "a dispute outlasts its file, and is listed until an editor rejects it" wit
 test "an omitted district's disputes can't be approved, and end when it's counted" with scenarios {
   on_the_night(() => {
     write_election([("a", 1000)])
-    send_version("a", 1, 1000, 600, 400)
-    send_version("b", 1, 900, 50, 400)
-    send_version("b", 2, 1000, 100, 900)
+    send_version(report("a", 1, [600, 400], registered: 1000))
+    send_version(report("b", 1, [50, 400], registered: 900))
+    send_version(report("b", 2, [100, 900], registered: 1000))
     expect once().exit_code == 3
     expect run_command("approve night b 2")
       == CommandResult { exit_code: 1, stderr: "tally: the election has no district b\n" }
@@ -347,7 +345,7 @@ test "a night that was saved before there were disputes carries on" with scenari
         "held":[\{"sequence":2,"votes":[25,20],"blank":0,"null":0,"absent":0}],
         "rejected":[\{"sequence":3,"votes":[20,20],"blank":0,"null":0,"absent":0}]}}}
       """)
-    send_version("b", 1, 1000, 100, 900)
+    send_version(report("b", 1, [100, 900], registered: 1000))
     expect once().exit_code == 3
     expect published_votes() == [30, 20] and published().districts[0].held == [2]
     expect published().lead?.worst_margin == -1050
@@ -356,7 +354,7 @@ test "a night that was saved before there were disputes carries on" with scenari
 }
 
 // Version 1 of a has 900 ballots, and that of c has 200. Nothing has come from b.
-fn count_three_districts(in_a: [u16], in_c: [u16]) {
+fn count_three_districts(in_a: [Int], in_c: [Int]) {
   election = Election {
     candidates: ["Ana", "Bruno", "Caio"],
     districts: [
@@ -367,25 +365,11 @@ fn count_three_districts(in_a: [u16], in_c: [u16]) {
   }
 
   write_file("night/election.json", json.encode(election))
-  count([from_recife(1, in_a), Report { ..three_way("c", 1, 300, in_c), absent: 100 }])
+  count([from_recife(1, in_a), report("c", 1, in_c, registered: 300, absent: 100)])
 }
 
-fn three_way(district: Str, sequence: Int, registered: u16, counts: [u16]) -> Report {
-  votes: Map<Text, People> =
-    Map.of_pairs([("Ana", counts[0]), ("Bruno", counts[1]), ("Caio", counts[2])])
-  Report {
-    district,
-    sequence,
-    registered,
-    votes,
-    blank: 0,
-    null: 0,
-    total: counts.sum(each => Int(each)),
-  }
-}
-
-fn from_recife(sequence: Int, counts: [u16]) -> Report {
-  Report { ..three_way("a", sequence, 1000, counts), blank: 20, null: 30, total: 900, absent: 100 }
+fn from_recife(sequence: Int, votes: [Int]) -> Report {
+  report("a", sequence, votes, registered: 1000, blank: 20, null: 30, absent: 100)
 }
 
 test "the summary calls a winner, until a hold and a dispute take that back" with scenarios {
@@ -407,7 +391,7 @@ test "the summary calls a winner, until a hold and a dispute take that back" wit
     }
 
     send(from_recife(2, [400, 400, 50]))
-    send(three_way("z", 1, 50, [10, 20, 5]))
+    send(report("z", 1, [10, 20, 5], registered: 50))
     result = once()
     expect result.exit_code == 3 and result.stderr.contains("held")
     expect published().call == Call { outcome: :open, winner: none, top_two: ["Ana", "Bruno"] }
@@ -465,12 +449,12 @@ test "the summary calls a second round, and names a place that it doesn't know" 
 
 test "the summary reads the saved count, and not the inbox or the results" with scenarios {
   on_the_night(() => {
-    send(report("b", 1, 10, 20))
+    send(report("b", 1, [10, 20, 0]))
     expect run_command("summary night MS").stdout.starts_with("Counted: 0.00% of 100 voters\n")
     expect read_file(ledger_file) is none and read_file(results_file) is none
 
     expect once().exit_code == 0
-    send(report("b", 2, 30, 20))
+    send(report("b", 2, [30, 20, 0]))
     write_file(results_file, "[]")
     saved = read_file(ledger_file)
     main_host().run_function(() => {
@@ -493,8 +477,8 @@ fn with_results_blocked(scene: fn() -> CommandResult) -> CommandResult {
 
 test "a hold is logged even if the results can't be published" with scenarios {
   on_the_night(() => {
-    count([report("a", 1, 10, 10)])
-    send(report("a", 2, 5, 10))
+    count([report("a", 1, [10, 10, 0])])
+    send(report("a", 2, [5, 10, 0]))
     blocked = with_results_blocked(once)
     expect blocked.exit_code == 1
     expect (blocked.stderr + once().stderr).count("held version 2 of a") == 1
@@ -528,7 +512,7 @@ test "two commands at once act as if one ran after the other" with scenarios {
   set_time_limit(120s)
   on_the_night(() => {
     hold_a_revision()
-    send(report("a", 3, 60, 40))
+    send(report("a", 3, [60, 40, 0]))
     check_concurrent(each(Concurrent.all).arguments, each(Concurrent.all).arguments)
   })
 }
@@ -552,7 +536,7 @@ test "a command waits 30 seconds for one that's stuck, and then changes nothing"
 // `held` and `summary` take no lock, so both files can appear between a look for one and the other.
 test "the first count of the night isn't mistaken for a lost ledger" with scenarios {
   on_the_night(() => {
-    send(report("a", 1, 10, 20))
+    send(report("a", 1, [10, 20, 0]))
     check_concurrent(each("held night", "summary night", "once night"), "once night")
   })
 }
@@ -567,9 +551,9 @@ fn counted_versions() -> (Int, Int) {
 
 test "whatever fails, a count that was published isn't lost with its file" with scenarios {
   on_the_night(() => {
-    count([report("a", 1, 10, 10), report("b", 1, 10, 10)])
-    send(report("a", 3, 30, 10))
-    send(report("b", 2, 10, 20))
+    count([report("a", 1, [10, 10, 0]), report("b", 1, [10, 10, 0])])
+    send(report("a", 3, [30, 10, 0]))
+    send(report("b", 2, [10, 20, 0]))
 
     // The second run finds whatever the first one left, synced or not.
     simulate(() => {
@@ -578,7 +562,7 @@ test "whatever fails, a count that was published isn't lost with its file" with 
 
     seen = counted_versions()
 
-    send(report("a", 1, 10, 10))
+    send(report("a", 1, [10, 10, 0]))
     remove_file("night/inbox/b.json")
     power_loss()
     expect once().exit_code == 0
@@ -619,18 +603,20 @@ test "a night goes on through a rejection that's undone, bad files and reordered
       (11, 450, 350, 10, 100),
       (12, 450, 350, 5, 100),
     ] {
-      version = Report {
-        ..two_way("a", sequence, 1000, u16(ana), u16(bruno)),
-        blank: People(blank),
-        null: 10,
-        total: People(ana + bruno + blank + 10),
-        absent: People(absent),
-      }
-
-      write_file("night/inbox/a.{sequence}.json", json.encode(version))
+      send_version(
+        report(
+          "a",
+          sequence,
+          [ana, bruno],
+          registered: 1000,
+          blank: blank,
+          null: 10,
+          absent: absent,
+        )
+      )
     }
 
-    send_version("b", 1, 200, 60, 100)
+    send_version(report("b", 1, [60, 100], registered: 200))
     expect once() == CommandResult {
       stderr: """
         "b.1.json": accepted version 1 of b
@@ -651,13 +637,10 @@ test "a night goes on through a rejection that's undone, bad files and reordered
       stdout: "a (Recife, PE): version 12 would replace version 11\n  blank: 10 -> 5 (down 5)\n",
     }
 
-    write_file("night/inbox/b.2.json", json.encode(Report {
-      ..two_way("b", 2, 200, 70, 110),
-      total: 181,
-    }))
+    send_version(Report { ..report("b", 2, [70, 110], registered: 200), total: 181 })
 
-    write_file("night/inbox/b.again.json", json.encode(two_way("b", 1, 200, 100, 60)))
-    write_file("night/inbox/b.3.json.part", json.encode(two_way("b", 3, 200, 80, 120)))
+    send_as("b.again.json", report("b", 1, [100, 60], registered: 200))
+    send_as("b.3.json.part", report("b", 3, [80, 120], registered: 200))
     expect once() == CommandResult {
       exit_code: 3,
       stderr: """

@@ -1,9 +1,8 @@
 // What a mend to a district's electorate does to its disputes and its rejected versions.
-import json
-import server/scenarios { CommandResult, remove_file, run_command, start_command, wait, write_file }
+import server/scenarios { CommandResult, remove_file, run_command, start_command, wait }
 import ./main
-import ./nights { published, send, send_version, set_up_night, two_way, write_election }
-import ./version { Report }
+import ./nights { published, send, send_version, set_up_night, write_election }
+import ./samples { report }
 
 fn mend(voters: u16) { write_election([("a", voters), ("b", 100)]) }
 
@@ -14,9 +13,8 @@ fn with_a_dispute(scene: fn()) {
   scenarios.run(main.main, autostart: false, () => {
     set_up_night()
     mend(1000)
-    first = Report { ..two_way("a", 1, 1000, 700, 200), absent: 100 }
-    write_file("night/inbox/a.1.json", json.encode(first))
-    send(Report { ..two_way("a", 2, 1100, 200, 700), absent: 200 })
+    send_version(report("a", 1, [700, 200], registered: 1000, absent: 100))
+    send(report("a", 2, [200, 700], registered: 1100, absent: 200))
     expect run_command("once night").exit_code == 3
     scene()
   })
@@ -58,7 +56,7 @@ test "the site doesn't elect the loser between a mend and the next rescan" with 
     _ = start_command("watch night")
     wait(1s)
     mend(1100)
-    send_version("b", 1, 100, 50, 50)
+    send_version(report("b", 1, [50, 50]))
     for _ in 0..12 {
       wait(1s)
       expect published().call.outcome == :open
@@ -89,7 +87,7 @@ test "a rejected version doesn't stop the election from being mended back" with 
 
     mend(1000)
     number = each(3, 2)  // The rejected version's number is free again.
-    send(Report { ..two_way("a", number, 1000, 200, 700), absent: 100 })
+    send(report("a", number, [200, 700], registered: 1000, absent: 100))
     expect run_command("approve night a 2").stderr == "tally: version 2 of a isn't held\n"
     expect run_command("once night").exit_code == 0
     expect published().call.outcome == :open

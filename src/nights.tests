@@ -1,7 +1,7 @@
 // Helpers for the tests that run the real main on a simulated machine, in a folder named night.
 import json
 import server/scenarios { read_file, write_file }
-import ./election { Election, People, Place }
+import ./election { Election, Place }
 import ./results { Results }
 import ./samples { sample_election }
 import ./version { Report }
@@ -14,10 +14,13 @@ pub fn set_up_night() {
   write_file("night/inbox/README", "Only names that end in .json are read.")
 }
 
+pub fn send_as(name: Str, report: Report) { write_file("night/inbox/{name}", json.encode(report)) }
+
 // The feed replaces a district's file.
-pub fn send(report: Report) {
-  write_file("night/inbox/{report.district}.json", json.encode(report))
-}
+pub fn send(report: Report) { send_as("{report.district}.json", report) }
+
+// The feed gives a version a name of its own.
+pub fn send_version(report: Report) { send_as("{report.district}.{report.sequence}.json", report) }
 
 // Ana and Bruno run in districts with these numbers of voters.
 pub fn write_election(districts: [(Str, u16)]) {
@@ -25,17 +28,6 @@ pub fn write_election(districts: [(Str, u16)]) {
     districts.map(((id, registered)) => Place { id, state: "PE", city: "Recife", registered })
   election = Election { candidates: ["Ana", "Bruno"], districts: places }
   write_file("night/election.json", json.encode(election))
-}
-
-pub fn two_way(district: Str, sequence: Int, registered: u16, ana: u16, bruno: u16) -> Report {
-  votes: Map<Text, People> = Map.of_pairs([("Ana", ana), ("Bruno", bruno)])
-  Report { district, sequence, registered, votes, blank: 0, null: 0, total: Int(ana) + bruno }
-}
-
-// The feed gives a version a name of its own.
-pub fn send_version(district: Str, sequence: Int, registered: u16, ana: u16, bruno: u16) {
-  version = two_way(district, sequence, registered, ana, bruno)
-  write_file("night/inbox/{district}.{sequence}.json", json.encode(version))
 }
 
 pub fn published() -> Results {

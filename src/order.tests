@@ -1,15 +1,15 @@
 // If a district's versions come in order, each under its own name, and stay in the inbox, none that
 // fits the election is skipped for a later one. test/order.py tries that against the real kernel.
 import io
-import json
 import sim
 import server/scenarios {
   HostProcess, main_host, read_file, remove_file, run_command, start_command, wait, write_file,
 }
 import ./main
 import ./nights {
-  ledger_file, published, send, send_version, set_up_night, two_way, write_election,
+  ledger_file, published, send, send_as, send_version, set_up_night, write_election,
 }
+import ./samples { report }
 import ./version { Report }
 
 fn on_the_night(scene: fn()) {
@@ -35,8 +35,8 @@ test "a drop is held, though the watcher was stopped while it caught up" with sc
         (600 + number, 100 + number)
       }
 
-      version = two_way("a", number, 1000, u16(ana), u16(bruno))
-      write_file("night/inbox/{name.replace("NUMBER", "{number}")}", json.encode(version))
+      version = report("a", number, [ana, bruno], registered: 1000)
+      send_as(name.replace("NUMBER", "{number}"), version)
     }
 
     watcher = start_command("watch night")
@@ -51,10 +51,13 @@ test "a drop is held, though the watcher was stopped while it caught up" with sc
 
 test "a version that arrives as a watcher starts waits for those that were there" with scenarios {
   on_the_night(() => {
-    for number in 1..=50 { send_version("a", number, 1000, 200, 700) }
+    for number in 1..=50 {
+      send_version(report("a", number, [200, 700], registered: 1000))
+    }
+
     watcher = start_command("watch night")
     wait(2ms * each(1..=25))
-    send_version("a", 51, 1000, 800, 100)
+    send_version(report("a", 51, [800, 100], registered: 1000))
     wait(30ms)  // That's long enough to read one file, but not all of them.
     watcher.signal(:term)
     expect watcher.wait_for_exit(10s) == 143
@@ -66,12 +69,11 @@ test "a version that arrives as a watcher starts waits for those that were there
 test "a disputed version comes before one that follows the mend" with scenarios {
   on_the_night(() => {
     _ = start_command("watch night")
-    send_version("a", 1, 1000, 100, 100)
-    send_version("a", 2, 1100, 200, 700)
+    send_version(report("a", 1, [100, 100], registered: 1000))
+    send_version(report("a", 2, [200, 700], registered: 1100))
     wait(1s)
     write_election([("a", 1100), ("b", 100)])
-    third = Report { ..two_way("a", 3, 1100, 800, 100), absent: 200 }
-    write_file("night/inbox/a.3.json", json.encode(third))
+    send_version(report("a", 3, [800, 100], registered: 1100, absent: 200))
     wait(1s)
     expect_versions(2, [3])
     expect published().call.outcome == :open
@@ -81,13 +83,13 @@ test "a disputed version comes before one that follows the mend" with scenarios 
 test "the versions that a restored ledger lacks come before a new one" with scenarios {
   on_the_night(() => {
     _ = start_command("watch night")
-    send_version("a", 1, 1000, 100, 100)
+    send_version(report("a", 1, [100, 100], registered: 1000))
     wait(1s)
     backup = read_file(ledger_file) else panic("it was saved")
-    send_version("a", 2, 1000, 200, 700)
+    send_version(report("a", 2, [200, 700], registered: 1000))
     wait(1s)
     write_file(ledger_file, backup)
-    send_version("a", 3, 1000, 800, 100)
+    send_version(report("a", 3, [800, 100], registered: 1000))
     wait(1s)
     expect_versions(2, [3])
   })
@@ -96,10 +98,10 @@ test "the versions that a restored ledger lacks come before a new one" with scen
 test "a version doesn't wait for an earlier one that has gone" with scenarios {
   on_the_night(() => {
     _ = start_command("watch night")
-    send_version("a", 1, 1100, 200, 700)
+    send_version(report("a", 1, [200, 700], registered: 1100))
     wait(1s)
     write_file("night/election.json", "half saved")
-    send_version("a", 2, 1100, 800, 100)
+    send_version(report("a", 2, [800, 100], registered: 1100))
     wait(1s)
     remove_file("night/inbox/a.1.json")
     if each(true, false) {
@@ -115,9 +117,9 @@ test "a version doesn't wait for an earlier one that has gone" with scenarios {
 // A listing takes time, and needn't have a file that arrives meanwhile, even if it has the next.
 test "a version that a listing missed comes before one that it found" with scenarios {
   on_the_night(() => {
-    send_version("a", 50, 1000, 50, 50)
-    send_version("a", 51, 1000, 200, 700)
-    send_version("a", 52, 1000, 800, 100)
+    send_version(report("a", 50, [50, 50], registered: 1000))
+    send_version(report("a", 51, [200, 700], registered: 1000))
+    send_version(report("a", 52, [800, 100], registered: 1000))
     Fs.list.answer_next(:ok(["a.50.json", "a.52.json"]))
     _ = start_command(each("watch night", "once night"))
     wait(1s)
@@ -128,7 +130,7 @@ test "a version that a listing missed comes before one that it found" with scena
 test "a new name and one that's used again keep their order, at any point of a rescan"
     with scenarios {
   on_the_night(() => {
-    send(two_way("a", 1, 1000, 100, 100))
+    send(report("a", 1, [100, 100], registered: 1000))
     _ = start_command("watch night")
     wait(1s)
     (second, third) = each(("a.2.json", "a.json"), ("a.json", "a.3.json"))
@@ -138,8 +140,8 @@ test "a new name and one that's used again keep their order, at any point of a r
       1m,
       () => wait(10s),
       _ => {
-        write_file("night/inbox/{second}", json.encode(two_way("a", 2, 1000, 200, 700)))
-        write_file("night/inbox/{third}", json.encode(two_way("a", 3, 1000, 800, 100)))
+        send_as(second, report("a", 2, [200, 700], registered: 1000))
+        send_as(third, report("a", 3, [800, 100], registered: 1000))
       },
     )
 
@@ -192,9 +194,8 @@ type Feed {
 fn Feed.send(edit self, version: Sent) -> Text {
   @sent.push(version.electorate)
   number = @sent.size
-  report = two_way("a", number, version.electorate.voters, u16(number + version.votes), 0)
   name = "{version.prefix}.{number}.json"
-  write_file("night/inbox/{name}", json.encode(report))
+  send_as(name, report("a", number, [number + version.votes, 0], version.electorate.voters))
   name
 }
 
@@ -309,7 +310,7 @@ test "no version is skipped, whichever new files each listing has" (
     var feed = Feed {}, names = List<Text>()
     if has_stray {
       // It's refused, so its number says nothing of which versions have come.
-      send(Report { ..two_way("a", 1000, 1000, 1, 1), total: 0 })
+      send(Report { ..report("a", 1000, [1, 1], registered: 1000), total: 0 })
       names.push("a.json")
     }
 

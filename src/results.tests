@@ -1,15 +1,13 @@
 import json
-import ./election { People }
 import ./samples { report, tally_of, with_voters }
-import ./version { Report }
 
 fn sample() -> Results {
   of(tally_of([
-    Report { ..report("a", 2, 10, 20, 1, absent: 5), blank: 2, null: 3, total: 36 },
-    report("a", 4, 9, 20),
-    report("a", 3, 8, 20),
-    report("b", 1, 40, 1),
-    report("d", 7, 3, 4),
+    report("a", 2, [10, 20, 1], blank: 2, null: 3, absent: 5),
+    report("a", 4, [9, 20, 0]),
+    report("a", 3, [8, 20, 0]),
+    report("b", 1, [40, 1, 0]),
+    report("d", 7, [3, 4, 0]),
   ]))
 }
 
@@ -50,7 +48,7 @@ fn local_leads(count: Tally) -> List<Text> {
 
 // Only c, which is all of Bonito in PE, has yet to report.
 fn nearly_done() -> Tally {
-  tally_of([report("a", 1, 90, 10), report("b", 1, 45, 55), report("d", 1, 70, 20)])
+  tally_of([report("a", 1, [90, 10, 0]), report("b", 1, [45, 55, 0]), report("d", 1, [70, 20, 0])])
 }
 
 test "each state and city has the lead of its own districts" {
@@ -61,7 +59,7 @@ test "each state and city has the lead of its own districts" {
 
 test "a hold or a dispute counts against its own state and city, and no others" {
   var count = nearly_done()
-  expect count.receive(report("a", 2, 50, 50)) == :held
+  expect count.receive(report("a", 2, [50, 50, 0])) == :held
   expect local_leads(count) == ["Ana -60", "Bruno 10", "Ana 40", "Bruno 10", "tied"]
   expect count.receive(with_voters("b", 2, 101)) fails _
   expect local_leads(count) == ["Ana -60", "Bruno -101", "Ana 40", "Bruno -101", "tied"]
@@ -70,7 +68,7 @@ test "a hold or a dispute counts against its own state and city, and no others" 
 test "a disputed district that the election omits counts against every state and city" {
   var count = nearly_done()
   for (id, sequence, figure) in [("y", 1, 3), ("z", 1, 7), ("z", 2, 5)] {
-    expect count.receive(with_voters(id, sequence, People(figure))) fails _
+    expect count.receive(with_voters(id, sequence, figure)) fails _
   }
 
   expect local_leads(count) == ["Ana 10", "Bruno 0", "Ana 110", "Bruno 0", "tied"]

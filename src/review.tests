@@ -1,12 +1,11 @@
-import ./election { People }
 import ./samples { report, tally_of, with_voters }
 
 test "each held version is listed with the counts that it would change" {
   count = tally_of([
-    report("a", 1, 30, 20, absent: 4),
-    report("a", 3, 30, 20),
-    report("a", 2, 20, 35, absent: 4),
-    report("b", 1, 5, 5),
+    report("a", 1, [30, 20, 0], absent: 4),
+    report("a", 3, [30, 20, 0]),
+    report("a", 2, [20, 35, 0], absent: 4),
+    report("b", 1, [5, 5, 0]),
   ])
   expect describe_held(count) == """
     a (Recife, PE): version 2 would replace version 1
@@ -19,9 +18,9 @@ test "each held version is listed with the counts that it would change" {
 }
 
 test "disputes come after the holds, by district and then by number" {
-  var count = tally_of([report("d", 1, 5, 5), report("d", 2, 4, 5)])
+  var count = tally_of([report("d", 1, [5, 5, 0]), report("d", 2, [4, 5, 0])])
   for (id, sequence, figure) in [("d", 10, 101), ("d", 9, 300), ("aa", 1, 7), ("a", 1, 200)] {
-    expect count.receive(with_voters(id, sequence, People(figure))) fails _
+    expect count.receive(with_voters(id, sequence, figure)) fails _
   }
 
   expect describe_held(count) == """

@@ -1,11 +1,13 @@
 // A small election that the tests share. Two of its states have a city of the same name.
-import ./election { Election, People, Place }
+import ./election { Election, Name, People, Place }
 import ./tally { Tally }
 import ./version { Report }
 
+const candidates: List<Name> = ["Ana", "Bruno", "Caio"]
+
 pub fn sample_election() -> Election {
   Election {
-    candidates: ["Ana", "Bruno", "Caio"],
+    candidates,
     districts: [
       Place { id: "a", state: "PE", city: "Recife", registered: 100 },
       Place { id: "b", state: "MS", city: "Bonito", registered: 100 },
@@ -15,29 +17,32 @@ pub fn sample_election() -> Election {
   }
 }
 
+// A district file whose total adds up. The votes are Ana's, Bruno's and, if he's running, Caio's.
 pub fn report(
   district: Str,
   sequence: Int,
-  ana: u8,
-  bruno: u8,
-  caio: u8 = 0,
-  absent: u8 = 0,
+  votes: [Int],
+  registered: Int = 100,
+  blank: Int = 0,
+  null: Int = 0,
+  absent: Int = 0,
 ) -> Report {
+  named = List.filled_by(votes.size, at => (Text(candidates[at]), People(votes[at])))
   Report {
     district,
     sequence,
-    registered: 100,
-    votes: Map.of_pairs([("Ana", ana), ("Bruno", bruno), ("Caio", caio)]),
-    blank: 0,
-    null: 0,
-    total: Int(ana) + bruno + caio,
-    absent,
+    registered: People(registered),
+    votes: Map.of_pairs(named),
+    blank: People(blank),
+    null: People(null),
+    total: People(votes.sum() + blank + null),
+    absent: People(absent),
   }
 }
 
 // A report that would pass, if its district had this many voters.
-pub fn with_voters(district: Str, sequence: Int, registered: People) -> Report {
-  Report { ..report(district, sequence, 1, 1), registered }
+pub fn with_voters(district: Str, sequence: Int, registered: Int) -> Report {
+  report(district, sequence, [1, 1, 0], registered)
 }
 
 pub fn tally_of(reports: [Report]) -> Tally {

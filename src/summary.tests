@@ -1,4 +1,4 @@
-import ./election { Election, People }
+import ./election { Election }
 import ./samples { report, tally_of, with_voters }
 
 fn lines(count: Tally, area: Area) -> List<Text> {
@@ -20,8 +20,11 @@ test "before the first votes, nobody has a share, and the candidates are in the 
 }
 
 test "a state has no call, and its candidates go by most votes" {
-  count =
-    tally_of([report("a", 1, 1, 15, 1, absent: 3), report("b", 1, 9, 0), report("c", 1, 0, 15)])
+  count = tally_of([
+    report("a", 1, [1, 15, 1], absent: 3),
+    report("b", 1, [9, 0, 0]),
+    report("c", 1, [0, 15, 0]),
+  ])
   expect of(count, :state("PE")).describe() == """
     Counted: 11.66% of 300 voters
     Bruno: 30 (93.75%)
@@ -34,12 +37,12 @@ test "a state has no call, and its candidates go by most votes" {
 }
 
 test "the top two are in the election's order, as they are in the results" {
-  count = tally_of(["a", "b", "c", "d"].map(id => report(id, 1, 30, 10, 60)))
+  count = tally_of(["a", "b", "c", "d"].map(id => report(id, 1, [30, 10, 60])))
   expect lines(count, :nation).last_items(2) == ["Call: Caio is elected", "Top two: Ana, Caio"]
 }
 
 test "a city is known by its state too, and names have to match exactly" {
-  count = tally_of([report("b", 1, 9, 0), report("c", 1, 0, 7)])
+  count = tally_of([report("b", 1, [9, 0, 0]), report("c", 1, [0, 7, 0])])
   expect of(count, :city("MS", "Bonito")).totals.votes == [9, 0, 0]
   expect of(count, :city("PE", "Bonito")).totals.votes == [0, 7, 0]
   expect of(count, :city("MS", "Recife")) fails :city("MS", "Recife")
@@ -50,12 +53,12 @@ test "a city is known by its state too, and names have to match exactly" {
 
 test "each hold and dispute waits once in every place that it counts against" {
   var count = tally_of([
-    report("a", 1, 9, 9),
-    report("a", 2, 8, 9),
-    report("a", 3, 7, 9),
-    report("a", 4, 6, 9),
-    report("b", 1, 9, 9),
-    report("b", 2, 8, 9),
+    report("a", 1, [9, 9, 0]),
+    report("a", 2, [8, 9, 0]),
+    report("a", 3, [7, 9, 0]),
+    report("a", 4, [6, 9, 0]),
+    report("b", 1, [9, 9, 0]),
+    report("b", 2, [8, 9, 0]),
   ])
   for (id, sequence, figure) in [
     ("a", 2, 200),
@@ -65,7 +68,7 @@ test "each hold and dispute waits once in every place that it counts against" {
     ("z", 1, 5),
     ("z", 2, 5),
   ] {
-    expect count.receive(with_voters(id, sequence, People(figure))) fails _
+    expect count.receive(with_voters(id, sequence, figure)) fails _
   }
 
   expect count.decide(:reject, "a", 4) and count.decide(:reject, "y", 1)

@@ -7,18 +7,20 @@ import ./version { Refusal, Report }
 fn Tally.sequences(self) -> List<Int> { @districts.map(district => district.accepted.sequence) }
 
 test "each report goes to its own district" {
-  expect tally_of([report("c", 2, 1, 1), report("a", 5, 1, 1)]).sequences() == [5, 0, 2, 0]
+  expect tally_of([report("c", 2, [1, 1, 0]), report("a", 5, [1, 1, 0])]).sequences()
+    == [5, 0, 2, 0]
 }
 
 test "a refused report doesn't use up its sequence number" {
   var count = tally_of([])
-  expect count.receive(report("z", 1, 1, 1)) fails UnknownDistrict { id: "z" }
-  expect count.receive(report("a", 1, 60, 41)) fails Refusal.too_many_voters(100)
-  expect count.receive(report("a", 1, 60, 40)) == :accepted
+  expect count.receive(report("z", 1, [1, 1, 0])) fails UnknownDistrict { id: "z" }
+  expect count.receive(report("a", 1, [60, 41, 0])) fails Refusal.too_many_voters(100)
+  expect count.receive(report("a", 1, [60, 40, 0])) == :accepted
 }
 
 test "a decision names a district and a version" {
-  var count = tally_of([report("a", 1, 9, 9), report("a", 2, 8, 9), report("a", 3, 7, 9)])
+  var count =
+    tally_of([report("a", 1, [9, 9, 0]), report("a", 2, [8, 9, 0]), report("a", 3, [7, 9, 0])])
   expect count.decide(:approve, "z", 2) fails UnknownDistrict { id: "z" }
   expect not count.decide(:approve, "b", 2)
   expect count.decide(:reject, "a", 3) and count.sequences() == [1, 0, 0, 0]
@@ -26,14 +28,15 @@ test "a decision names a district and a version" {
 }
 
 test "a saved tally comes back with its held and rejected versions" {
-  var count = tally_of([report("c", 1, 9, 9), report("c", 2, 8, 9), report("c", 3, 7, 9)])
+  var count =
+    tally_of([report("c", 1, [9, 9, 0]), report("c", 2, [8, 9, 0]), report("c", 3, [7, 9, 0])])
   expect count.decide(:reject, "c", 2)
   saved = json.decode_saved<Ledger>(json.encode(count.ledger()))
   expect Tally.restore(sample_election(), saved).districts == count.districts
 }
 
 test "the election's districts may be mended during the count" {
-  saved = tally_of([report("a", 4, 30, 30)]).ledger()
+  saved = tally_of([report("a", 4, [30, 30, 0])]).ledger()
   var mended = sample_election()
   mended.districts[0].registered = 60
   mended.districts[1] = Place { id: "e", state: "BA", city: "Salvador", registered: 5 }
@@ -42,7 +45,7 @@ test "the election's districts may be mended during the count" {
 }
 
 test "a change to the election that would lose or misread a count is refused" {
-  saved = tally_of([report("a", 1, 30, 30), report("a", 2, 29, 40)]).ledger()
+  saved = tally_of([report("a", 1, [30, 30, 0]), report("a", 2, [29, 40, 0])]).ledger()
   original = sample_election()
   expect Tally.restore(
     Election { ..original, candidates: ["Bruno", "Ana", "Caio"] },
@@ -75,14 +78,14 @@ test "each number has one dispute, with the highest figure seen" {
 }
 
 test "a file isn't disputed if it has fewer voters, isn't newer, or has any other fault" {
-  var count = tally_of([report("a", 2, 1, 1)])
+  var count = tally_of([report("a", 2, [1, 1, 0])])
   larger = with_voters("a", 3, 200)
   count.refuse(
     each(
       with_voters("a", 3, 99),
       with_voters("a", 2, 200),
       with_voters("z", 0, 200),
-      Report { ..report("z", 1, 0, 0), registered: 0 },
+      report("z", 1, [0, 0, 0], registered: 0),
       Report { ..larger, total: 3 },
       Report { ..larger, absent: 199 },
       Report { ..larger, votes: Map.of_pairs([("Ana", 1), ("Bruno", 1)]) },
@@ -92,13 +95,14 @@ test "a file isn't disputed if it has fewer voters, isn't newer, or has any othe
 }
 
 test "accepting a version ends the disputes up to its number, and a hold with fewer voters ends none" {
-  var count = tally_of([report("a", 1, 9, 9)])
+  var count = tally_of([report("a", 1, [9, 9, 0])])
   for (sequence, figure) in [(2, 400), (3, 300), (4, 200)] {
     count.refuse(with_voters("a", sequence, figure))
   }
 
-  expect count.receive(report("a", 2, 9, 9)) == :accepted and count.disputes.highest("a") == 300
-  expect count.receive(report("a", 3, 8, 9)) == :held and count.disputes.highest("a") == 300
+  expect count.receive(report("a", 2, [9, 9, 0])) == :accepted
+    and count.disputes.highest("a") == 300
+  expect count.receive(report("a", 3, [8, 9, 0])) == :held and count.disputes.highest("a") == 300
   expect count.decide(:approve, "a", 3) and count.disputes.highest("a") == 200
   expect not count.decide(:approve, "a", 4) and count.disputes.highest("a") == 200
 }
@@ -110,7 +114,7 @@ fn Tally.mend(edit self, voters: u8) {
 }
 
 test "a dispute outlasts a mend, and ends when its number is held with at least its figure" {
-  var count = tally_of([report("a", 1, 9, 9)])
+  var count = tally_of([report("a", 1, [9, 9, 0])])
   count.refuse(with_voters("a", 2, 200))
   (registered, left) = each((199, 200), (200, 0), (201, 0))
   count.mend(u8(registered))
@@ -121,7 +125,7 @@ test "a dispute outlasts a mend, and ends when its number is held with at least 
 }
 
 test "a mend forgets a rejected version only if its total and absent exceed the new figure" {
-  var count = tally_of([report("a", 1, 9, 9), report("a", 2, 8, 30, absent: 12)])
+  var count = tally_of([report("a", 1, [9, 9, 0]), report("a", 2, [8, 30, 0], absent: 12)])
   expect count.decide(:reject, "a", 2)
   (voters, is_kept) = each((50, true), (49, false))
   count.mend(u8(voters))
@@ -130,7 +134,7 @@ test "a mend forgets a rejected version only if its total and absent exceed the 
 }
 
 test "a version that was held before a mend doesn't end its number's dispute after it" {
-  var count = tally_of([report("a", 1, 9, 9), with_voters("a", 2, 100)])
+  var count = tally_of([report("a", 1, [9, 9, 0]), with_voters("a", 2, 100)])
   count.refuse(with_voters("a", 2, 200))
   count.mend(200)
   expect count.receive(with_voters("a", 2, 200)) == :known
@@ -138,7 +142,7 @@ test "a version that was held before a mend doesn't end its number's dispute aft
 }
 
 test "a rejection sets aside both a hold and a dispute, and that number isn't disputed again" {
-  var count = tally_of([report("a", 1, 9, 9), report("a", 2, 8, 9)])
+  var count = tally_of([report("a", 1, [9, 9, 0]), report("a", 2, [8, 9, 0])])
   count.refuse(with_voters("a", 2, 200))
   expect count.decide(:reject, "a", 2)
   count.refuse(with_voters("a", 2, 300))
@@ -147,7 +151,7 @@ test "a rejection sets aside both a hold and a dispute, and that number isn't di
 }
 
 test "rejecting a hold doesn't rule out a dispute that the editor hasn't seen" {
-  var count = tally_of([report("a", 1, 9, 9), report("a", 2, 8, 9)])
+  var count = tally_of([report("a", 1, [9, 9, 0]), report("a", 2, [8, 9, 0])])
   expect count.decide(:reject, "a", 2)
   count.refuse(with_voters("a", 2, 200))
   expect count.disputes.highest("a") == 200
@@ -158,20 +162,20 @@ fn Tally.shown_sequences(self) -> List<Int> { @as_shown().sequences() }
 test "a district that's moved into an embargoed state keeps its count, and one moved out shows it" {
   var election = Election { ..sample_election(), embargoed: ["PE"] }
   var count = Tally.new(election)
-  for id in ["a", "b", "c"] { expect count.receive(report(id, 1, 9, 9)) == :accepted }
+  for id in ["a", "b", "c"] { expect count.receive(report(id, 1, [9, 9, 0])) == :accepted }
   expect count.shown_sequences() == [0, 1, 0, 0]
 
   election.districts[0].state = "MS"
   election.districts[1].state = "PE"
   count = Tally.restore(election, count.ledger())
-  expect count.receive(report("b", 2, 9, 9)) == :accepted
+  expect count.receive(report("b", 2, [9, 9, 0])) == :accepted
   expect count.shown_sequences() == [1, 1, 0, 0]
 }
 
 test "a district needs enough voters for its stand-in, but only while that's shown" {
   var election = Election { ..sample_election(), embargoed: ["PE"] }
-  var count = Tally.restore(election, tally_of([report("a", 1, 30, 30)]).ledger())
-  expect count.receive(report("a", 2, 20, 20)) == :held and count.decide(:approve, "a", 2)
+  var count = Tally.restore(election, tally_of([report("a", 1, [30, 30, 0])]).ledger())
+  expect count.receive(report("a", 2, [20, 20, 0])) == :held and count.decide(:approve, "a", 2)
 
   election.districts[0].registered = 59
   expect Tally.restore(election, count.ledger()) fails Mismatch.does_not_fit("a")

@@ -8,13 +8,13 @@ import server/scenarios {
   write_file,
 }
 import ./main
-import ./nights { published, published_votes, send, set_up_night }
+import ./nights { published, published_votes, send, send_as, set_up_night }
 import ./samples { report }
 
 fn while_watching(scene: fn(HostProcess)) {
   scenarios.run(main.main, autostart: false, () => {
     set_up_night()
-    send(report("a", 1, 10, 10))
+    send(report("a", 1, [10, 10, 0]))
     watcher = start_command("watch night")
     wait(1s)
     scene(watcher)
@@ -24,7 +24,7 @@ fn while_watching(scene: fn(HostProcess)) {
 test "files are published within a second, whether they were there or arrive later" with scenarios {
   while_watching(_ => {
     expect published_votes() == [10, 10, 0]
-    send(report("b", 1, 5, 0))
+    send(report("b", 1, [5, 0, 0]))
     wait(1s)
     expect published_votes() == [15, 10, 0]
   })
@@ -33,7 +33,7 @@ test "files are published within a second, whether they were there or arrive lat
 test "a file that arrives at any point of a scan doesn't wait for the next one" with scenarios {
   scenarios.run(main.main, autostart: false, () => {
     set_up_night()
-    send(report("a", 1, 10, 10))
+    send(report("a", 1, [10, 10, 0]))
     operation = each(1..=110)
     (_, arrival) = sim.pause_at_file_operation(
       operation,
@@ -42,7 +42,7 @@ test "a file that arrives at any point of a scan doesn't wait for the next one" 
         _ = start_command("watch night --rescan 1h")
         wait(1s)
       },
-      _ => send(report("b", 1, 5, 0)),
+      _ => send(report("b", 1, [5, 0, 0])),
     )
 
     if operation == 110 { expect arrival is none }  // So no operation was left out.
@@ -53,7 +53,7 @@ test "a file that arrives at any point of a scan doesn't wait for the next one" 
 
 test "every file is read again as soon as the kernel has dropped events" with scenarios {
   while_watching(_ => {
-    unreported = json.encode(report("b", 1, 5, 0)).into_bytes()
+    unreported = json.encode(report("b", 1, [5, 0, 0])).into_bytes()
     main_host().edit_disk(disk => disk.files["night/inbox/b.json"] = unreported)
     wait(1s)
     expect published_votes() == [10, 10, 0]
@@ -67,13 +67,15 @@ test "a file that's being rewritten by the time of its event isn't read halfway"
   while_watching(watcher => {
     watcher.signal(:stop)
     wait(1ms)
-    send(report("a", 2, 20, 10))
+    send(report("a", 2, [20, 10, 0]))
     main_host().run_function(() => {
       file = io.open_to_write("night/inbox/a.json")
-      file.write_at(0, json.encode(report("a", 3, 20, 10)))  // The new number, and the old counts.
+
+      // The new number, and the old counts.
+      file.write_at(0, json.encode(report("a", 3, [20, 10, 0])))
       watcher.signal(:cont)
       wait(1s)
-      file.write_at(0, json.encode(report("a", 3, 30, 10)))
+      file.write_at(0, json.encode(report("a", 3, [30, 10, 0])))
     })
 
     wait(1s)
@@ -84,7 +86,7 @@ test "a file that's being rewritten by the time of its event isn't read halfway"
 test "a version that's soon replaced by an older one still counts" with scenarios {
   while_watching(_ => {
     for sequence in [2, 4, 3] {
-      send(report("a", sequence, u8(sequence * 10), 10))
+      send(report("a", sequence, [sequence * 10, 10, 0]))
       wait(60ms)
     }
 
@@ -98,7 +100,7 @@ test "a temporary file isn't read when its event comes" with scenarios {
     write_file("night/inbox/staging/README", "A subfolder is watched too.")
     wait(1s)
     name = each(".b.json", "b.json.part", "staging/b.json")
-    write_file("night/inbox/{name}", json.encode(report("b", 1, 5, 0)))
+    send_as("{name}", report("b", 1, [5, 0, 0]))
     wait(15s)
     expect published_votes() == [10, 10, 0]
   })
@@ -110,7 +112,7 @@ test "the inbox is polled while the kernel has no watches left" with scenarios {
     main_host().edit_disk(disk => disk.max_watches = 0)
     watcher = start_command("watch night --rescan 1h")
     wait(5s)
-    send(report("a", 1, 10, 10))
+    send(report("a", 1, [10, 10, 0]))
     wait(2s)
     expect published_votes() == [10, 10, 0] and watcher.stderr().count("can't watch") == 1
     main_host().edit_disk(disk => disk.max_watches = none)
@@ -122,7 +124,7 @@ test "the inbox is polled while the kernel has no watches left" with scenarios {
 test "what has been read is saved before the watcher stops" with scenarios {
   while_watching(watcher => {
     for sequence in [2, 3] {
-      send(report("a", sequence, u8(sequence * 10), 10))
+      send(report("a", sequence, [sequence * 10, 10, 0]))
       wait(100ms)
     }
 
@@ -136,10 +138,10 @@ test "what has been read is saved before the watcher stops" with scenarios {
 
 test "the watcher builds on an editor's decision" with scenarios {
   while_watching(_ => {
-    send(report("a", 2, 5, 10))
+    send(report("a", 2, [5, 10, 0]))
     wait(1s)
     expect run_command("approve night a 2").exit_code == 0
-    send(report("a", 3, 6, 10))
+    send(report("a", 3, [6, 10, 0]))
     wait(1s)
     expect published_votes() == [6, 10, 0]
   })
@@ -147,7 +149,7 @@ test "the watcher builds on an editor's decision" with scenarios {
 
 test "a bad file is logged once, however often it's read" with scenarios {
   while_watching(watcher => {
-    send(report("b", 1, 60, 60))
+    send(report("b", 1, [60, 60, 0]))
     write_file("night/inbox/c.json", "<html>")
     wait(1m)
     expect watcher.stderr().count("refused") == 2
@@ -156,7 +158,11 @@ test "a bad file is logged once, however often it's read" with scenarios {
 
 test "each version is logged once, and so is a fault that comes back" with scenarios {
   while_watching(watcher => {
-    for version in [report("a", 2, 60, 60), report("a", 2, 20, 10), report("a", 3, 60, 60)] {
+    for version in [
+      report("a", 2, [60, 60, 0]),
+      report("a", 2, [20, 10, 0]),
+      report("a", 3, [60, 60, 0]),
+    ] {
       send(version)
       wait(15s)
     }
@@ -174,7 +180,7 @@ test "each version is logged once, and so is a fault that comes back" with scena
 test "a full disk loses no version, even one whose file has since vanished" with scenarios {
   while_watching(watcher => {
     set_disk_fault(:full)
-    send(report("a", 2, 20, 10))
+    send(report("a", 2, [20, 10, 0]))
     wait(1s)
     remove_file("night/inbox/a.json")
     wait(30s)
@@ -192,9 +198,13 @@ test "the log says what became of each version, wherever its batch runs into tro
   set_time_limit(120s)
   while_watching(watcher => {
     // The last three are read during the rest that follows the first, so they're one batch.
-    send(report("b", 1, 5, 0))
+    send(report("b", 1, [5, 0, 0]))
     wait(100ms)
-    for version in [report("a", 2, 20, 10), report("a", 3, 30, 10), report("a", 4, 25, 10)] {
+    for version in [
+      report("a", 2, [20, 10, 0]),
+      report("a", 3, [30, 10, 0]),
+      report("a", 4, [25, 10, 0]),
+    ] {
       send(version)
       wait(20ms)
     }
@@ -230,7 +240,7 @@ test "the log says what became of each version, wherever its batch runs into tro
 test "the election can be mended while the watcher runs" with scenarios {
   while_watching(_ => {
     election = read_file("night/election.json") else panic("it was set up")
-    send(report("e", 1, 5, 5))
+    send(report("e", 1, [5, 5, 0]))
     write_file("night/election.json", "half saved")
     wait(15s)
     expect published_votes() == [10, 10, 0]
@@ -249,12 +259,12 @@ test "the watcher doesn't start without an election" with scenarios {
 test "whatever fails, the feed, an editor and the watcher lose none of each other's work"
     with scenarios {
   while_watching(_ => {
-    send(report("a", 2, 5, 10))
+    send(report("a", 2, [5, 10, 0]))
     wait(1s)
     was_confirmed = simulate(() => {
-      send(report("b", 1, 20, 0))
+      send(report("b", 1, [20, 0, 0]))
       approval = run_command("approve night a 2")
-      send(report("c", 1, 0, 30))
+      send(report("c", 1, [0, 30, 0]))
       wait(1s)
       approval.exit_code == 0
     })
