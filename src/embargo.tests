@@ -1,17 +1,18 @@
 // Embargoes, through the real commands on a simulated machine.
-import json
 import sim
 import server/scenarios {
   CommandResult, power_loss, read_file, remove_file, run_command, start_command, wait, write_file,
 }
 import ./election { Election, Place }
-import ./main
-import ./nights { ledger_file, published, published_votes, results_file, send }
+import ./nights {
+  ledger_file, on_the_night, once, published, published_votes, results_file, saved_ledger, send,
+  send_and_count, write_election,
+}
 import ./samples { report }
 import ./version { Report }
 
-fn embargo(states: List<Text>) {
-  election = Election {
+fn embargoing(states: List<Text>) -> Election {
+  Election {
     candidates: ["Ana", "Bruno"],
     districts: [
       Place { id: "pe-1", state: "PE", city: "Recife", registered: 1000 },
@@ -19,8 +20,6 @@ fn embargo(states: List<Text>) {
     ],
     embargoed: states,
   }
-
-  write_file("night/election.json", json.encode(election))
 }
 
 fn from_lisbon(sequence: Int, ana: Int, bruno: Int) -> Report {
@@ -28,25 +27,17 @@ fn from_lisbon(sequence: Int, ana: Int, bruno: Int) -> Report {
 }
 
 // Recife has finished, and its file is in the inbox.
-fn on_the_night(embargoed: List<Text>, scene: fn()) {
-  scenarios.run(main.main, autostart: false, () => {
-    embargo(embargoed)
+fn after_recife(embargoed: List<Text>, scene: fn()) {
+  on_the_night(embargoing(embargoed), () => {
     send(report("pe-1", 1, [600, 300], registered: 1000, absent: 100))
     scene()
   })
 }
 
-fn once() -> CommandResult { run_command("once night") }
-
-fn count(version: Report) {
-  send(version)
-  expect once().exit_code == 0
-}
-
 test "an embargoed state is counted and held as usual, but only shown once it's lifted"
     with scenarios {
-  on_the_night(["ZZ"], () => {
-    count(from_lisbon(1, 250, 100))
+  after_recife(["ZZ"], () => {
+    send_and_count([from_lisbon(1, 250, 100)])
     expect run_command("summary night") == CommandResult {
       stdout: """
         Counted: 71.42% of 1400 voters
@@ -60,7 +51,7 @@ test "an embargoed state is counted and held as usual, but only shown once it's 
         """,
     }
 
-    count(from_lisbon(2, 200, 150))
+    send_and_count([from_lisbon(2, 200, 150)])
     expect run_command("held night") == CommandResult {
       stdout: """
         zz-1 (Lisboa, ZZ): version 2 would replace version 1
@@ -82,7 +73,7 @@ test "an embargoed state is counted and held as usual, but only shown once it's 
     }
 
     if each(true, false) { remove_file("night/inbox/zz-1.json") }
-    embargo([])
+    write_election(embargoing([]))
     expect once() == CommandResult {}
     expect run_command("summary night") == CommandResult {
       stdout: """
@@ -102,37 +93,37 @@ test "an embargoed state is counted and held as usual, but only shown once it's 
 }
 
 test "no file or decision of an embargoed state changes a byte of the results" with scenarios {
-  on_the_night(["ZZ", "ZZ"], () => {
+  after_recife(["ZZ", "ZZ"], () => {
     expect once().exit_code == 0
     before = read_file(results_file)
     send(from_lisbon(1, 250, 100))
     expect once() == CommandResult { stderr: "\"zz-1.json\": accepted version 1 of zz-1\n" }
-    count(from_lisbon(2, 200, 150))
+    send_and_count([from_lisbon(2, 200, 150)])
     expect read_file(results_file) == before
 
     (decision, votes) = each(("approve", [800, 450]), ("reject", [850, 400]))
     expect run_command("{decision} night zz-1 2").exit_code == 0
     expect read_file(results_file) == before
 
-    embargo([])
+    write_election(embargoing([]))
     expect once() == CommandResult {} and published_votes() == votes
   })
 }
 
 test "an embargoed district's dispute counts, until a version that isn't shown ends it"
     with scenarios {
-  on_the_night(["ZZ"], () => {
+  after_recife(["ZZ"], () => {
     send(report("zz-1", 1, [250, 100], registered: 900, absent: 50))
     expect once().exit_code == 3 and published().lead?.worst_margin == -600
     expect run_command("summary night ZZ").stdout.ends_with("Waiting: 0 held, 1 disputed\n")
-    count(from_lisbon(1, 250, 100))
+    send_and_count([from_lisbon(1, 250, 100)])
     expect published().lead?.worst_margin == -100 and published_votes() == [600, 300]
     expect run_command("summary night ZZ").stdout.ends_with("Waiting: 0 held, 0 disputed\n")
   })
 }
 
 test "no command goes on with an embargo that names no state" with scenarios {
-  on_the_night(["Lisboa"], () => {
+  after_recife(["Lisboa"], () => {
     command =
       each("once night", "watch night", "summary night", "held night", "reject night zz-1 1")
     expect run_command(command) == CommandResult {
@@ -145,21 +136,21 @@ test "no command goes on with an embargo that names no state" with scenarios {
 }
 
 test "the watcher waits out a misspelled embargo, and picks up a lifted one" with scenarios {
-  on_the_night(["ZZ"], () => {
+  after_recife(["ZZ"], () => {
     watcher = start_command("watch night")
     wait(1s)
-    embargo(["zz"])
+    write_election(embargoing(["zz"]))
     send(from_lisbon(1, 250, 100))
     wait(15s)
     expect published_votes() == [600, 300] and watcher.stderr().count(`"zz" is embargoed`) == 1
 
     remove_file("night/inbox/zz-1.json")
-    embargo(["ZZ"])
+    write_election(embargoing(["ZZ"]))
     wait(15s)
     expect published_votes() == [600, 300]
       and watcher.stderr().contains("accepted version 1 of zz-1")
 
-    embargo([])
+    write_election(embargoing([]))
     wait(11s)
     expect published_votes() == [850, 400]
   })
@@ -167,13 +158,13 @@ test "the watcher waits out a misspelled embargo, and picks up a lifted one" wit
 
 test "a late embargo lowers no published count, and withholds all that comes after it"
     with scenarios {
-  on_the_night([], () => {
-    count(from_lisbon(1, 200, 100))
-    embargo(["ZZ"])
+  after_recife([], () => {
+    send_and_count([from_lisbon(1, 200, 100)])
+    write_election(embargoing(["ZZ"]))
     if each(true, false) { expect once() == CommandResult {} }
-    count(from_lisbon(2, 250, 100))
-    count(from_lisbon(3, 0, 350))
-    count(report("pe-1", 2, [600, 300], registered: 1000, absent: 100))
+    send_and_count([from_lisbon(2, 250, 100)])
+    send_and_count([from_lisbon(3, 0, 350)])
+    send_and_count([report("pe-1", 2, [600, 300], registered: 1000, absent: 100)])
     expect published().districts.map(row => "{row.sequence} {row.held}") == ["2 []", "1 []"]
     expect published_votes() == [800, 400]
 
@@ -191,33 +182,33 @@ test "a late embargo lowers no published count, and withholds all that comes aft
     }
 
     expect run_command("approve night zz-1 3").exit_code == 0 and published_votes() == [800, 400]
-    embargo([])
+    write_election(embargoing([]))
     expect once() == CommandResult {} and published_votes() == [600, 650]
 
     // A second embargo starts from what the first one let out.
-    embargo(["ZZ"])
-    count(from_lisbon(4, 0, 350))
+    write_election(embargoing(["ZZ"]))
+    send_and_count([from_lisbon(4, 0, 350)])
     expect published().districts[1].sequence == 3 and published_votes() == [600, 650]
   })
 }
 
 test "a night that was saved before there were embargoes keeps its published counts"
     with scenarios {
-  on_the_night(["ZZ"], () => {
+  after_recife(["ZZ"], () => {
     write_file(ledger_file, """
       \{"candidates":["Ana","Bruno"],"districts":\{"zz-1":\{
         "accepted":\{"sequence":1,"votes":[30,20],"blank":0,"null":0,"absent":0},
         "held":[],"rejected":[]}},"disputes":\{"open":\{},"rejected":\{}}}
       """)
-    count(from_lisbon(2, 250, 100))
+    send_and_count([from_lisbon(2, 250, 100)])
     expect published_votes() == [630, 320]
   })
 }
 
 test "a ledger with an impossible stand-in is damaged" with scenarios {
-  on_the_night(["ZZ"], () => {
-    count(from_lisbon(1, 250, 100))
-    saved = read_file(ledger_file) else panic("it was saved")
+  after_recife(["ZZ"], () => {
+    send_and_count([from_lisbon(1, 250, 100)])
+    saved = saved_ledger()
     damage = each(`0,"votes":[1,0]`, `2,"votes":[0,0]`, `1,"votes":[401,0]`, `1,"votes":[0]`)
     write_file(ledger_file, saved.replace(`0,"votes":[0,0]`, damage))
     expect once().exit_code == 1 and published_votes() == [600, 300]
@@ -225,9 +216,9 @@ test "a ledger with an impossible stand-in is damaged" with scenarios {
 }
 
 test "whatever fails, an embargoed count is neither published early nor lost" with scenarios {
-  on_the_night([], () => {
-    count(from_lisbon(1, 200, 100))
-    embargo(["ZZ"])
+  after_recife([], () => {
+    send_and_count([from_lisbon(1, 200, 100)])
+    write_election(embargoing(["ZZ"]))
     send(from_lisbon(2, 250, 100))
     was_saved = simulate(() => once().exit_code == 0)
     expect published_votes() == [800, 400]
@@ -235,14 +226,14 @@ test "whatever fails, an embargoed count is neither published early nor lost" wi
     power_loss()
     if was_saved { remove_file("night/inbox/zz-1.json") }
     expect once().exit_code == 0 and published_votes() == [800, 400]
-    embargo([])
+    write_election(embargoing([]))
     expect once().exit_code == 0 and published_votes() == [850, 400]
   })
 }
 
 // The summary takes no lock, so both files can change between a look at one and the other.
 test "a summary shows no count whose embargo begins at any point of it" with scenarios {
-  on_the_night([], () => {
+  after_recife([], () => {
     expect once().exit_code == 0
     operation = each(1..=30)
     (result, arrival) = sim.pause_at_file_operation(
@@ -250,7 +241,7 @@ test "a summary shows no count whose embargo begins at any point of it" with sce
       1m,
       () => run_command("summary night ZZ"),
       _ => {
-        embargo(["ZZ"])
+        write_election(embargoing(["ZZ"]))
         send(from_lisbon(1, 250, 100))
         once().exit_code
       },

@@ -3,30 +3,17 @@ import json
 import server/scenarios {
   main_host, read_file, remove_file, run_command, start_command, wait, write_file,
 }
-import ./main
 import ./nights {
-  ledger_file, published, published_votes, results_file, send, send_as, send_version, set_up_night,
+  ledger_file, on_the_night, once, published, published_votes, results_file, saved_ledger, send,
+  send_as, send_unreported, send_version, write_election,
 }
 import ./samples { report, sample_election }
-
-// Changes a file with no event, as a write over NFS does.
-fn write_unreported(path: Str, contents: Str) {
-  main_host().edit_disk(disk => disk.files[path] = copy contents.bytes)
-}
-
-// Mends the election's figure for district a.
-fn set_voters(registered: u8) {
-  var election = sample_election()
-  election.districts[0].registered = registered
-  write_file("night/election.json", json.encode(election))
-}
 
 // Simulated file operations take time, so reading this many files takes over a second.
 const crowd = 500
 
 fn with_crowded_inbox(scene: fn()) {
-  scenarios.run(main.main, autostart: false, () => {
-    set_up_night()
+  on_the_night(() => {
     for sequence in 1..=crowd { send_version(report("a", sequence, [10, 0, 0])) }
 
     scene()
@@ -37,7 +24,7 @@ test "no rescan keeps a new file waiting, whether the old ones were accepted or 
     with scenarios {
   with_crowded_inbox(() => {
     is_disputed = each(false, true)
-    if is_disputed { set_voters(99) }
+    if is_disputed { write_election(sample_election(voters_in_a: 99)) }
     _ = start_command("watch night --rescan 1s")
     wait(10s)
     name = each("b.json", "b.NUMBER.json")
@@ -55,7 +42,7 @@ test "an unreported change to any old file is found, even if scans overlap" with
     _ = start_command("watch night --rescan 1s")
     wait(10s)
     for at, name in ["a.1", "a.99", "a.300"] {  // the first name, the last and one between
-      write_unreported("night/inbox/{name}.json", json.encode(report("b", at + 1, [0, 0, 0])))
+      send_unreported("{name}.json", report("b", at + 1, [0, 0, 0]))
       wait(4s)
       expect published().districts[1].sequence == at + 1
     }
@@ -64,11 +51,11 @@ test "an unreported change to any old file is found, even if scans overlap" with
 
 test "a crowd of refused files is counted in order once the election is mended" with scenarios {
   with_crowded_inbox(() => {
-    set_voters(99)
+    write_election(sample_election(voters_in_a: 99))
     send_version(report("a", 490, [11, 0, 0]))
     watcher = start_command("watch night")
     wait(5s)
-    set_voters(100)
+    write_election(sample_election(voters_in_a: 100))
     wait(20s)
     row = published().districts[0]
     expect row.sequence == 490 and row.held.size == crowd - 490
@@ -77,8 +64,7 @@ test "a crowd of refused files is counted in order once the election is mended" 
 }
 
 test "work that's waiting doesn't pile up, however often a file is read" with scenarios {
-  scenarios.run(main.main, autostart: false, () => {
-    set_up_night()
+  on_the_night(() => {
     main_host().run_function(() => {
       var files = Inbox.new(Desk.new("night"))
       for sequence in [1, 1, 2, 2, 3] {
@@ -110,7 +96,7 @@ type Step =
 
 type Steps = List<Step> where it.size <= 12
 
-fn voters(is_larger: Bool) -> u8 {
+fn voters(is_larger: Bool) -> Int {
   if is_larger { 200 } else { 100 }
 }
 
@@ -123,10 +109,11 @@ type Feed {
 fn Feed.play(edit self, step: Step) {
   match step {
     :deliver(file) => {
-      path = "night/inbox/{file.slot}.json"
-      contents = json.encode(report("a", file.sequence, [file.votes, 0, 0], voters(file.is_larger)))
-      if read_file(path) != contents { _ = @accepted.swap_remove("\"{file.slot}.json\"") }
-      if file.is_reported { write_file(path, contents) } else { write_unreported(path, contents) }
+      name = "{file.slot}.json"
+      version = report("a", file.sequence, [file.votes, 0, 0], voters(file.is_larger))
+      is_changed = read_file("night/inbox/{name}") != json.encode(version)
+      if is_changed { _ = @accepted.swap_remove("\"{name}\"") }
+      if file.is_reported { send_as(name, version) } else { send_unreported(name, version) }
     }
     :touch(slot) => if read_file("night/inbox/{slot}.json") is some(contents) {
       write_file("night/inbox/{slot}.json", contents)
@@ -134,7 +121,7 @@ fn Feed.play(edit self, step: Step) {
     :remove(slot) => if read_file("night/inbox/{slot}.json") is not none {
       remove_file("night/inbox/{slot}.json")
     }
-    :mend(is_larger) => set_voters(voters(is_larger))
+    :mend(is_larger) => write_election(sample_election(voters_in_a: voters(is_larger)))
     :reject(sequence) => _ = run_command("reject night a {sequence}")
     :back_up => @backup = saved_ledger()
     :restore => write_file(ledger_file, @backup)
@@ -142,13 +129,11 @@ fn Feed.play(edit self, step: Step) {
       // A command that reads every file afresh finds nothing that the watcher has missed.
       wait(11s)
       before = (saved_ledger(), read_file(results_file))
-      expect run_command("once night").exit_code is 0 | 3
+      expect once().exit_code is 0 | 3
       expect (saved_ledger(), read_file(results_file)) == before
     }
   }
 }
-
-fn saved_ledger() -> Text { read_file(ledger_file) else panic("it was saved") }
 
 fn Feed.check_log(edit self, log: Str) {
   lines = log.lines()
@@ -164,8 +149,7 @@ fn Feed.check_log(edit self, log: Str) {
 test "a rescan misses nothing, and no unchanged file that was accepted is called older" (
   steps: Steps,
 ) with scenarios {
-  scenarios.run(main.main, autostart: false, () => {
-    set_up_night()
+  on_the_night(() => {
     watcher = start_command("watch night")
     wait(1s)
     var feed = Feed { backup: saved_ledger() }

@@ -2,37 +2,21 @@ import io
 import json
 import sim
 import server/scenarios {
-  CommandResult, check_concurrent, main_host, start_command, wait, power_loss, read_file,
-  remove_file, run_command, write_file,
+  CommandResult, check_concurrent, main_host, power_loss, read_file, remove_file, run_command,
+  start_command, wait, write_file,
 }
 import ./call { Call }
 import ./election { Election, Place }
 import ./lead { Lead }
 import ./nights {
-  ledger_file, published, published_votes, results_file, send, send_as, send_version, set_up_night,
-  write_election,
+  ledger_file, on_the_night, once, published, published_votes, results_file, saved_ledger, send,
+  send_and_count, send_as, send_version, write_election,
 }
-import ./samples { report }
+import ./samples { report, two_districts, two_way_election }
 import ./version { Report }
-
-fn on_the_night(scene: fn()) {
-  scenarios.run(main, autostart: false, () => {
-    set_up_night()
-    scene()
-  })
-}
-
-fn once() -> CommandResult { run_command("once night") }
 
 // More file operations than `once` makes in any of these tests.
 const max_operations = 70
-
-fn count(reports: [Report]) {
-  for each_report in reports {
-    send(each_report)
-    expect once().exit_code == 0
-  }
-}
 
 test "the inbox is counted and published, and counting it again adds nothing" with scenarios {
   on_the_night(() => {
@@ -50,7 +34,7 @@ test "the inbox is counted and published, and counting it again adds nothing" wi
 test "a file that's replaced by an older one, is damaged or vanishes keeps its count"
     with scenarios {
   on_the_night(() => {
-    count([report("a", 2, [10, 20, 0])])
+    send_and_count([report("a", 2, [10, 20, 0])])
     before = read_file(results_file)
     send(report("a", 1, [50, 50, 0]))
     expect once().stderr == "\"a.json\": ignored: version 1 of a is older than the accepted one\n"
@@ -64,7 +48,7 @@ test "a file that's replaced by an older one, is damaged or vanishes keeps its c
 
 test "a file that vanishes at any point of a count isn't refused" with scenarios {
   on_the_night(() => {
-    count([report("a", 1, [10, 20, 0])])
+    send_and_count([report("a", 1, [10, 20, 0])])
     operation = each(1..=max_operations)
     (result, removal) = sim.pause_at_file_operation(
       operation,
@@ -81,7 +65,7 @@ test "a file that vanishes at any point of a count isn't refused" with scenarios
 test "a file that's opened and half rewritten at any point of a count isn't counted"
     with scenarios {
   on_the_night(() => {
-    count([report("a", 1, [10, 10, 0])])
+    send_and_count([report("a", 1, [10, 10, 0])])
     operation = each(1..=max_operations)
     main_host().run_function(() => {
       _ = sim.pause_at_file_operation(
@@ -98,7 +82,7 @@ test "a file that's opened and half rewritten at any point of a count isn't coun
       )
     })
 
-    count([report("a", 2, [20, 10, 0])])
+    send_and_count([report("a", 2, [20, 10, 0])])
     expect published_votes() == [20, 10, 0]
   })
 }
@@ -106,7 +90,7 @@ test "a file that's opened and half rewritten at any point of a count isn't coun
 test "a half-written file that gives way to the finished one at any point isn't counted"
     with scenarios {
   on_the_night(() => {
-    count([report("a", 1, [10, 10, 0])])
+    send_and_count([report("a", 1, [10, 10, 0])])
     main_host().run_function(() => {
       file = io.open_to_write("night/inbox/a.json")
       file.write_at(0, json.encode(report("a", 2, [10, 10, 0])))
@@ -121,7 +105,7 @@ test "a half-written file that gives way to the finished one at any point isn't 
       )
     })
 
-    count([report("a", 2, [20, 10, 0])])
+    send_and_count([report("a", 2, [20, 10, 0])])
     expect published_votes() == [20, 10, 0]
   })
 }
@@ -143,7 +127,7 @@ test "a file that's replaced whole at any point of a count isn't left out" with 
 
 test "a refused file doesn't hold up the others" with scenarios {
   on_the_night(() => {
-    count([report("c", 1, [1, 1, 0])])
+    send_and_count([report("c", 1, [1, 1, 0])])
     for each_report in [
       report("a", 1, [60, 41, 0]),
       report("b", 1, [7, 8, 0]),
@@ -182,7 +166,7 @@ test "versions in separate files are taken in order, and temporary files aren't 
 
 test "a results file that's removed or edited is put back" with scenarios {
   on_the_night(() => {
-    count([report("a", 1, [10, 20, 0])])
+    send_and_count([report("a", 1, [10, 20, 0])])
     if each(true, false) { remove_file(results_file) } else { write_file(results_file, "[]") }
     expect once() == CommandResult {}
     expect published_votes() == [10, 20, 0]
@@ -191,7 +175,7 @@ test "a results file that's removed or edited is put back" with scenarios {
 
 test "a lost or damaged ledger never starts the count again from nothing" with scenarios {
   on_the_night(() => {
-    count([report("a", 2, [10, 20, 0])])
+    send_and_count([report("a", 2, [10, 20, 0])])
     send(report("a", 1, [1, 1, 0]))
     if each(true, false) { remove_file(ledger_file) } else { write_file(ledger_file, "") }
     result = once()
@@ -203,8 +187,8 @@ test "a lost or damaged ledger never starts the count again from nothing" with s
 // Such a count used to be published once, and then left out of the next ledger.
 test "a ledger with votes in a version 0 is damaged" with scenarios {
   on_the_night(() => {
-    count([report("a", 2, [10, 20, 0])])
-    saved = read_file(ledger_file) else panic("it was saved")
+    send_and_count([report("a", 2, [10, 20, 0])])
+    saved = saved_ledger()
     write_file(ledger_file, saved.replace(`"sequence":2`, `"sequence":0`))
     remove_file("night/inbox/a.json")
     expect once().exit_code == 1
@@ -226,14 +210,14 @@ test "nothing is published without a usable election" with scenarios {
 
 // Ana has won, unless version 2 of district a is right.
 fn hold_a_revision() {
-  count([
+  send_and_count([
     report("b", 1, [55, 45, 0]),
     report("c", 1, [50, 50, 0]),
     report("d", 1, [50, 50, 0]),
     report("a", 1, [60, 40, 0]),
   ])
   expect published().lead?.safe == true
-  count([report("a", 2, [40, 60, 0])])
+  send_and_count([report("a", 2, [40, 60, 0])])
   expect published_votes() == [215, 185, 0] and published().lead?.safe == false
 }
 
@@ -260,7 +244,7 @@ test "a rejected revision stays rejected, though its file is still there" with s
 test "a decision that comes too late, or names no district, changes nothing" with scenarios {
   on_the_night(() => {
     hold_a_revision()
-    count([report("a", 3, [60, 40, 0])])
+    send_and_count([report("a", 3, [60, 40, 0])])
     decision = each("approve", "reject")
     expect run_command("{decision} night a 2")
       == CommandResult { exit_code: 1, stderr: "tally: version 2 of a isn't held\n" }
@@ -271,13 +255,8 @@ test "a decision that comes too late, or names no district, changes nothing" wit
 }
 
 test "the loser isn't called safe if the election understates or omits a district" with scenarios {
-  on_the_night(() => {
-    if each(true, false) {
-      write_election([("a", 1000), ("b", 100)])
-    } else {
-      write_election([("a", 1000)])
-    }
-
+  election = each(two_districts(), two_way_election([("a", 1000)]))
+  on_the_night(election, () => {
     send_version(report("a", 1, [600, 400], registered: 1000))
     send_version(report("b", 1, [100, 900], registered: 1000))
     result = once()
@@ -288,8 +267,7 @@ test "the loser isn't called safe if the election understates or omits a distric
 }
 
 test "a dispute outlasts its file, and is listed until an editor rejects it" with scenarios {
-  on_the_night(() => {
-    write_election([("a", 1000), ("b", 100)])
+  on_the_night(two_districts(), () => {
     send_version(report("a", 1, [600, 400], registered: 1000))
     send_version(report("b", 1, [100, 900], registered: 1000))
     expect once().exit_code == 3
@@ -310,8 +288,7 @@ test "a dispute outlasts its file, and is listed until an editor rejects it" wit
 }
 
 test "an omitted district's disputes can't be approved, and end when it's counted" with scenarios {
-  on_the_night(() => {
-    write_election([("a", 1000)])
+  on_the_night(two_way_election([("a", 1000)]), () => {
     send_version(report("a", 1, [600, 400], registered: 1000))
     send_version(report("b", 1, [50, 400], registered: 900))
     send_version(report("b", 2, [100, 900], registered: 1000))
@@ -327,7 +304,7 @@ test "an omitted district's disputes can't be approved, and end when it's counte
         """,
     }
 
-    write_election([("a", 1000), ("b", 1000)])
+    write_election(two_way_election([("a", 1000), ("b", 1000)]))
     result = once()
     expect result.exit_code == 3 and result.stderr.contains("accepted version 2 of b")
     expect published().lead
@@ -337,8 +314,7 @@ test "an omitted district's disputes can't be approved, and end when it's counte
 }
 
 test "a night that was saved before there were disputes carries on" with scenarios {
-  on_the_night(() => {
-    write_election([("a", 100), ("b", 100)])
+  on_the_night(two_districts(voters_in_a: 100), () => {
     write_file(ledger_file, """
       \{"candidates":["Ana","Bruno"],"districts":\{"a":\{
         "accepted":\{"sequence":1,"votes":[30,20],"blank":0,"null":0,"absent":0},
@@ -353,28 +329,25 @@ test "a night that was saved before there were disputes carries on" with scenari
   })
 }
 
-// Version 1 of a has 900 ballots, and that of c has 200. Nothing has come from b.
-fn count_three_districts(in_a: [Int], in_c: [Int]) {
-  election = Election {
-    candidates: ["Ana", "Bruno", "Caio"],
-    districts: [
-      Place { id: "a", state: "PE", city: "Recife", registered: 1000 },
-      Place { id: "b", state: "PE", city: "Olinda", registered: 200 },
-      Place { id: "c", state: "SP", city: "Santos", registered: 300 },
-    ],
-  }
-
-  write_file("night/election.json", json.encode(election))
-  count([from_recife(1, in_a), report("c", 1, in_c, registered: 300, absent: 100)])
+// No file comes from b.
+const three_districts = Election {
+  candidates: ["Ana", "Bruno", "Caio"],
+  districts: [
+    Place { id: "a", state: "PE", city: "Recife", registered: 1000 },
+    Place { id: "b", state: "PE", city: "Olinda", registered: 200 },
+    Place { id: "c", state: "SP", city: "Santos", registered: 300 },
+  ],
 }
+
+fn from_santos(votes: [Int]) -> Report { report("c", 1, votes, registered: 300, absent: 100) }
 
 fn from_recife(sequence: Int, votes: [Int]) -> Report {
   report("a", sequence, votes, registered: 1000, blank: 20, null: 30, absent: 100)
 }
 
 test "the summary calls a winner, until a hold and a dispute take that back" with scenarios {
-  on_the_night(() => {
-    count_three_districts([560, 240, 50], [100, 90, 10])
+  on_the_night(three_districts, () => {
+    send_and_count([from_recife(1, [560, 240, 50]), from_santos([100, 90, 10])])
     expect published().call == Call { outcome: :elected, winner: "Ana", top_two: ["Ana", "Bruno"] }
     expect run_command("summary night") == CommandResult {
       stdout: """
@@ -424,8 +397,8 @@ test "the summary calls a winner, until a hold and a dispute take that back" wit
 }
 
 test "the summary calls a second round, and names a place that it doesn't know" with scenarios {
-  on_the_night(() => {
-    count_three_districts([375, 270, 205], [50, 140, 10])
+  on_the_night(three_districts, () => {
+    send_and_count([from_recife(1, [375, 270, 205]), from_santos([50, 140, 10])])
     expect run_command("summary night") == CommandResult {
       stdout: """
         Counted: 86.66% of 1500 voters
@@ -477,7 +450,7 @@ fn with_results_blocked(scene: fn() -> CommandResult) -> CommandResult {
 
 test "a hold is logged even if the results can't be published" with scenarios {
   on_the_night(() => {
-    count([report("a", 1, [10, 10, 0])])
+    send_and_count([report("a", 1, [10, 10, 0])])
     send(report("a", 2, [5, 10, 0]))
     blocked = with_results_blocked(once)
     expect blocked.exit_code == 1
@@ -551,7 +524,7 @@ fn counted_versions() -> (Int, Int) {
 
 test "whatever fails, a count that was published isn't lost with its file" with scenarios {
   on_the_night(() => {
-    count([report("a", 1, [10, 10, 0]), report("b", 1, [10, 10, 0])])
+    send_and_count([report("a", 1, [10, 10, 0]), report("b", 1, [10, 10, 0])])
     send(report("a", 3, [30, 10, 0]))
     send(report("b", 2, [10, 20, 0]))
 
@@ -587,16 +560,15 @@ test "whatever fails, an approval that was confirmed is kept, and one can be rep
 
 test "a night goes on through a rejection that's undone, bad files and reordered candidates"
     with scenarios {
-  on_the_night(() => {
-    var election = Election {
-      candidates: ["Ana", "Bruno"],
-      districts: [
-        Place { id: "a", state: "PE", city: "Recife", registered: 1000 },
-        Place { id: "b", state: "SP", city: "Santos", registered: 200 },
-      ],
-    }
+  election = Election {
+    candidates: ["Ana", "Bruno"],
+    districts: [
+      Place { id: "a", state: "PE", city: "Recife", registered: 1000 },
+      Place { id: "b", state: "SP", city: "Santos", registered: 200 },
+    ],
+  }
 
-    write_file("night/election.json", json.encode(election))
+  on_the_night(election, () => {
     for (sequence, ana, bruno, blank, absent) in [
       (9, 500, 300, 10, 50),
       (10, 400, 300, 10, 50),
@@ -669,8 +641,7 @@ test "a night goes on through a rejection that's undone, bad files and reordered
     expect too_often.exit_code == 2 and too_often.stdout == ""
     expect too_often.stderr.contains("must be at least 1s")
 
-    election.candidates.reverse()
-    write_file("night/election.json", json.encode(election))
+    write_election(Election { ..election, candidates: ["Bruno", "Ana"] })
     expect once() == CommandResult {
       exit_code: 1,
       stderr: "tally: \"night/election.json\": the count began with other candidates, or in another order\n",

@@ -1,21 +1,18 @@
 // What a mend to a district's electorate does to its disputes and its rejected versions.
 import server/scenarios { CommandResult, remove_file, run_command, start_command, wait }
-import ./main
-import ./nights { published, send, send_version, set_up_night, write_election }
-import ./samples { report }
+import ./nights { on_the_night, once, published, send, send_version, write_election }
+import ./samples { report, two_districts }
 
-fn mend(voters: u16) { write_election([("a", voters), ("b", 100)]) }
+fn mend(voters: Int) { write_election(two_districts(voters_in_a: voters)) }
 
 fn held() -> Text { run_command("held night").stdout }
 
 // Ana has won, unless version 2 of a is right. It gives a 1100 voters, and not 1000.
 fn with_a_dispute(scene: fn()) {
-  scenarios.run(main.main, autostart: false, () => {
-    set_up_night()
-    mend(1000)
+  on_the_night(two_districts(), () => {
     send_version(report("a", 1, [700, 200], registered: 1000, absent: 100))
     send(report("a", 2, [200, 700], registered: 1100, absent: 200))
-    expect run_command("once night").exit_code == 3
+    expect once().exit_code == 3
     scene()
   })
 }
@@ -45,7 +42,7 @@ test "a mend leaves the call open until the disputed version is held, and after 
 
       """
 
-    result = run_command("once night")
+    result = once()
     expect result.exit_code == 3 and result.stderr.contains("held version 2 of a")
     expect run_command("summary night").stdout.contains("Waiting: 1 held, 0 disputed\nCall: open")
   })
@@ -70,8 +67,8 @@ test "a dispute whose version can't be counted after a mend waits for an editor"
   with_a_dispute(() => {
     (voters, has_gone) = each((1100, true), (1101, false))
     if has_gone { remove_file("night/inbox/a.json") }
-    mend(u16(voters))
-    expect run_command("once night").exit_code == 3
+    mend(voters)
+    expect once().exit_code == 3
     expect published().call.outcome == :open and published().lead?.worst_margin == -voters - 100
 
     expect run_command("reject night a 2") == CommandResult { stdout: "Rejected version 2 of a.\n" }
@@ -82,14 +79,14 @@ test "a dispute whose version can't be counted after a mend waits for an editor"
 test "a rejected version doesn't stop the election from being mended back" with scenarios {
   with_a_dispute(() => {
     mend(1100)
-    expect run_command("once night").stderr.contains("held version 2 of a")
+    expect once().stderr.contains("held version 2 of a")
     expect run_command("reject night a 2") == CommandResult { stdout: "Rejected version 2 of a.\n" }
 
     mend(1000)
     number = each(3, 2)  // The rejected version's number is free again.
     send(report("a", number, [200, 700], registered: 1000, absent: 100))
     expect run_command("approve night a 2").stderr == "tally: version 2 of a isn't held\n"
-    expect run_command("once night").exit_code == 0
+    expect once().exit_code == 0
     expect published().call.outcome == :open
     expect held() == """
       a (Recife, PE): version {number} would replace version 1
@@ -103,16 +100,16 @@ test "a rejected version doesn't stop the election from being mended back" with 
 test "a held version blocks a mend that it doesn't fit, until it's rejected" with scenarios {
   with_a_dispute(() => {
     mend(1100)
-    expect run_command("once night").stderr.contains("held version 2 of a")
+    expect once().stderr.contains("held version 2 of a")
     remove_file("night/inbox/a.json")
     mend(1000)
-    blocked = run_command("once night")
+    blocked = once()
     expect blocked.exit_code == 1 and blocked.stderr.contains("doesn't fit the election")
 
     mend(1100)
     expect run_command("reject night a 2").exit_code == 0
     mend(1000)
-    expect run_command("once night") == CommandResult {}
+    expect once() == CommandResult {}
     expect published().national.registered == 1100 and published().call.winner == "Ana"
   })
 }

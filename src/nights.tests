@@ -1,7 +1,8 @@
 // Helpers for the tests that run the real main on a simulated machine, in a folder named night.
 import json
-import server/scenarios { read_file, write_file }
-import ./election { Election, Place }
+import server/scenarios { CommandResult, main_host, read_file, run_command, write_file }
+import ./election { Election }
+import ./main
 import ./results { Results }
 import ./samples { sample_election }
 import ./version { Report }
@@ -9,9 +10,16 @@ import ./version { Report }
 pub const results_file = "night/public/results.json"
 pub const ledger_file = "night/state/ledger.json"
 
-pub fn set_up_night() {
-  write_file("night/election.json", json.encode(sample_election()))
-  write_file("night/inbox/README", "Only names that end in .json are read.")
+pub fn on_the_night(election: Election = sample_election(), scene: fn()) {
+  scenarios.run(main.main, autostart: false, () => {
+    write_election(election)
+    write_file("night/inbox/README", "Only names that end in .json are read.")
+    scene()
+  })
+}
+
+pub fn write_election(election: Election) {
+  write_file("night/election.json", json.encode(election))
 }
 
 pub fn send_as(name: Str, report: Report) { write_file("night/inbox/{name}", json.encode(report)) }
@@ -22,13 +30,22 @@ pub fn send(report: Report) { send_as("{report.district}.json", report) }
 // The feed gives a version a name of its own.
 pub fn send_version(report: Report) { send_as("{report.district}.{report.sequence}.json", report) }
 
-// Ana and Bruno run in districts with these numbers of voters.
-pub fn write_election(districts: [(Str, u16)]) {
-  places =
-    districts.map(((id, registered)) => Place { id, state: "PE", city: "Recife", registered })
-  election = Election { candidates: ["Ana", "Bruno"], districts: places }
-  write_file("night/election.json", json.encode(election))
+// The file changes with no event, as it does in a write over NFS.
+pub fn send_unreported(name: Str, report: Report) {
+  main_host().edit_disk(disk => disk.files["night/inbox/{name}"] = json.encode(report).into_bytes())
 }
+
+pub fn once() -> CommandResult { run_command("once night") }
+
+// Sends the reports, and counts each before the next.
+pub fn send_and_count(reports: [Report]) {
+  for report in reports {
+    send(report)
+    expect once().exit_code == 0
+  }
+}
+
+pub fn saved_ledger() -> Text { read_file(ledger_file) else panic("nothing is saved") }
 
 pub fn published() -> Results {
   json.decode<Results>(read_file(results_file) else panic("nothing is published")) catch e {

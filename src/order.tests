@@ -2,23 +2,13 @@
 // fits the election is skipped for a later one. test/order.py tries that against the real kernel.
 import io
 import sim
-import server/scenarios {
-  HostProcess, main_host, read_file, remove_file, run_command, start_command, wait, write_file,
-}
-import ./main
+import server/scenarios { HostProcess, main_host, remove_file, start_command, wait, write_file }
 import ./nights {
-  ledger_file, published, send, send_as, send_version, set_up_night, write_election,
+  ledger_file, on_the_night, once, published, saved_ledger, send, send_as, send_version,
+  write_election,
 }
-import ./samples { report }
+import ./samples { report, two_districts }
 import ./version { Report }
-
-fn on_the_night(scene: fn()) {
-  scenarios.run(main.main, autostart: false, () => {
-    set_up_night()
-    write_election([("a", 1000), ("b", 100)])
-    scene()
-  })
-}
 
 fn expect_versions(accepted: Int, held: [Int]) {
   row = published().districts[0]
@@ -26,7 +16,7 @@ fn expect_versions(accepted: Int, held: [Int]) {
 }
 
 test "a drop is held, though the watcher was stopped while it caught up" with scenarios {
-  on_the_night(() => {
+  on_the_night(two_districts(), () => {
     name = each("NUMBER.a.json", "a.NUMBER.json")
     for number in 1..=12 {
       (ana, bruno) = if number < 10 {
@@ -43,14 +33,14 @@ test "a drop is held, though the watcher was stopped while it caught up" with sc
     wait(10ms * each(1..=10))
     watcher.signal(:term)
     expect watcher.wait_for_exit(10s) == 143
-    expect run_command("once night").exit_code == 0
+    expect once().exit_code == 0
     expect_versions(9, [10, 11, 12])
     expect published().call.outcome == :open
   })
 }
 
 test "a version that arrives as a watcher starts waits for those that were there" with scenarios {
-  on_the_night(() => {
+  on_the_night(two_districts(), () => {
     for number in 1..=50 {
       send_version(report("a", number, [200, 700], registered: 1000))
     }
@@ -61,18 +51,18 @@ test "a version that arrives as a watcher starts waits for those that were there
     wait(30ms)  // That's long enough to read one file, but not all of them.
     watcher.signal(:term)
     expect watcher.wait_for_exit(10s) == 143
-    expect run_command("once night").exit_code == 0
+    expect once().exit_code == 0
     expect_versions(50, [51])
   })
 }
 
 test "a disputed version comes before one that follows the mend" with scenarios {
-  on_the_night(() => {
+  on_the_night(two_districts(), () => {
     _ = start_command("watch night")
     send_version(report("a", 1, [100, 100], registered: 1000))
     send_version(report("a", 2, [200, 700], registered: 1100))
     wait(1s)
-    write_election([("a", 1100), ("b", 100)])
+    write_election(two_districts(voters_in_a: 1100))
     send_version(report("a", 3, [800, 100], registered: 1100, absent: 200))
     wait(1s)
     expect_versions(2, [3])
@@ -81,11 +71,11 @@ test "a disputed version comes before one that follows the mend" with scenarios 
 }
 
 test "the versions that a restored ledger lacks come before a new one" with scenarios {
-  on_the_night(() => {
+  on_the_night(two_districts(), () => {
     _ = start_command("watch night")
     send_version(report("a", 1, [100, 100], registered: 1000))
     wait(1s)
-    backup = read_file(ledger_file) else panic("it was saved")
+    backup = saved_ledger()
     send_version(report("a", 2, [200, 700], registered: 1000))
     wait(1s)
     write_file(ledger_file, backup)
@@ -96,7 +86,7 @@ test "the versions that a restored ledger lacks come before a new one" with scen
 }
 
 test "a version doesn't wait for an earlier one that has gone" with scenarios {
-  on_the_night(() => {
+  on_the_night(two_districts(), () => {
     _ = start_command("watch night")
     send_version(report("a", 1, [200, 700], registered: 1100))
     wait(1s)
@@ -108,7 +98,7 @@ test "a version doesn't wait for an earlier one that has gone" with scenarios {
       main_host().run_function(() => io.remove_tree("night/inbox"))
     }
 
-    write_election([("a", 1100), ("b", 100)])
+    write_election(two_districts(voters_in_a: 1100))
     wait(2s)
     expect_versions(2, [])
   })
@@ -116,7 +106,7 @@ test "a version doesn't wait for an earlier one that has gone" with scenarios {
 
 // A listing takes time, and needn't have a file that arrives meanwhile, even if it has the next.
 test "a version that a listing missed comes before one that it found" with scenarios {
-  on_the_night(() => {
+  on_the_night(two_districts(), () => {
     send_version(report("a", 50, [50, 50], registered: 1000))
     send_version(report("a", 51, [200, 700], registered: 1000))
     send_version(report("a", 52, [800, 100], registered: 1000))
@@ -129,7 +119,7 @@ test "a version that a listing missed comes before one that it found" with scena
 
 test "a new name and one that's used again keep their order, at any point of a rescan"
     with scenarios {
-  on_the_night(() => {
+  on_the_night(two_districts(), () => {
     send(report("a", 1, [100, 100], registered: 1000))
     _ = start_command("watch night")
     wait(1s)
@@ -205,7 +195,7 @@ fn Feed.after(take self, events: [Event], command: Command, process: HostProcess
       :arrive(version) => _ = @send(version)
       :mend(electorate) => {
         @electorate = electorate
-        write_election([("a", electorate.voters), ("b", 100)])
+        write_election(two_districts(voters_in_a: electorate.voters))
       }
       // A signal would end `once` before it had logged what it had saved.
       :stop => if command != :once { process.signal(:term) }
@@ -254,7 +244,7 @@ fn Feed.check_log(self) {
 }
 
 fn expect_none_skipped(runs: [Run]) {
-  on_the_night(() => {
+  on_the_night(two_districts(), () => {
     var feed = Feed {}
     for run in runs + [Run { waiting: [], command: :once, strikes: [] }] { feed.play(run) }
     feed.check_log()
@@ -269,7 +259,7 @@ test "no version is skipped for a later one, whatever comes between" (runs: Runs
 const backwards: List<Sent> = [3, 2, 1].map(prefix => Sent { prefix: u8(prefix), votes: 0 })
 
 test "the tests below leave out no file operation" with scenarios {
-  on_the_night(() => {
+  on_the_night(two_districts(), () => {
     var feed = Feed {}
     for version in backwards { _ = feed.send(version) }
     _ = start_command("watch night")
@@ -306,7 +296,7 @@ test "no version is skipped, whichever new files each listing has" (
   command: Command,
   has_stray: Bool,
 ) with scenarios {
-  on_the_night(() => {
+  on_the_night(two_districts(), () => {
     var feed = Feed {}, names = List<Text>()
     if has_stray {
       // It's refused, so its number says nothing of which versions have come.

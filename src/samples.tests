@@ -1,20 +1,37 @@
-// A small election that the tests share. Two of its states have a city of the same name.
+// The elections and district files that the tests share.
 import ./election { Election, Name, People, Place }
 import ./tally { Tally }
 import ./version { Report }
 
 const candidates: List<Name> = ["Ana", "Bruno", "Caio"]
 
-pub fn sample_election() -> Election {
+// Two of its states have a city of the same name.
+pub fn sample_election(voters_in_a: Int = 100) -> Election {
   Election {
     candidates,
     districts: [
-      Place { id: "a", state: "PE", city: "Recife", registered: 100 },
+      Place { id: "a", state: "PE", city: "Recife", registered: People(voters_in_a) },
       Place { id: "b", state: "MS", city: "Bonito", registered: 100 },
       Place { id: "c", state: "PE", city: "Bonito", registered: 100 },
       Place { id: "d", state: "PE", city: "Recife", registered: 100 },
     ],
   }
+}
+
+// Ana and Bruno run in districts with these numbers of voters.
+pub fn two_way_election(districts: [(Str, Int)]) -> Election {
+  places = districts.map(((id, voters)) => Place {
+    id,
+    state: "PE",
+    city: "Recife",
+    registered: People(voters),
+  })
+
+  Election { candidates: ["Ana", "Bruno"], districts: places }
+}
+
+pub fn two_districts(voters_in_a: Int = 1000) -> Election {
+  two_way_election([("a", voters_in_a), ("b", 100)])
 }
 
 // A district file whose total adds up. The votes are Ana's, Bruno's and, if he's running, Caio's.

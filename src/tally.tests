@@ -107,17 +107,15 @@ test "accepting a version ends the disputes up to its number, and a hold with fe
   expect not count.decide(:approve, "a", 4) and count.disputes.highest("a") == 200
 }
 
-fn Tally.mend(edit self, voters: u8) {
-  var mended = sample_election()
-  mended.districts[0].registered = voters
-  self = Tally.restore(mended, @ledger())
+fn Tally.mend(edit self, voters_in_a: Int) {
+  self = Tally.restore(sample_election(voters_in_a), @ledger())
 }
 
 test "a dispute outlasts a mend, and ends when its number is held with at least its figure" {
   var count = tally_of([report("a", 1, [9, 9, 0])])
   count.refuse(with_voters("a", 2, 200))
   (registered, left) = each((199, 200), (200, 0), (201, 0))
-  count.mend(u8(registered))
+  count.mend(registered)
   expect count.receive(with_voters("a", 3, registered)) == :held
   expect count.disputes.highest("a") == 200
   expect count.receive(with_voters("a", 2, registered)) == :held
@@ -128,7 +126,7 @@ test "a mend forgets a rejected version only if its total and absent exceed the 
   var count = tally_of([report("a", 1, [9, 9, 0]), report("a", 2, [8, 30, 0], absent: 12)])
   expect count.decide(:reject, "a", 2)
   (voters, is_kept) = each((50, true), (49, false))
-  count.mend(u8(voters))
+  count.mend(voters)
   count.mend(100)
   expect count.decide(:approve, "a", 2) == is_kept
 }

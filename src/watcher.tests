@@ -8,12 +8,11 @@ import server/scenarios {
   write_file,
 }
 import ./main
-import ./nights { published, published_votes, send, send_as, set_up_night }
+import ./nights { on_the_night, published, published_votes, send, send_as, send_unreported }
 import ./samples { report }
 
 fn while_watching(scene: fn(HostProcess)) {
-  scenarios.run(main.main, autostart: false, () => {
-    set_up_night()
+  on_the_night(() => {
     send(report("a", 1, [10, 10, 0]))
     watcher = start_command("watch night")
     wait(1s)
@@ -31,8 +30,7 @@ test "files are published within a second, whether they were there or arrive lat
 }
 
 test "a file that arrives at any point of a scan doesn't wait for the next one" with scenarios {
-  scenarios.run(main.main, autostart: false, () => {
-    set_up_night()
+  on_the_night(() => {
     send(report("a", 1, [10, 10, 0]))
     operation = each(1..=110)
     (_, arrival) = sim.pause_at_file_operation(
@@ -53,8 +51,7 @@ test "a file that arrives at any point of a scan doesn't wait for the next one" 
 
 test "every file is read again as soon as the kernel has dropped events" with scenarios {
   while_watching(_ => {
-    unreported = json.encode(report("b", 1, [5, 0, 0])).into_bytes()
-    main_host().edit_disk(disk => disk.files["night/inbox/b.json"] = unreported)
+    send_unreported("b.json", report("b", 1, [5, 0, 0]))
     wait(1s)
     expect published_votes() == [10, 10, 0]
     Watch.emit(-1, :events_lost, false, 0, "")
@@ -107,8 +104,7 @@ test "a temporary file isn't read when its event comes" with scenarios {
 }
 
 test "the inbox is polled while the kernel has no watches left" with scenarios {
-  scenarios.run(main.main, autostart: false, () => {
-    set_up_night()
+  on_the_night(() => {
     main_host().edit_disk(disk => disk.max_watches = 0)
     watcher = start_command("watch night --rescan 1h")
     wait(5s)
