@@ -1,12 +1,11 @@
 // Embargoes, through the real commands on a simulated machine.
-import sim
 import server/scenarios {
   CommandResult, power_loss, read_file, remove_file, run_command, start_command, wait, write_file,
 }
 import ./election { Election, Place }
 import ./nights {
-  ledger_file, on_the_night, once, published, published_votes, results_file, saved_ledger, send,
-  send_and_count, write_election,
+  at_each_file_operation, ledger_file, on_the_night, once, published, published_votes, results_file,
+  saved_ledger, send, send_and_count, write_election,
 }
 import ./samples { report }
 import ./version { Report }
@@ -235,12 +234,9 @@ test "whatever fails, an embargoed count is neither published early nor lost" wi
 test "a summary shows no count whose embargo begins at any point of it" with scenarios {
   after_recife([], () => {
     expect once().exit_code == 0
-    operation = each(1..=30)
-    (result, arrival) = sim.pause_at_file_operation(
-      operation,
-      1m,
+    (result, arrival) = at_each_file_operation(
       () => run_command("summary night ZZ"),
-      _ => {
+      () => {
         write_election(embargoing(["ZZ"]))
         send(from_lisbon(1, 250, 100))
         once().exit_code
@@ -248,7 +244,6 @@ test "a summary shows no count whose embargo begins at any point of it" with sce
     )
 
     if arrival is some(exit_code) { expect exit_code == 0 }
-    if operation == 30 { expect arrival is none }  // So no operation was left out.
     expect result.stdout.starts_with("Counted: 0.00% of 400 voters\n")
   })
 }

@@ -1,6 +1,5 @@
 import io
 import json
-import sim
 import server/scenarios {
   CommandResult, check_concurrent, main_host, power_loss, read_file, remove_file, run_command,
   start_command, wait, write_file,
@@ -9,14 +8,11 @@ import ./call { Call }
 import ./election { Election, Place }
 import ./lead { Lead }
 import ./nights {
-  ledger_file, on_the_night, once, published, published_votes, results_file, saved_ledger, send,
-  send_and_count, send_as, send_version, write_election,
+  at_each_file_operation, ledger_file, on_the_night, once, published, published_votes, results_file,
+  saved_ledger, send, send_and_count, send_as, send_version, write_election,
 }
 import ./samples { report, two_districts, two_way_election }
 import ./version { Report }
-
-// More file operations than `once` makes in any of these tests.
-const max_operations = 70
 
 test "the inbox is counted and published, and counting it again adds nothing" with scenarios {
   on_the_night(() => {
@@ -49,14 +45,7 @@ test "a file that's replaced by an older one, is damaged or vanishes keeps its c
 test "a file that vanishes at any point of a count isn't refused" with scenarios {
   on_the_night(() => {
     send_and_count([report("a", 1, [10, 20, 0])])
-    operation = each(1..=max_operations)
-    (result, removal) = sim.pause_at_file_operation(
-      operation,
-      1m,
-      () => once(),
-      _ => remove_file("night/inbox/a.json"),
-    )
-    if operation == max_operations { expect removal is none }  // So no operation was left out.
+    (result, _) = at_each_file_operation(() => once(), () => remove_file("night/inbox/a.json"))
     expect result == CommandResult {}
     expect published_votes() == [10, 20, 0]
   })
@@ -66,13 +55,10 @@ test "a file that's opened and half rewritten at any point of a count isn't coun
     with scenarios {
   on_the_night(() => {
     send_and_count([report("a", 1, [10, 10, 0])])
-    operation = each(1..=max_operations)
     main_host().run_function(() => {
-      _ = sim.pause_at_file_operation(
-        operation,
-        1m,
+      _ = at_each_file_operation(
         () => once(),
-        _ => {
+        () => {
           file = io.open_to_write("night/inbox/a.json") catch e { panic("{e}") }
 
           // The new number, and the old counts.
@@ -94,11 +80,9 @@ test "a half-written file that gives way to the finished one at any point isn't 
     main_host().run_function(() => {
       file = io.open_to_write("night/inbox/a.json")
       file.write_at(0, json.encode(report("a", 2, [10, 10, 0])))
-      _ = sim.pause_at_file_operation(
-        each(1..=max_operations),
-        1m,
+      _ = at_each_file_operation(
         () => once(),
-        _ => {
+        () => {
           remove_file("night/inbox/a.json")
           send(report("a", 2, [20, 10, 0]))
         },
@@ -113,12 +97,7 @@ test "a half-written file that gives way to the finished one at any point isn't 
 test "a file that's replaced whole at any point of a count isn't left out" with scenarios {
   on_the_night(() => {
     send(report("a", 1, [10, 10, 0]))
-    (result, _) = sim.pause_at_file_operation(
-      each(1..=max_operations),
-      1m,
-      () => once(),
-      _ => send(report("a", 2, [20, 10, 0])),
-    )
+    (result, _) = at_each_file_operation(() => once(), () => send(report("a", 2, [20, 10, 0])))
     sequence = published().districts[0].sequence
     expect result == CommandResult { stderr: "\"a.json\": accepted version {sequence} of a\n" }
     expect published_votes() == [10 * sequence, 10, 0]

@@ -1,5 +1,6 @@
 // Helpers for the tests that run the real main on a simulated machine, in a folder named night.
 import json
+import sim
 import server/scenarios { CommandResult, main_host, read_file, run_command, write_file }
 import ./election { Election }
 import ./main
@@ -43,6 +44,21 @@ pub fn send_and_count(reports: [Report]) {
     send(report)
     expect once().exit_code == 0
   }
+}
+
+// More than it takes a watcher to start, count a few files and publish them.
+pub const max_operations = 130
+
+// Runs the test once for each file operation that tally makes during `work`, with `interruption`
+// just before that operation. It also runs it with no interruption, whose result is then none.
+pub fn at_each_file_operation<A, B>(
+  work: concurrent fn() -> A,
+  interruption: concurrent fn() -> B,
+) -> (A, B?) {
+  operation = each(1..=max_operations)
+  results = sim.pause_at_file_operation(operation, 1m, () => work(), _ => interruption())
+  if operation == max_operations { expect results.1 is none }  // So no operation was left out.
+  results
 }
 
 pub fn saved_ledger() -> Text { read_file(ledger_file) else panic("nothing is saved") }

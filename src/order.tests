@@ -4,8 +4,8 @@ import io
 import sim
 import server/scenarios { HostProcess, main_host, remove_file, start_command, wait, write_file }
 import ./nights {
-  ledger_file, on_the_night, once, published, saved_ledger, send, send_as, send_version,
-  write_election,
+  at_each_file_operation, ledger_file, max_operations, on_the_night, once, published, saved_ledger,
+  send, send_as, send_version, write_election,
 }
 import ./samples { report, two_districts }
 import ./version { Report }
@@ -124,18 +124,14 @@ test "a new name and one that's used again keep their order, at any point of a r
     _ = start_command("watch night")
     wait(1s)
     (second, third) = each(("a.2.json", "a.json"), ("a.json", "a.3.json"))
-    operation = each(1..=70)
-    (_, arrival) = sim.pause_at_file_operation(
-      operation,
-      1m,
+    (_, arrival) = at_each_file_operation(
       () => wait(10s),
-      _ => {
+      () => {
         send_as(second, report("a", 2, [200, 700], registered: 1000))
         send_as(third, report("a", 3, [800, 100], registered: 1000))
       },
     )
 
-    if operation == 70 { expect arrival is none }  // So no operation was left out.
     wait(1s)
     if arrival is not none { expect_versions(2, [3]) }
   })
@@ -161,9 +157,6 @@ data Sent { prefix: u8, votes: Votes, electorate: Electorate = :usual }
 
 type Event = arrive(Sent) | mend(Electorate) | stop
 type Events = List<Event> where it.size <= 4
-
-// More than it takes a watcher to start, count a few files and publish them.
-const max_operations = 130
 
 // These happen together, once the command has made so many more file operations.
 data Strike { after: Operation, events: Events }

@@ -1,14 +1,15 @@
 // Runs the watcher on a simulated machine. test/watch.sh tries it against the real kernel.
 import io
 import json
-import sim
 import unix { SignalKind }
 import server/scenarios {
   HostProcess, main_host, read_file, remove_file, run_command, set_disk_fault, start_command, wait,
   write_file,
 }
 import ./main
-import ./nights { on_the_night, published, published_votes, send, send_as, send_unreported }
+import ./nights {
+  at_each_file_operation, on_the_night, published, published_votes, send, send_as, send_unreported,
+}
 import ./samples { report }
 
 fn while_watching(scene: fn(HostProcess)) {
@@ -32,18 +33,14 @@ test "files are published within a second, whether they were there or arrive lat
 test "a file that arrives at any point of a scan doesn't wait for the next one" with scenarios {
   on_the_night(() => {
     send(report("a", 1, [10, 10, 0]))
-    operation = each(1..=110)
-    (_, arrival) = sim.pause_at_file_operation(
-      operation,
-      1m,
+    (_, arrival) = at_each_file_operation(
       () => {
         _ = start_command("watch night --rescan 1h")
         wait(1s)
       },
-      _ => send(report("b", 1, [5, 0, 0])),
+      () => send(report("b", 1, [5, 0, 0])),
     )
 
-    if operation == 110 { expect arrival is none }  // So no operation was left out.
     wait(1s)
     expect published_votes() == if arrival is none { [10, 10, 0] } else { [15, 10, 0] }
   })
@@ -207,18 +204,14 @@ test "the log says what became of each version, wherever its batch runs into tro
 
     expect published_votes() == [15, 10, 0]
     trouble = each(Trouble.all)
-    operation = each(1..=70)
-    (_, struck) = sim.pause_at_file_operation(
-      operation,
-      1m,
+    _ = at_each_file_operation(
       () => wait(1s),
-      _ => match trouble {
+      () => match trouble {
         :full_disk => set_disk_fault(:full, optional: true)
         :shutdown => watcher.signal(:term)
       },
     )
 
-    if operation == 70 { expect struck is none }  // So no operation was left out.
     wait(3s)
     set_disk_fault(:ok)
     wait(3s)
