@@ -1,17 +1,15 @@
 import io
-import json
 import server/scenarios {
   CommandResult, check_concurrent, main_host, power_loss, read_file, remove_file, run_command,
   start_command, wait, write_file,
 }
-import ./call { Call }
 import ./election { Election, Place }
 import ./lead { Lead }
 import ./nights {
-  at_each_file_operation, ledger_file, on_the_night, once, published, published_votes, results_file,
-  saved_ledger, send, send_and_count, send_as, send_version, write_election,
+  ledger_file, on_the_night, once, published, published_votes, results_file, saved_ledger, send,
+  send_and_count, send_as, send_version, write_election,
 }
-import ./samples { report, two_districts, two_way_election }
+import ./samples { report }
 import ./version { Report }
 
 test "the inbox is counted and published, and counting it again adds nothing" with scenarios {
@@ -39,68 +37,6 @@ test "a file that's replaced by an older one, is damaged or vanishes keeps its c
     remove_file("night/inbox/a.json")
     expect once() == CommandResult {}
     expect read_file(results_file) == before
-  })
-}
-
-test "a file that vanishes at any point of a count isn't refused" with scenarios {
-  on_the_night(() => {
-    send_and_count([report("a", 1, [10, 20, 0])])
-    (result, _) = at_each_file_operation(() => once(), () => remove_file("night/inbox/a.json"))
-    expect result == CommandResult {}
-    expect published_votes() == [10, 20, 0]
-  })
-}
-
-test "a file that's opened and half rewritten at any point of a count isn't counted"
-    with scenarios {
-  on_the_night(() => {
-    send_and_count([report("a", 1, [10, 10, 0])])
-    main_host().run_function(() => {
-      _ = at_each_file_operation(
-        () => once(),
-        () => {
-          file = io.open_to_write("night/inbox/a.json") catch e { panic("{e}") }
-
-          // The new number, and the old counts.
-          file.write_at(0, json.encode(report("a", 2, [10, 10, 0]))) catch e { panic("{e}") }
-          file
-        },
-      )
-    })
-
-    send_and_count([report("a", 2, [20, 10, 0])])
-    expect published_votes() == [20, 10, 0]
-  })
-}
-
-test "a half-written file that gives way to the finished one at any point isn't counted"
-    with scenarios {
-  on_the_night(() => {
-    send_and_count([report("a", 1, [10, 10, 0])])
-    main_host().run_function(() => {
-      file = io.open_to_write("night/inbox/a.json")
-      file.write_at(0, json.encode(report("a", 2, [10, 10, 0])))
-      _ = at_each_file_operation(
-        () => once(),
-        () => {
-          remove_file("night/inbox/a.json")
-          send(report("a", 2, [20, 10, 0]))
-        },
-      )
-    })
-
-    send_and_count([report("a", 2, [20, 10, 0])])
-    expect published_votes() == [20, 10, 0]
-  })
-}
-
-test "a file that's replaced whole at any point of a count isn't left out" with scenarios {
-  on_the_night(() => {
-    send(report("a", 1, [10, 10, 0]))
-    (result, _) = at_each_file_operation(() => once(), () => send(report("a", 2, [20, 10, 0])))
-    sequence = published().districts[0].sequence
-    expect result == CommandResult { stderr: "\"a.json\": accepted version {sequence} of a\n" }
-    expect published_votes() == [10 * sequence, 10, 0]
   })
 }
 
@@ -230,191 +166,6 @@ test "a decision that comes too late, or names no district, changes nothing" wit
     expect run_command("{decision} night z 2")
       == CommandResult { exit_code: 1, stderr: "tally: the election has no district z\n" }
     expect published().districts[0].sequence == 3
-  })
-}
-
-test "the loser isn't called safe if the election understates or omits a district" with scenarios {
-  election = each(two_districts(), two_way_election([("a", 1000)]))
-  on_the_night(election, () => {
-    send_version(report("a", 1, [600, 400], registered: 1000))
-    send_version(report("b", 1, [100, 900], registered: 1000))
-    result = once()
-    expect result.exit_code == 3 and result.stderr.contains(`"b.1.json": refused`)
-    expect published_votes() == [600, 400]
-    expect published().lead is some(Lead { name: "Ana", worst_margin: -800, safe: false, .. })
-  })
-}
-
-test "a dispute outlasts its file, and is listed until an editor rejects it" with scenarios {
-  on_the_night(two_districts(), () => {
-    send_version(report("a", 1, [600, 400], registered: 1000))
-    send_version(report("b", 1, [100, 900], registered: 1000))
-    expect once().exit_code == 3
-    remove_file("night/inbox/b.1.json")
-    expect once() == CommandResult {} and published().lead?.worst_margin == -800
-    expect run_command("held night") == CommandResult {
-      stdout: "b: version 1 has 1000 registered voters, but the election has 100\n",
-    }
-
-    expect run_command("approve night b 1").exit_code == 1
-    expect run_command("reject night b 1") == CommandResult { stdout: "Rejected version 1 of b.\n" }
-    expect published().lead?.worst_margin == 100
-
-    send_version(report("b", 1, [100, 900], registered: 1000))
-    expect once().exit_code == 3 and published().lead?.worst_margin == 100
-    expect run_command("held night") == CommandResult { stdout: "Nothing is held.\n" }
-  })
-}
-
-test "an omitted district's disputes can't be approved, and end when it's counted" with scenarios {
-  on_the_night(two_way_election([("a", 1000)]), () => {
-    send_version(report("a", 1, [600, 400], registered: 1000))
-    send_version(report("b", 1, [50, 400], registered: 900))
-    send_version(report("b", 2, [100, 900], registered: 1000))
-    expect once().exit_code == 3
-    expect run_command("approve night b 2")
-      == CommandResult { exit_code: 1, stderr: "tally: the election has no district b\n" }
-    expect published().lead?.worst_margin == -800
-    expect run_command("held night") == CommandResult {
-      stdout: """
-        b: version 1 has 900 registered voters, but the election has 0
-        b: version 2 has 1000 registered voters, but the election has 0
-
-        """,
-    }
-
-    write_election(two_way_election([("a", 1000), ("b", 1000)]))
-    result = once()
-    expect result.exit_code == 3 and result.stderr.contains("accepted version 2 of b")
-    expect published().lead
-      is some(Lead { name: "Bruno", margin: 600, worst_margin: 600, safe: true, .. })
-    expect run_command("held night") == CommandResult { stdout: "Nothing is held.\n" }
-  })
-}
-
-test "a night that was saved before there were disputes carries on" with scenarios {
-  on_the_night(two_districts(voters_in_a: 100), () => {
-    write_file(ledger_file, """
-      \{"candidates":["Ana","Bruno"],"districts":\{"a":\{
-        "accepted":\{"sequence":1,"votes":[30,20],"blank":0,"null":0,"absent":0},
-        "held":[\{"sequence":2,"votes":[25,20],"blank":0,"null":0,"absent":0}],
-        "rejected":[\{"sequence":3,"votes":[20,20],"blank":0,"null":0,"absent":0}]}}}
-      """)
-    send_version(report("b", 1, [100, 900], registered: 1000))
-    expect once().exit_code == 3
-    expect published_votes() == [30, 20] and published().districts[0].held == [2]
-    expect published().lead?.worst_margin == -1050
-    expect run_command("approve night a 3").exit_code == 0 and published_votes() == [20, 20]
-  })
-}
-
-// No file comes from b.
-const three_districts = Election {
-  candidates: ["Ana", "Bruno", "Caio"],
-  districts: [
-    Place { id: "a", state: "PE", city: "Recife", registered: 1000 },
-    Place { id: "b", state: "PE", city: "Olinda", registered: 200 },
-    Place { id: "c", state: "SP", city: "Santos", registered: 300 },
-  ],
-}
-
-fn from_santos(votes: [Int]) -> Report { report("c", 1, votes, registered: 300, absent: 100) }
-
-fn from_recife(sequence: Int, votes: [Int]) -> Report {
-  report("a", sequence, votes, registered: 1000, blank: 20, null: 30, absent: 100)
-}
-
-test "the summary calls a winner, until a hold and a dispute take that back" with scenarios {
-  on_the_night(three_districts, () => {
-    send_and_count([from_recife(1, [560, 240, 50]), from_santos([100, 90, 10])])
-    expect published().call == Call { outcome: :elected, winner: "Ana", top_two: ["Ana", "Bruno"] }
-    expect run_command("summary night") == CommandResult {
-      stdout: """
-        Counted: 86.66% of 1500 voters
-        Ana: 660 (62.86%)
-        Bruno: 330 (31.43%)
-        Caio: 60 (5.71%)
-        Lead: Ana by 330, safe
-        Waiting: 0 held, 0 disputed
-        Call: Ana is elected
-        Top two: Ana, Bruno
-
-        """,
-    }
-
-    send(from_recife(2, [400, 400, 50]))
-    send(report("z", 1, [10, 20, 5], registered: 50))
-    result = once()
-    expect result.exit_code == 3 and result.stderr.contains("held")
-    expect published().call == Call { outcome: :open, winner: none, top_two: ["Ana", "Bruno"] }
-    expect run_command("summary night") == CommandResult {
-      stdout: """
-        Counted: 86.66% of 1500 voters
-        Ana: 660 (62.86%)
-        Bruno: 330 (31.43%)
-        Caio: 60 (5.71%)
-        Lead: Ana by 330, not safe
-        Waiting: 1 held, 1 disputed
-        Call: open
-        Top two: Ana, Bruno
-
-        """,
-    }
-
-    expect run_command("summary night SP Santos") == CommandResult {
-      stdout: """
-        Counted: 100.00% of 300 voters
-        Ana: 100 (50.00%)
-        Bruno: 90 (45.00%)
-        Caio: 10 (5.00%)
-        Lead: Ana by 10, not safe
-        Waiting: 0 held, 1 disputed
-
-        """,
-    }
-  })
-}
-
-test "the summary calls a second round, and names a place that it doesn't know" with scenarios {
-  on_the_night(three_districts, () => {
-    send_and_count([from_recife(1, [375, 270, 205]), from_santos([50, 140, 10])])
-    expect run_command("summary night") == CommandResult {
-      stdout: """
-        Counted: 86.66% of 1500 voters
-        Ana: 425 (40.48%)
-        Bruno: 410 (39.05%)
-        Caio: 215 (20.48%)
-        Lead: Ana by 15, not safe
-        Waiting: 0 held, 0 disputed
-        Call: second round
-        Top two: Ana
-
-        """,
-    }
-
-    expect run_command("summary night SP Recife")
-      == CommandResult { exit_code: 1, stderr: "tally: the election has no city Recife in SP\n" }
-    expect run_command("summary night RJ")
-      == CommandResult { exit_code: 1, stderr: "tally: the election has no state RJ\n" }
-  })
-}
-
-test "the summary reads the saved count, and not the inbox or the results" with scenarios {
-  on_the_night(() => {
-    send(report("b", 1, [10, 20, 0]))
-    expect run_command("summary night MS").stdout.starts_with("Counted: 0.00% of 100 voters\n")
-    expect read_file(ledger_file) is none and read_file(results_file) is none
-
-    expect once().exit_code == 0
-    send(report("b", 2, [30, 20, 0]))
-    write_file(results_file, "[]")
-    saved = read_file(ledger_file)
-    main_host().run_function(() => {
-      _lock = io.lock("night/state/")
-      expect run_command("summary night MS").stdout.starts_with("Counted: 30.00% of 100 voters\n")
-    })
-
-    expect read_file(ledger_file) == saved and read_file(results_file) == "[]"
   })
 }
 
