@@ -5,7 +5,7 @@ import server/scenarios { CommandResult, main_host, read_file, run_command, writ
 import ./election { Election }
 import ./main
 import ./results { Results }
-import ./samples { sample_election }
+import ./samples { report, sample_election }
 import ./version { Report }
 
 pub const results_file = "night/public/results.json"
@@ -70,3 +70,16 @@ pub fn published() -> Results {
 }
 
 pub fn published_votes() -> List<Int> { published().national.votes }
+
+// Ana has won, unless version 2 of district a is right.
+pub fn hold_a_revision() {
+  send_and_count([
+    report("b", 1, [55, 45, 0]),
+    report("c", 1, [50, 50, 0]),
+    report("d", 1, [50, 50, 0]),
+    report("a", 1, [60, 40, 0]),
+  ])
+  expect published().lead?.safe == true
+  send_and_count([report("a", 2, [40, 60, 0])])
+  expect published_votes() == [215, 185, 0] and published().lead?.safe == false
+}
