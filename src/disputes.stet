@@ -1,15 +1,22 @@
 // A dispute is a refused file that gave its district more registered voters than the election does,
 // and would have passed otherwise. Either figure could be the wrong one. It outlasts a mend, which
 // says nothing of that file's votes.
+import json { Json }
 import ./district { District }
 import ./election { People, Place }
 
-pub data Disputes {
-  // By district and then sequence number, the highest figure that a file has given.
+pub type Disputes {
+  // By district and then sequence number, the highest figure that a file has given. A district
+  // keeps its entry when its disputes have ended, in saved ledgers too, so an entry alone means
+  // nothing.
   open: Map<Text, Map<Int, People>> = Map(),
   // Remembered so that a file that's still in the inbox isn't disputed again.
   rejected: Map<Text, List<Int>> = Map(),
 }
+
+pub Disputes is Json
+
+pub fn Disputes.new() -> Disputes { Disputes {} }
 
 // A disputed figure was once above the election's, so 0 can mean that there's no such dispute.
 pub spec fn Disputes.figure(self, id: Str, sequence: Int) -> Int {
@@ -21,6 +28,10 @@ pub spec fn Disputes.is_rejected(self, id: Str, sequence: Int) -> Bool {
   @rejected.get(id) is some(numbers) and numbers.has(sequence)
 }
 
+pub spec fn has_same_rejections(was: Disputes, now: Disputes) -> Bool {
+  identical(now.rejected, was.rejected)
+}
+
 // Returns 0 if the district has no dispute.
 pub fn Disputes.highest(self, id: Str) -> People {
   claim every sequence: Int { @figure(id, sequence) <= result }
@@ -30,9 +41,25 @@ pub fn Disputes.highest(self, id: Str) -> People {
   figures.values().max() else 0
 }
 
+// The districts that have a dispute.
+pub fn Disputes.districts(self) -> List<Text> {
+  claim every id in result { @highest(id) > 0 and result.count(each => each == id) == 1 }
+  claim every id: Text { @highest(id) == 0 or result.has(id) }
+
+  @open.keys().filter(id => @highest(id) > 0)
+}
+
+pub fn Disputes.count_in(self, id: Str) -> Size { @open.get(id)?.size else 0 }
+
+// The number and figure of each of the district's disputes, in order of number.
+pub fn Disputes.list_in(self, id: Str) -> List<(Int, People)> {
+  figures = @open.get(id) else return []
+  figures.map((sequence, figure) => (sequence, figure)).sorted()
+}
+
 // The number's figure rises to this one, unless it has been rejected. Nothing else changes.
 pub spec fn is_raised(was: Disputes, id: Str, sequence: Int, figure: Int, now: Disputes) -> Bool {
-  identical(now.rejected, was.rejected) and every district: Text, number: Int {
+  has_same_rejections(was, now) and every district: Text, number: Int {
     now.figure(district, number)
       == if district == id and number == sequence and not was.is_rejected(id, sequence) {
         max(figure, was.figure(id, sequence))
@@ -75,7 +102,7 @@ pub fn Disputes.reject(edit self, id: Str, sequence: Int) -> Bool {
 
 // The district's disputes end if they're no newer than its accepted version. Nothing else changes.
 pub spec fn is_settled(was: Disputes, district: District, now: Disputes) -> Bool {
-  identical(now.rejected, was.rejected) and every id: Text, number: Int {
+  has_same_rejections(was, now) and every id: Text, number: Int {
     now.figure(id, number)
       == if id == district.place.id and ends(district, number) { 0 } else { was.figure(id, number) }
   }
@@ -100,7 +127,7 @@ pub fn Disputes.settle(edit self, district: District) {
 
 // That dispute ends if the place has at least its figure of voters. Nothing else changes.
 pub spec fn has_given_way(was: Disputes, place: Place, sequence: Int, now: Disputes) -> Bool {
-  identical(now.rejected, was.rejected) and every id: Text, number: Int {
+  has_same_rejections(was, now) and every id: Text, number: Int {
     now.figure(id, number)
       == if id == place.id and number == sequence and was.figure(id, number) <= place.registered {
         0

@@ -8,7 +8,7 @@ import ./version { Version }
 pub data Ledger {
   candidates: List<Text>,
   districts: Map<Text, History>,  // by id, for those that have reported
-  disputes: Disputes = Disputes {},
+  disputes: Disputes = Disputes.new(),
 }
 
 pub data History {

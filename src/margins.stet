@@ -41,14 +41,16 @@ pub spec fn omitted_figures(tally: Tally) -> Int {
 // The districts that only their disputes tell of.
 pub fn omitted(tally: Tally) -> List<Text> {
   claim every id in result {
-    not tally.has_district(id) and result.count(each => each == id) == 1
+    not tally.has_district(id)
+      and tally.disputes.highest(id) > 0
+      and result.count(each => each == id) == 1
   }
 
   claim every id: Text {
     tally.has_district(id) or tally.disputes.highest(id) == 0 or result.has(id)
   }
 
-  tally.disputes.open.keys().filter(id => not tally.has_district(id))
+  tally.disputes.districts().filter(id => not tally.has_district(id))
 }
 
 // A district with disputes is wholly open, with the most voters that anyone gives it. So is an

@@ -12,12 +12,11 @@ pub fn describe_held(count: Tally) -> Text {
     }
   }
 
-  for id in count.disputes.open.keys().sorted() {
-    figures = count.disputes.open[id]
-    for sequence in figures.keys().sorted() {
+  for id in count.disputes.districts().sorted() {
+    for (sequence, figure) in count.disputes.list_in(id) {
       // The feed chose this id, if the election omits it.
-      text.add("{printf.replace_control_chars(id)}: version {sequence} has {figures[sequence]} ")
-      text.add("registered voters, {contrast(figures[sequence], count.registered(id))}\n")
+      text.add("{printf.replace_control_chars(id)}: version {sequence} has {figure} ")
+      text.add("registered voters, {contrast(figure, count.registered(id))}\n")
     }
   }
 

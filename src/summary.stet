@@ -51,7 +51,7 @@ pub fn of(tally: Tally, area: Area) -> Summary {
     totals,
     lead,
     held: districts.sum(each => if each.is_embargoed() { 0 } else { each.held.size }),
-    disputed: ids.sum(id => tally.disputes.open.get(id)?.size else 0),
+    disputed: ids.sum(id => Int(tally.disputes.count_in(id))),
     call: if area is :nation { published.call } else { none },
   }
 }

@@ -1,6 +1,7 @@
 // The count as a whole: every district of the election, and the way in for reports and decisions.
 import ./disputes {
-  Disputes, ends, has_given_way, has_no_ended_dispute, is_raised, is_set_aside, is_settled,
+  Disputes, ends, has_given_way, has_no_ended_dispute, has_same_rejections, is_raised, is_set_aside,
+  is_settled,
 }
 import ./district {
   District, Outcome, could_have, grows_into, is_approval, is_offer, is_rejection, remembered,
@@ -12,8 +13,8 @@ import ./version { Report, Sequence, is_possible }
 pub type Tally {
   pub readonly candidates: List<Text>,
   pub readonly districts: List<District>,
-  pub readonly disputes: Disputes = Disputes {},  // even of districts that the election omits
-  positions: Map<Text, Size>,                     // in `districts`, by id
+  pub readonly disputes: Disputes = Disputes.new(),  // even of districts that the election omits
+  positions: Map<Text, Size>,                        // in `districts`, by id
 }
   claim every each in @districts { each.accepted.votes.size == @candidates.size }
   claim every id, at in @positions { at < @districts.size and @districts[at].place.id == id }
@@ -98,7 +99,7 @@ spec fn is_entry(entry: History?, district: District) -> Bool {
 
 // These are the saved disputes, but for any that an accepted version has ended.
 pub spec fn Tally.keeps_disputes(self, saved: Disputes) -> Bool {
-  identical(@disputes.rejected, saved.rejected) and every id: Text, number: Int {
+  has_same_rejections(saved, @disputes) and every id: Text, number: Int {
     @disputes.figure(id, number)
       == if any each in @districts { each.place.id == id and ends(each, number) } {
         0

@@ -74,7 +74,7 @@ test "each number has one dispute, with the highest figure seen" {
     count.refuse(with_voters(id, sequence, figure))
   }
 
-  expect count.disputes.open[id] == Map.of_pairs([(1, 300), (2, 101)])
+  expect count.disputes.list_in(id) == [(1, 300), (2, 101)]
 }
 
 test "a file isn't disputed if it has fewer voters, isn't newer, or has any other fault" {
@@ -91,7 +91,7 @@ test "a file isn't disputed if it has fewer voters, isn't newer, or has any othe
       Report { ..larger, votes: Map.of_pairs([("Ana", 1), ("Bruno", 1)]) },
     )
   )
-  expect count.disputes.open.is_empty()
+  expect count.disputes == Disputes.new()
 }
 
 test "accepting a version ends the disputes up to its number, and a hold with fewer voters ends none" {
