@@ -1,6 +1,7 @@
 // A dispute is a refused file that gave its district more registered voters than the election does,
 // and would have passed otherwise. Either figure could be the wrong one. It outlasts a mend, which
-// says nothing of that file's votes.
+// says nothing of that file's votes. It ends in three ways: by an acceptance, a hold or a
+// rejection.
 import json { Json }
 import ./district { District }
 import ./election { People, Place }
@@ -77,56 +78,39 @@ pub fn Disputes.raise(edit self, id: Str, sequence: Int, figure: People) {
   highest = max(highest, figure)
 }
 
-// That dispute ends for good, if there is one. Nothing else changes.
-pub spec fn is_set_aside(was: Disputes, id: Str, sequence: Int, now: Disputes) -> Bool {
-  every district: Text, number: Int {
-    if district == id and number == sequence and was.figure(id, sequence) > 0 {
-      now.figure(district, number) == 0 and now.is_rejected(district, number)
-    } else {
-      now.figure(district, number) == was.figure(district, number)
-        and now.is_rejected(district, number) == was.is_rejected(district, number)
-    }
-  }
-}
-
-// Returns false if there's no such dispute.
-pub fn Disputes.reject(edit self, id: Str, sequence: Int) -> Bool {
-  claim is_set_aside(old self, id, sequence, self)
-  claim result == ((old self).figure(id, sequence) > 0)
-
-  edit figures = @open.get(id) else return false
-  figure = figures.swap_remove(sequence) else 0
-  if figure > 0 { @rejected.get_or_insert(id, []).push(sequence) }
-  figure > 0
-}
-
 // The district's disputes end if they're no newer than its accepted version. Nothing else changes.
-pub spec fn is_settled(was: Disputes, district: District, now: Disputes) -> Bool {
+pub spec fn is_ended_by_acceptance(was: Disputes, district: District, now: Disputes) -> Bool {
   has_same_rejections(was, now) and every id: Text, number: Int {
     now.figure(id, number)
-      == if id == district.place.id and ends(district, number) { 0 } else { was.figure(id, number) }
+      == if id == district.place.id and has_accepted_through(district, number) {
+        0
+      } else {
+        was.figure(id, number)
+      }
   }
 }
 
-pub spec fn ends(district: District, sequence: Int) -> Bool {
+// The district has accepted a version with this number or a higher one.
+pub spec fn has_accepted_through(district: District, sequence: Int) -> Bool {
   sequence <= district.accepted.sequence
 }
 
-pub spec fn has_no_ended_dispute(district: District, disputes: Disputes) -> Bool {
+pub spec fn has_only_newer_disputes(district: District, disputes: Disputes) -> Bool {
   every number: Int {
-    disputes.figure(district.place.id, number) == 0 or not ends(district, number)
+    disputes.figure(district.place.id, number) == 0 or not has_accepted_through(district, number)
   }
 }
 
-pub fn Disputes.settle(edit self, district: District) {
-  claim is_settled(old self, district, self)
+// The district may have just accepted a version, which answers the disputes up to its number.
+pub fn Disputes.end_by_acceptance(edit self, district: District) {
+  claim is_ended_by_acceptance(old self, district, self)
 
   edit figures = @open.get(district.place.id) else return
   figures.retain((sequence, _) => sequence > district.accepted.sequence)
 }
 
 // That dispute ends if the place has at least its figure of voters. Nothing else changes.
-pub spec fn has_given_way(was: Disputes, place: Place, sequence: Int, now: Disputes) -> Bool {
+pub spec fn is_ended_by_hold(was: Disputes, place: Place, sequence: Int, now: Disputes) -> Bool {
   has_same_rejections(was, now) and every id: Text, number: Int {
     now.figure(id, number)
       == if id == place.id and number == sequence and was.figure(id, number) <= place.registered {
@@ -138,9 +122,32 @@ pub spec fn has_given_way(was: Disputes, place: Place, sequence: Int, now: Dispu
 }
 
 // A version with this number has just been held, and can count against a lead in a dispute's stead.
-pub fn Disputes.give_way(edit self, place: Place, sequence: Int) {
-  claim has_given_way(old self, place, sequence, self)
+pub fn Disputes.end_by_hold(edit self, place: Place, sequence: Int) {
+  claim is_ended_by_hold(old self, place, sequence, self)
 
   edit figures = @open.get(place.id) else return
   figures.retain((number, figure) => number != sequence or figure > place.registered)
+}
+
+// That dispute ends for good, if there is one. Nothing else changes.
+pub spec fn is_ended_by_rejection(was: Disputes, id: Str, sequence: Int, now: Disputes) -> Bool {
+  every district: Text, number: Int {
+    if district == id and number == sequence and was.figure(id, sequence) > 0 {
+      now.figure(district, number) == 0 and now.is_rejected(district, number)
+    } else {
+      now.figure(district, number) == was.figure(district, number)
+        and now.is_rejected(district, number) == was.is_rejected(district, number)
+    }
+  }
+}
+
+// An editor has rejected this number. Returns false if it has no dispute.
+pub fn Disputes.end_by_rejection(edit self, id: Str, sequence: Int) -> Bool {
+  claim is_ended_by_rejection(old self, id, sequence, self)
+  claim result == ((old self).figure(id, sequence) > 0)
+
+  edit figures = @open.get(id) else return false
+  figure = figures.swap_remove(sequence) else 0
+  if figure > 0 { @rejected.get_or_insert(id, []).push(sequence) }
+  figure > 0
 }

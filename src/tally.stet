@@ -1,7 +1,7 @@
 // The count as a whole: every district of the election, and the way in for reports and decisions.
 import ./disputes {
-  Disputes, ends, has_given_way, has_no_ended_dispute, has_same_rejections, is_raised, is_set_aside,
-  is_settled,
+  Disputes, has_accepted_through, has_only_newer_disputes, has_same_rejections,
+  is_ended_by_acceptance, is_ended_by_hold, is_ended_by_rejection, is_raised,
 }
 import ./district {
   District, Outcome, could_have, grows_into, is_approval, is_offer, is_rejection, remembered,
@@ -19,7 +19,7 @@ pub type Tally {
   claim every each in @districts { each.accepted.votes.size == @candidates.size }
   claim every id, at in @positions { at < @districts.size and @districts[at].place.id == id }
   claim every at, each in @districts { @positions.get(each.place.id) == at }
-  claim every each in @districts { has_no_ended_dispute(each, @disputes) }
+  claim every each in @districts { has_only_newer_disputes(each, @disputes) }
   // No district is lost, none goes back to an older version, and no embargo gives way.
   claim every method {
     moves_on(old @districts, @districts) and @candidates == old @candidates
@@ -101,7 +101,7 @@ spec fn is_entry(entry: History?, district: District) -> Bool {
 pub spec fn Tally.keeps_disputes(self, saved: Disputes) -> Bool {
   has_same_rejections(saved, @disputes) and every id: Text, number: Int {
     @disputes.figure(id, number)
-      == if any each in @districts { each.place.id == id and ends(each, number) } {
+      == if any each in @districts { each.place.id == id and has_accepted_through(each, number) } {
         0
       } else {
         saved.figure(id, number)
@@ -162,8 +162,11 @@ pub fn Tally.restore(election: Election, saved: Ledger) -> Tally {
     ) else fail Mismatch.does_not_fit(id)
   }
 
+  // This ends no dispute that tally saved, as `mending_ends_no_dispute` proves. But a ledger that
+  // was edited by hand could have one that's no newer than its accepted version, which no Tally
+  // may.
   var disputes = saved.disputes
-  for each in districts { disputes.settle(each) }
+  for each in districts { disputes.end_by_acceptance(each) }
 
   Tally { candidates, districts, disputes, positions }
 }
@@ -306,9 +309,9 @@ pub fn Tally.receive(edit self, report: Report) -> Outcome {
     every each in @districts {
       if each.place.id == report.district {
         if result == :held {
-          has_given_way(old @disputes, each.place, report.sequence, @disputes)
+          is_ended_by_hold(old @disputes, each.place, report.sequence, @disputes)
         } else {
-          is_settled(old @disputes, each, @disputes)
+          is_ended_by_acceptance(old @disputes, each, @disputes)
         }
       }
     }
@@ -324,9 +327,9 @@ pub fn Tally.receive(edit self, report: Report) -> Outcome {
   version = report.check(@candidates, @districts[at].place.registered)
   outcome = @districts[at].offer(version)
   if outcome == :held {
-    @disputes.give_way(@districts[at].place, version.sequence)
+    @disputes.end_by_hold(@districts[at].place, version.sequence)
   } else {
-    @disputes.settle(@districts[at])
+    @disputes.end_by_acceptance(@districts[at])
   }
 
   outcome
@@ -381,7 +384,7 @@ pub fn Tally.decide(edit self, decision: Decision, id: Str, sequence: Int) -> Bo
       if was.place.id == id {
         match decision {
           :approve => is_approval(was, sequence, result, @districts[at])
-            and is_settled(old @disputes, @districts[at], @disputes)
+            and is_ended_by_acceptance(old @disputes, @districts[at], @disputes)
           :reject => is_rejection(was, sequence, was.holds(sequence), @districts[at])
             and result == (was.holds(sequence) or had_dispute)
         }
@@ -390,7 +393,10 @@ pub fn Tally.decide(edit self, decision: Decision, id: Str, sequence: Int) -> Bo
   }
 
   // A dispute can be rejected even if the election omits its district.
-  claim if decision == :reject { is_set_aside(old @disputes, id, sequence, @disputes) }
+  claim if decision == :reject {
+    is_ended_by_rejection(old @disputes, id, sequence, @disputes)
+  }
+
   claim if decision == :reject and had_dispute { succeeds and result }
   claim if decision == :approve and fails { identical(@disputes, old @disputes) }
 
@@ -398,11 +404,11 @@ pub fn Tally.decide(edit self, decision: Decision, id: Str, sequence: Int) -> Bo
     :approve => {
       at = @position(id)
       was_waiting = @districts[at].approve(sequence)
-      @disputes.settle(@districts[at])
+      @disputes.end_by_acceptance(@districts[at])
       was_waiting
     }
     :reject => {
-      was_disputed = @disputes.reject(id, sequence)
+      was_disputed = @disputes.end_by_rejection(id, sequence)
       if was_disputed and not @has_district(id) { return true }
       at = @position(id)
       was_held = @districts[at].reject(sequence)

@@ -122,6 +122,13 @@ test "a dispute outlasts a mend, and ends when its number is held with at least 
   expect count.disputes.highest("a") == left
 }
 
+test "a ledger that was edited can't bring back a dispute that an accepted version has ended" {
+  var earlier = tally_of([])
+  for sequence in [2, 3] { earlier.refuse(with_voters("a", sequence, 200)) }
+  edited = Ledger { ..tally_of([report("a", 2, [9, 9, 0])]).ledger(), disputes: earlier.disputes }
+  expect Tally.restore(sample_election(), edited).disputes.list_in("a") == [(3, 200)]
+}
+
 test "a mend forgets a rejected version only if its total and absent exceed the new figure" {
   var count = tally_of([report("a", 1, [9, 9, 0]), report("a", 2, [8, 30, 0], absent: 12)])
   expect count.decide(:reject, "a", 2)
