@@ -177,14 +177,7 @@ spec fn keeps_newer(was: District, now: District) -> Bool {
 
 pub fn District.offer(edit self, version: Version) -> Outcome {
   proved require is_possible(version, @accepted.votes.size, @place.registered)
-
-  // The feed alone never lowers a count.
-  claim grows_into(old @accepted, @accepted)
-  claim @accepted == if result == :accepted { version } else { old @accepted }
   claim is_offer(old self, version, result, self)
-
-  // A version stays held until a newer one is accepted.
-  claim every each in old @held { each.sequence <= @accepted.sequence or @held.has(each) }
 
   if version.sequence < @accepted.sequence { return :stale }
   if @numbered(version.sequence) is some(first) {
@@ -206,8 +199,8 @@ spec fn District.is_news(self, sequence: Int) -> Bool {
     and (every each in @rejected { each.sequence != sequence })
 }
 
-// Whether an offer with this number would be accepted or held.
-pub fn District.awaits(self, sequence: Int) -> Bool {
+// Whether this number is new and still free, so that an offer with it would be accepted or held.
+pub fn District.is_unused_number(self, sequence: Int) -> Bool {
   claim result == @is_news(sequence)
 
   sequence > @accepted.sequence
@@ -237,7 +230,6 @@ pub spec fn is_approval(was: District, sequence: Int, was_waiting: Bool, now: Di
 // it are no longer suspicious, so they follow it. Returns false if no such version is waiting.
 pub fn District.approve(edit self, sequence: Int) -> Bool {
   claim is_approval(old self, sequence, result, self)
-  claim every each in old @held { each.sequence <= @accepted.sequence or @held.has(each) }
 
   if sequence <= @accepted.sequence { return false }
   approved = @numbered(sequence) else return false

@@ -96,6 +96,10 @@ pub fn Seen.overtaken_by(self, arrivals: [Arrival], count: Tally) -> List<Text> 
 
   @files.filter_map((name, file) => {
     is_earlier = not file.is_unsaved and newest.comes_after(file.district, file.sequence)
-    if is_earlier and count.awaits(file.district, file.sequence) { Text(name) } else { none }
+    if is_earlier and count.is_unused_number(file.district, file.sequence) {
+      Text(name)
+    } else {
+      none
+    }
   })
 }

@@ -176,8 +176,8 @@ pub fn Tally.accepted_sequence(self, id: Str) -> Sequence {
   if @positions.get(id) is some(at) { @districts[at].accepted.sequence } else { 0 }
 }
 
-pub fn Tally.awaits(self, id: Str, sequence: Int) -> Bool {
-  @positions.get(id) is some(at) and @districts[at].awaits(sequence)
+pub fn Tally.is_unused_number(self, id: Str, sequence: Int) -> Bool {
+  @positions.get(id) is some(at) and @districts[at].is_unused_number(sequence)
 }
 
 pub data UnknownDistrict { id: Text }
