@@ -1,8 +1,8 @@
 // Whether the election has been won, or has to go to a second round, however the count ends.
 import json { Json }
 import ./margins {
-  Ending, count_could_stop, is_ending, no_ending_is_worse, omitted_figures, omitted_voters,
-  total_floor, total_votes, worst_margin,
+  Ending, add_votes, count_could_stop, is_ending, no_ending_is_worse, omitted_figures,
+  omitted_voters, total_floor, total_votes, worst_margin,
 }
 import ./tally { Tally }
 
@@ -43,8 +43,7 @@ fn find_top_two(tally: Tally, omitted_total: Int) -> List<Text> {
   proved require omitted_total == omitted_figures(tally)
   claim result == names_of_top_two(tally, tally.candidates.size)
 
-  count = tally.candidates.size
-  votes = List.filled_by(count, at => tally.districts.sum(each => Int(each.accepted.votes[at])))
+  votes = add_votes(tally.districts, tally.candidates.size)
   var names = List<Text>()
   for candidate, name in tally.candidates {
     if is_sure_of_top_two(tally, votes, omitted_total, candidate) { names.push(name) }

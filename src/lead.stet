@@ -33,9 +33,8 @@ pub fn find_in(tally: Tally, districts: [District], omitted_total: Int) -> Lead?
   claim is_lead(result, tally, districts)
 
   count = tally.candidates.size
-  votes = List.filled_by(count, at => districts.sum(each => Int(each.accepted.votes[at])))
+  votes = margins.add_votes(districts, count)
   leader = votes.find_max_by(total => total) else panic("there are candidates")
-  prove every at in 0..count { votes[at] == total_votes(districts, at) }
   var margin = Int.max_value(), worst_margin = Int.max_value()
   for rival in 0..count {
     invariant if rival == 0 or (rival == 1 and leader == 0) {

@@ -11,6 +11,14 @@ pub type Contest =
   | over_the_rest(candidate: Size)  // above 0 if they have more than half of the valid votes
   | the_rest_over(candidate: Size)  // below 0 if they have
 
+// Each candidate's votes in these districts' accepted versions.
+pub fn add_votes(districts: [District], candidate_count: Size) -> List<Int> {
+  claim result.size == candidate_count
+    and every at, votes in result { votes == total_votes(districts, at) }
+
+  List.filled_by(candidate_count, at => districts.sum(each => Int(each.accepted.votes[at])))
+}
+
 // The margin over these districts, if all that's still open goes the other side's way.
 pub fn worst_margin(
   tally: Tally,

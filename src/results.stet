@@ -3,7 +3,7 @@ import json { Json }
 import ./call { Call, is_call }
 import ./district { District }
 import ./lead { Lead, is_lead }
-import ./margins { omitted_voters, votes_in }
+import ./margins { add_votes, omitted_voters, votes_in }
 import ./tally { Tally }
 
 pub data Results {
@@ -194,7 +194,7 @@ fn city_rows(tally: Tally) -> List<CityRow> {
 fn add_up(districts: [District], candidate_count: Size) -> Totals {
   claim is_sum(result, districts, candidate_count)
 
-  votes = List.filled_by(candidate_count, at => districts.sum(each => Int(each.accepted.votes[at])))
+  votes = add_votes(districts, candidate_count)
   blank = districts.sum(each => Int(each.accepted.blank))
   null = districts.sum(each => Int(each.accepted.null))
   absent = districts.sum(each => Int(each.accepted.absent))

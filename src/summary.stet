@@ -1,4 +1,5 @@
 // One place's count, in a few lines for an editor. It's read off the results, so the two agree.
+// Only the number of disputes comes from the tally, since the results don't list them.
 import ./call { Call }
 import ./election { Place }
 import ./lead { Lead }
@@ -42,16 +43,21 @@ pub fn of(tally: Tally, area: Area) -> Summary {
 
   published = results.of(tally)
   (totals, lead) = find_row(published, area)
-  districts = tally.districts.filter(each => area.has(each.place))
 
   // A disputed district that the election omits could be anywhere.
-  ids = districts.map(each => Text(each.place.id)) + omitted(tally)
+  var held = 0, disputed = omitted(tally).sum(id => Int(tally.disputes.count_in(id)))
+  for at, row in published.districts {
+    if not area.has(tally.districts[at].place) { continue }
+    held += row.held.size
+    disputed += tally.disputes.count_in(row.id)
+  }
+
   Summary {
     candidates: published.candidates,
     totals,
     lead,
-    held: districts.sum(each => if each.is_embargoed() { 0 } else { each.held.size }),
-    disputed: ids.sum(id => Int(tally.disputes.count_in(id))),
+    held,
+    disputed,
     call: if area is :nation { published.call } else { none },
   }
 }
