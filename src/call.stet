@@ -1,8 +1,8 @@
 // Whether the election has been won, or has to go to a second round, however the count ends.
 import json { Json }
 import ./margins {
-  Ending, add_votes, count_could_stop, is_ending, no_ending_is_worse, omitted_figures,
-  omitted_voters, total_floor, total_votes, worst_margin,
+  Ending, Outlook, add_votes, count_could_stop, is_ending, no_ending_is_worse, total_floor,
+  total_votes,
 }
 import ./tally { Tally }
 
@@ -16,15 +16,15 @@ pub data Call {
 
 pub Call is Json { writes_null = true }
 
-pub fn make(tally: Tally) -> Call {
-  claim is_call(result, tally)
+pub fn make(outlook: Outlook) -> Call {
+  claim is_call(result, outlook.tally)
 
+  tally = outlook.tally
   count = tally.candidates.size
   districts = tally.districts
-  omitted_total = omitted_voters(tally)
-  top_two = find_top_two(tally, omitted_total)
+  top_two = find_top_two(outlook)
   for candidate, name in tally.candidates {
-    if worst_margin(tally, districts, omitted_total, :over_the_rest(candidate)) > 0 {
+    if outlook.worst_margin(districts, :over_the_rest(candidate)) > 0 {
       // They have more than half now, so a second round can't be certain too.
       proof count_could_stop(tally, :over_the_rest(candidate))
       proof count_could_stop(tally, :the_rest_over(candidate))
@@ -33,32 +33,32 @@ pub fn make(tally: Tally) -> Call {
   }
 
   is_runoff = count >= 3 and every candidate in 0..count {
-    worst_margin(tally, districts, omitted_total, :the_rest_over(candidate)) >= 0
+    outlook.worst_margin(districts, :the_rest_over(candidate)) >= 0
   }
 
   Call { outcome: if is_runoff { :second_round } else { :open }, winner: none, top_two }
 }
 
-fn find_top_two(tally: Tally, omitted_total: Int) -> List<Text> {
-  proved require omitted_total == omitted_figures(tally)
-  claim result == names_of_top_two(tally, tally.candidates.size)
+fn find_top_two(outlook: Outlook) -> List<Text> {
+  claim result == names_of_top_two(outlook.tally, outlook.tally.candidates.size)
 
+  tally = outlook.tally
   votes = add_votes(tally.districts, tally.candidates.size)
   var names = List<Text>()
   for candidate, name in tally.candidates {
-    if is_sure_of_top_two(tally, votes, omitted_total, candidate) { names.push(name) }
+    if is_sure_of_top_two(outlook, votes, candidate) { names.push(name) }
   }
 
   names
 }
 
-fn is_sure_of_top_two(tally: Tally, votes: [Int], omitted_total: Int, candidate: Size) -> Bool {
-  proved require omitted_total == omitted_figures(tally)
+fn is_sure_of_top_two(outlook: Outlook, votes: [Int], candidate: Size) -> Bool {
   require candidate < votes.size
-  proved require votes.size == tally.candidates.size
-    and every at, total in votes { total == total_votes(tally.districts, at) }
-  claim result == is_top_two(tally, candidate)
+  proved require votes.size == outlook.tally.candidates.size
+    and every at, total in votes { total == total_votes(outlook.tally.districts, at) }
+  claim result == is_top_two(outlook.tally, candidate)
 
+  tally = outlook.tally
   prove every rival in 0..votes.size {
     rival == candidate or votes[candidate] > votes[rival] or could_catch(tally, rival, candidate)
   } by {
@@ -71,7 +71,7 @@ fn is_sure_of_top_two(tally: Tally, votes: [Int], omitted_total: Int, candidate:
 
   worst_margins = List.filled_by(
     votes.size,
-    rival => worst_margin(tally, tally.districts, omitted_total, :over_rival(candidate, rival)),
+    rival => outlook.worst_margin(tally.districts, :over_rival(candidate, rival)),
   )
   prove every rival in 0..votes.size {
     could_catch(tally, rival, candidate) == (rival != candidate and worst_margins[rival] <= 0)

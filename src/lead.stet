@@ -3,7 +3,7 @@
 import json { Json }
 import ./district { District }
 import ./margins {
-  Ending, is_ending, no_ending_is_worse, omitted_figures, omitted_voters, total_floor, total_votes,
+  Ending, Outlook, add_votes, is_ending, no_ending_is_worse, total_floor, total_votes,
 }
 import ./tally { Tally }
 
@@ -17,23 +17,15 @@ pub data Lead {
 
 pub Lead is Json
 
-// The national lead.
-pub fn find(tally: Tally) -> Lead? {
-  require tally.candidates.size >= 2
-  claim is_lead(result, tally, tally.districts)
-
-  find_in(tally, tally.districts, omitted_voters(tally))
-}
-
 // The lead over these districts. Returns none while first place is tied, as it is before the first
-// votes. The omitted voters count against every place, so the caller adds them up just once.
-pub fn find_in(tally: Tally, districts: [District], omitted_total: Int) -> Lead? {
-  require tally.candidates.size >= 2
-  proved require omitted_total == omitted_figures(tally)
-  claim is_lead(result, tally, districts)
+// votes.
+pub fn find(outlook: Outlook, districts: [District]) -> Lead? {
+  require outlook.tally.candidates.size >= 2
+  claim is_lead(result, outlook.tally, districts)
 
+  tally = outlook.tally
   count = tally.candidates.size
-  votes = margins.add_votes(districts, count)
+  votes = add_votes(districts, count)
   leader = votes.find_max_by(total => total) else panic("there are candidates")
   var margin = Int.max_value(), worst_margin = Int.max_value()
   for rival in 0..count {
@@ -56,10 +48,7 @@ pub fn find_in(tally: Tally, districts: [District], omitted_total: Int) -> Lead?
 
     if rival == leader { continue }
     margin = min(margin, votes[leader] - votes[rival])
-    worst_margin = min(
-      worst_margin,
-      margins.worst_margin(tally, districts, omitted_total, :over_rival(leader, rival)),
-    )
+    worst_margin = min(worst_margin, outlook.worst_margin(districts, :over_rival(leader, rival)))
   }
 
   if margin == 0 { return none }

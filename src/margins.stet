@@ -19,30 +19,29 @@ pub fn add_votes(districts: [District], candidate_count: Size) -> List<Int> {
   List.filled_by(candidate_count, at => districts.sum(each => Int(each.accepted.votes[at])))
 }
 
+// A tally whose worst margins can be asked for. A disputed district that the election omits counts
+// against every place, so those are added up just once.
+pub type Outlook { pub readonly tally: read Tally, omitted_voters: Int }
+  claim @omitted_voters == omitted_figures(@tally)
+
+pub fn Outlook.new(tally: Tally) -> Outlook {
+  claim identical(result.tally, tally)
+
+  Outlook { tally, omitted_voters: omitted(tally).sum(id => Int(tally.disputes.highest(id))) }
+}
+
 // The margin over these districts, if all that's still open goes the other side's way.
-pub fn worst_margin(
-  tally: Tally,
-  districts: [District],
-  omitted_total: Int,
-  contest: Contest,
-) -> Int {
-  proved require omitted_total == omitted_figures(tally)
-  claim result == total_floor(tally, districts, contest)
+pub fn Outlook.worst_margin(self, districts: [District], contest: Contest) -> Int {
+  claim result == total_floor(@tally, districts, contest)
 
   var total = 0
-  for each in districts { total += worst_in(each, tally.disputes, contest) }
+  for each in districts { total += worst_in(each, @tally.disputes, contest) }
 
-  total - omitted_total
+  total - @omitted_voters
 }
 
 // The most voters that there could be in the disputed districts that the election omits.
-pub fn omitted_voters(tally: Tally) -> Int {
-  claim result == omitted_figures(tally)
-
-  omitted(tally).sum(id => Int(tally.disputes.highest(id)))
-}
-
-pub spec fn omitted_figures(tally: Tally) -> Int {
+spec fn omitted_figures(tally: Tally) -> Int {
   omitted(tally).sum(id => tally.disputes.highest(id))
 }
 

@@ -3,7 +3,7 @@ import json { Json }
 import ./call { Call, is_call }
 import ./district { District }
 import ./lead { Lead, is_lead }
-import ./margins { add_votes, omitted_voters, votes_in }
+import ./margins { Outlook, add_votes, votes_in }
 import ./tally { Tally }
 
 pub data Results {
@@ -57,7 +57,7 @@ pub spec fn is_sum(totals: Totals, districts: [District], candidate_count: Int) 
 // Nothing that an embargo withholds gets any further than this.
 pub fn of(count: Tally) -> Results {
   spec tally = count.as_shown()
-  claim result.candidates == tally.candidates and result.lead == lead.find(tally)
+  claim result.candidates == tally.candidates and is_lead(result.lead, tally, tally.districts)
   claim is_call(result.call, tally)
   claim is_sum(result.national, tally.districts, tally.candidates.size)
   claim are_states(result.states, tally)
@@ -74,14 +74,15 @@ pub fn of(count: Tally) -> Results {
 
   // Most of the night has no embargo, and needs no copy of the count.
   shown = if count.districts.any(each => each.is_embargoed()) { count.as_shown() } else { count }
+  outlook = Outlook.new(shown)
   candidate_count = shown.candidates.size
   Results {
     candidates: shown.candidates,
-    lead: lead.find(shown),
-    call: call.make(shown),
+    lead: lead.find(outlook, shown.districts),
+    call: call.make(outlook),
     national: add_up(shown.districts, candidate_count),
-    states: state_rows(shown),
-    cities: city_rows(shown),
+    states: state_rows(outlook),
+    cities: city_rows(outlook),
     districts: shown.districts.map(each => DistrictRow {
       id: each.place.id,
       sequence: each.accepted.sequence,
@@ -115,19 +116,19 @@ spec fn has_each_state(rows: [StateRow], districts: [District]) -> Bool {
     }
 }
 
-fn state_rows(tally: Tally) -> List<StateRow> {
-  claim has_each_state(result, tally.districts)
-  claim are_states(result, tally)
+fn state_rows(outlook: Outlook) -> List<StateRow> {
+  claim has_each_state(result, outlook.tally.districts)
+  claim are_states(result, outlook.tally)
 
+  tally = outlook.tally
   var rows = List<StateRow>()
-  omitted_total = omitted_voters(tally)
   groups = tally.districts.group_by(each => each.place.state)
   for state, group in groups {
     invariant are_states(rows, tally)
 
     rows.push(StateRow {
       state,
-      lead: lead.find_in(tally, group, omitted_total),
+      lead: lead.find(outlook, group),
       totals: add_up(group, tally.candidates.size),
     })
   }
@@ -157,12 +158,12 @@ spec fn is_in(district: District, row: CityRow) -> Bool {
 }
 
 // Many cities share a name with one in another state, so a city is known by both names.
-fn city_rows(tally: Tally) -> List<CityRow> {
-  claim has_each_city(result, tally.districts)
-  claim are_cities(result, tally)
+fn city_rows(outlook: Outlook) -> List<CityRow> {
+  claim has_each_city(result, outlook.tally.districts)
+  claim are_cities(result, outlook.tally)
 
+  tally = outlook.tally
   var rows = List<CityRow>()
-  omitted_total = omitted_voters(tally)
   groups = tally.districts.group_by(each => (each.place.state, each.place.city))
   for (state, city), group in groups {
     // The rows so far are right.
@@ -183,7 +184,7 @@ fn city_rows(tally: Tally) -> List<CityRow> {
     rows.push(CityRow {
       state,
       city,
-      lead: lead.find_in(tally, group, omitted_total),
+      lead: lead.find(outlook, group),
       totals: add_up(group, tally.candidates.size),
     })
   }
