@@ -5,34 +5,25 @@ Files arrive out of order, some revisions go down, an editor approves them, and 
 part of the way through. Two states are embargoed at first. For a larger night, pass a number of
 districts.
 """
-import json
 import multiprocessing
-import os
 import random
 import subprocess
 import sys
 import time
+
+from common import (
+    PROGRAM, once, place, published, report, running, send, wait_until, write_election,
+)
 
 DISTRICTS = int(sys.argv[1]) if len(sys.argv) > 1 else 6200
 CANDIDATES = [f"Candidate {n}" for n in range(12)]
 SHARES = [40, 30] + [2] * 10
 REGISTERED = 25000
 LAST = 6  # Each district's final version.
-PROGRAM = os.environ["PROGRAM"]
 
-places = [
-    {"id": f"d{n}", "state": f"S{n % 5570 % 27}", "city": f"C{n % 5570}", "registered": REGISTERED}
-    for n in range(DISTRICTS)
-]
+places = [place(f"d{n}", REGISTERED, f"S{n % 5570 % 27}", f"C{n % 5570}") for n in range(DISTRICTS)]
 corrected = range(0, DISTRICTS, DISTRICTS // 5)  # Their final versions take votes away.
-embargoed = [n for n, place in enumerate(places) if place["state"] in ["S0", "S26"]]
-
-
-def write_election(embargoed_states):
-    with open("night/election.new", "w") as file:
-        election = {"candidates": CANDIDATES, "districts": places, "embargoed": embargoed_states}
-        json.dump(election, file)
-    os.rename("night/election.new", "night/election.json")
+embargoed = [n for n, each in enumerate(places) if each["state"] in ["S0", "S26"]]
 
 
 def votes_in(district, sequence):
@@ -42,24 +33,22 @@ def votes_in(district, sequence):
     return votes
 
 
-def send(district, sequence):
+def send_version(district, sequence):
     votes = votes_in(district, sequence)
     total = sum(votes) + 2 * sequence
-    report = {
-        "district": f"d{district}", "sequence": sequence, "registered": REGISTERED,
-        "votes": dict(zip(CANDIDATES, votes)), "blank": sequence, "null": sequence, "total": total,
-        "absent": REGISTERED - total if sequence == LAST else 1000 * sequence,
-    }
-    with open("night/inbox/.new", "w") as file:
-        json.dump(report, file)
-    os.rename("night/inbox/.new", f"night/inbox/d{district}.json")
+    absent = REGISTERED - total if sequence == LAST else 1000 * sequence
+    version = report(
+        f"d{district}", sequence, REGISTERED, dict(zip(CANDIDATES, votes)),
+        blank=sequence, null=sequence, absent=absent,
+    )
+    send(f"d{district}.json", version)
 
 
 def feed(sequences):
     deliveries = [(district, sequence) for district in range(DISTRICTS) for sequence in sequences]
     random.Random(1).shuffle(deliveries)
     for delivery in deliveries:
-        send(*delivery)
+        send_version(*delivery)
 
 
 counted = [0] * DISTRICTS
@@ -67,14 +56,13 @@ counted = [0] * DISTRICTS
 
 def read_results():
     """Returns the results, after checking every total against the versions that they name."""
-    with open("night/public/results.json") as file:
-        results = json.load(file)
+    results = published()
     sums = {}
-    for district, (place, row) in enumerate(zip(places, results["districts"])):
+    for district, (each, row) in enumerate(zip(places, results["districts"])):
         assert row["sequence"] >= counted[district], f"{row['id']} went back"
         counted[district] = row["sequence"]
         votes = votes_in(district, row["sequence"])
-        for area in [(), (place["state"],), (place["state"], place["city"])]:
+        for area in [(), (each["state"],), (each["state"], each["city"])]:
             sums[area] = [a + b for a, b in zip(sums.get(area, [0] * len(votes)), votes)]
 
     rows = [((), results["national"])]
@@ -105,40 +93,31 @@ def has_everything(results):
     )
 
 
-def wait_until(condition):
-    deadline = time.monotonic() + 120
-    while not condition(read_results()):
-        assert time.monotonic() < deadline, "the watcher didn't catch up"
-        time.sleep(0.1)
+def wait_for_results(condition):
+    wait_until(lambda: condition(read_results()))
 
 
-def start():
-    return subprocess.Popen([PROGRAM, "watch", "night"], stderr=open("log", "a"))
+write_election(CANDIDATES, places, embargoed=["S0", "S26"])
+once()
 
-
-os.makedirs("night/inbox")
-write_election(["S0", "S26"])
-subprocess.run([PROGRAM, "once", "night"], check=True)
-
-watcher = start()
-try:
+with running("watch") as watcher:
     feed_while_reading([1, 2])
     watcher.kill()
-    watcher.wait()
-    watcher = start()
+
+with running("watch"):
     feed_while_reading([3, 4])
     assert not read_results()["lead"]["safe"] and read_results()["call"]["outcome"] == "open"
 
     # No district ever goes back, so these have shown nothing all along.
     assert not any(counted[n] for n in embargoed)
     assert summary("S0")[0].startswith("Counted: 0.00% of")
-    write_election([])
-    wait_until(lambda _: all(counted[n] for n in embargoed))
+    write_election(CANDIDATES, places, embargoed=[])
+    wait_for_results(lambda _: all(counted[n] for n in embargoed))
 
     feed_while_reading([LAST - 1])
-    wait_until(lambda _: min(counted) == LAST - 1)
+    wait_for_results(lambda _: min(counted) == LAST - 1)
     feed_while_reading([LAST])
-    wait_until(has_everything)
+    wait_for_results(has_everything)
     assert f"Waiting: {len(corrected)} held, 0 disputed" in summary()
 
     editors = [
@@ -154,6 +133,3 @@ try:
     for row in [results["states"][0], results["cities"][0], results["cities"][-1]]:
         area = [row[name] for name in ["state", "city"] if name in row]
         assert f"Lead: {row['lead']['name']} by {row['lead']['margin']}, safe" in summary(*area)
-finally:
-    watcher.terminate()
-    watcher.wait()

@@ -4,22 +4,18 @@
 The feed's pauses are random, and about as long as a read, so that its opens, writes and closes fall
 between any two of the watcher's calls. Only versions that the feed finished may be counted.
 """
-import json
 import os
 import random
-import subprocess
 import time
+
+from common import logged, once, place, published, report, running, wait_until, write_election
 
 VERSIONS = 10000
 REGISTERED = 1000000
-PROGRAM = os.environ["PROGRAM"]
 
 
-def report(sequence, votes):
-    return json.dumps({
-        "district": "a", "sequence": sequence, "registered": REGISTERED,
-        "votes": {"Ana": votes, "Bruno": 0}, "blank": 0, "null": 0, "total": votes,
-    }).ljust(200).encode()
+def padded_report(sequence, votes):
+    return report("a", sequence, REGISTERED, {"Ana": votes, "Bruno": 0}).ljust(200)
 
 
 def pause():
@@ -31,7 +27,7 @@ def pause():
 
 def rewrite(sequence):
     """A finished version has as many votes as its number. Halfway, it still has the last one's."""
-    halfway, finished = report(sequence, sequence - 1), report(sequence, sequence)
+    halfway, finished = padded_report(sequence, sequence - 1), padded_report(sequence, sequence)
     file = os.open("night/inbox/a.json", os.O_WRONLY | os.O_CREAT, 0o644)
     os.pwrite(file, halfway, 0)
     pause()
@@ -40,37 +36,23 @@ def rewrite(sequence):
     pause()
 
 
-def wait_for(sequence):
-    deadline = time.monotonic() + 60
-    while True:
-        with open("night/public/results.json") as file:
-            [row] = json.load(file)["districts"]
-        assert row["totals"]["votes"] == [row["sequence"], 0], f"the feed never sent {row}"
-        if row["sequence"] == sequence:
-            return
-        assert time.monotonic() < deadline, "the watcher didn't catch up"
-        time.sleep(0.05)
+def counted_version():
+    [row] = published()["districts"]
+    assert row["totals"]["votes"] == [row["sequence"], 0], f"the feed never sent {row}"
+    return row["sequence"]
 
 
 random.seed(1)
-os.makedirs("night/inbox")
-with open("night/election.json", "w") as file:
-    place = {"id": "a", "state": "PE", "city": "Recife", "registered": REGISTERED}
-    json.dump({"candidates": ["Ana", "Bruno"], "districts": [place]}, file)
-subprocess.run([PROGRAM, "once", "night"], check=True)
+write_election(["Ana", "Bruno"], [place("a", REGISTERED)])
+once()
 
 rewrite(1)
-watcher = subprocess.Popen([PROGRAM, "watch", "night", "--rescan", "1s"], stderr=open("log", "w"))
-try:
-    wait_for(1)
+with running("watch", "--rescan", "1s"):
+    wait_until(lambda: counted_version() == 1, seconds=60)
     for sequence in range(2, VERSIONS + 1):
         rewrite(sequence)
-    wait_for(VERSIONS)
-finally:
-    watcher.terminate()
-    watcher.wait()
+    wait_until(lambda: counted_version() == VERSIONS, seconds=60)
 
 # Counting a version halfway would have used up its number.
-with open("log") as log:
-    refused = [line for line in log if "refused" in line]
+refused = logged("refused")
 assert not refused, f"{len(refused)} finished versions were refused, as in {refused[0]}"

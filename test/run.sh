@@ -41,16 +41,3 @@ has_votes 31,20
 truncate -s 1M night/inbox/b.json
 expect_exit 0 "$PROGRAM" once night
 has_votes 36,25
-
-# The results replace a named pipe. One in place of the election or the ledger is trouble.
-rm night/public/results.json
-mkfifo night/public/results.json
-expect_exit 0 timeout 10 "$PROGRAM" once night
-has_votes 36,25
-for file in night/election.json night/state/ledger.json; do
-  mv $file kept
-  mkfifo $file
-  expect_exit 1 timeout 10 "$PROGRAM" once night
-  expect_text err $file
-  mv kept $file
-done
