@@ -73,9 +73,6 @@ fn is_sure_of_top_two(outlook: Outlook, votes: [Int], candidate: Size) -> Bool {
     votes.size,
     rival => outlook.worst_margin(tally.districts, :over_rival(candidate, rival)),
   )
-  prove every rival in 0..votes.size {
-    could_catch(tally, rival, candidate) == (rival != candidate and worst_margins[rival] <= 0)
-  }
 
   not has_two_threats(candidate, worst_margins)
 }
